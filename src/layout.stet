@@ -1,0 +1,54 @@
+// The format of an index. It's one file of checksummed blocks (blocks.stet), which hold:
+//
+//   magic      the line "suffix-index 1"
+//   documents  each document's name and then its text
+//   table      where the first name starts, and then where each text starts and ends (8 bytes each)
+//   array      the suffix array: the position of each byte of text, in the order of the suffixes
+//   trailer    where the documents end, their count, and the count of suffixes (8 bytes each)
+//
+// Numbers are little-endian. A position is an offset in all this, and in the array it takes as few
+// bytes as the largest needs. The text is kept here so that a search needs nothing else.
+must not panic
+
+import ./packing { Position }
+
+pub const magic = "suffix-index 1\n"
+pub const trailer_bytes = 24
+pub const table_row_bytes = 16
+
+pub fn index_file(folder: Path) -> Path { "{folder}/suffixes.idx" }
+
+pub data Layout { documents_end: Position, document_count: Position, suffix_count: Position }
+
+pub fn Layout.position_bytes(self) -> Int {
+  claim 1 <= result <= 6
+
+  max(u64(@documents_end).bit_width().ceil_div(8), 1)
+}
+
+pub fn Layout.array_start(self) -> Size { @documents_end + 8 + @document_count * table_row_bytes }
+
+pub fn Layout.total_bytes(self) -> Size {
+  @array_start() + @suffix_count * @position_bytes() + trailer_bytes
+}
+
+pub fn Layout.trailer(self) -> List<u8> {
+  claim Layout.from_trailer(result) == self
+
+  var bytes = List<u8>()
+  bytes.put_le64(u64(@documents_end))
+  bytes.put_le64(u64(@document_count))
+  bytes.put_le64(u64(@suffix_count))
+  bytes
+}
+
+pub fn Layout.from_trailer(bytes: [u8]) -> Layout? {
+  Layout {
+    documents_end: try read_position(bytes, 0),
+    document_count: try read_position(bytes, 8),
+    suffix_count: try read_position(bytes, 16),
+  }
+}
+
+// Reads one of the numbers in the table or the trailer. Returns none if it's out of range.
+pub fn read_position(bytes: [u8], at: Int) -> Position? { Position.of(try bytes.le64(at)) }
