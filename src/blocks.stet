@@ -14,7 +14,7 @@ const content_bytes = block_bytes - checksum_bytes
 const cache_slots = 64
 
 // The file isn't as it was written.
-pub type Damaged {}
+pub data Damaged {}
 
 fn checksum(number: Int, content: [u8]) -> u32 { crc.crc32c(u32.wrap(number), content) }
 

@@ -1,0 +1,66 @@
+// Reads the parts of an index. Whatever is in the file, a read succeeds or fails, and never panics.
+must only panic explicitly
+
+import ./blocks { Damaged }
+import ./layout { Layout, index_file, magic, read_position, table_row_bytes, trailer_bytes }
+import ./packing { Position }
+
+// Where a document's name and text are. The name ends where the text starts.
+pub data Document { name_start: Position, start: Position, end: Position }
+  where name_start <= start <= end
+
+pub fn Document.has(self, position: Int) -> Bool { @start <= position < @end }
+
+pub type Index { pub readonly layout: Layout, file: blocks.Reader }
+
+pub fn Index.open(folder: Path) -> Index {
+  var file = blocks.Reader.open(index_file(folder))
+  if file.read(0, magic.size) != magic.bytes { fail Damaged {} }
+  trailer_start = Size.of(file.size - trailer_bytes) else fail Damaged {}
+  layout = Layout.from_trailer(file.read(trailer_start, trailer_bytes)) else fail Damaged {}
+  if layout.total_bytes() != file.size { fail Damaged {} }
+  Index { layout, file }
+}
+
+// Returns the position of the suffix that has this many before it.
+pub fn Index.position_at(edit self, rank: Position) -> Position {
+  size = @layout.position_bytes()
+  bytes = @file.read(@layout.array_start() + rank * size, size)
+  Position.of(bytes.load_le64_padded()) else fail Damaged {}
+}
+
+// Finds the document whose text has this position. Each position in the suffix array has one.
+pub fn Index.document_at(edit self, position: Position) -> Document {
+  claim if succeeds { result.start <= position < result.end }
+
+  var low: Position = 0, high = @layout.document_count
+  while low < high {
+    middle = (low + high) / 2
+    document = @document(middle)
+    if document.has(position) { return document }
+    if position < document.start { high = middle } else { low = middle + 1 }
+  }
+
+  fail Damaged {}
+}
+
+fn Index.document(edit self, number: Position) -> Document {
+  row = @file.read(@layout.documents_end + number * table_row_bytes, 8 + table_row_bytes)
+  name_start = read_position(row, 0) else fail Damaged {}
+  start = read_position(row, 8) else fail Damaged {}
+  end = read_position(row, 16) else fail Damaged {}
+  if not (name_start <= start <= end <= @layout.documents_end) { fail Damaged {} }
+  Document { name_start, start, end }
+}
+
+pub fn Index.name(edit self, document: Document) -> List<u8> {
+  @file.read(document.name_start, document.start - document.name_start)
+}
+
+// This is the only way to read text, so nothing can be read across the end of a document.
+pub fn Index.text(edit self, document: Document, start: Int, end: Int) -> List<u8> {
+  proved require document.start <= start <= end <= document.end
+  claim if succeeds { result.size == end - start }
+
+  @file.read(start, end - start)
+}
