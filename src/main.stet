@@ -1,12 +1,18 @@
-// The command line. It exits with 0, or with 2 if anything went wrong.
+// The command line. As with grep, it exits with 1 if a search finds nothing, and with 2 if anything
+// goes wrong.
 import cli
 import io
 import settings
+import system
+import ./blocks { Damaged }
 import ./budget { Budget, MemoryBytes }
 import ./build { TooMuchText }
 import ./dump { Source }
+import ./excerpt
+import ./index { Index }
 import ./layout { index_file }
 import ./scratch { Scratch }
+import ./search
 
 // Indexes more text than fits in memory, and finds any exact fragment in it.
 data Options {
@@ -18,11 +24,18 @@ data Options {
 
 type Command =
   | build(documents: Documents, BuildOptions)  // index these files, and all that's in these folders
+  | search(fragment: Fragment, SearchOptions)  // print each occurrence, with its context
 
 type Documents = List<cli.File> where it.size > 0
+type Fragment = Text where it.size > 0, "can't be empty"
 
 data BuildOptions {
   verbose: Bool,  // report each round of sorting
+}
+
+data SearchOptions {
+  context: Size = 40,  // how many bytes to show on each side
+  count: Bool,         // print only the number of occurrences
 }
 
 Options is cli.Cli {
@@ -33,8 +46,10 @@ Options is cli.Cli {
 }
 
 BuildOptions is cli.Cli { verbose as "-v --verbose" }
+SearchOptions is cli.Cli { context as "-C --context BYTES", count as "-c --count" }
 
 const tool: Literal = "suffix-index"
+const nothing_found: u8 = 1
 const trouble: u8 = 2
 
 fn parse_budget(size: Str) -> Budget? {
@@ -59,6 +74,21 @@ fn run_build(documents: Documents, options: BuildOptions, folder: Path, edit scr
   Console.print("indexed {bytes} in {layout.document_count.with_noun("document", "documents")}")
 }
 
+// Returns the number of occurrences.
+fn run_search(typed: Str, options: SearchOptions, folder: Path, edit scratch: Scratch) -> Int {
+  fragment = system.raw_name_bytes(typed)
+  var index = Index.open(folder)
+  ranks = search.find(edit index, fragment)
+  io.with_stdout(print => {
+    if options.count { return print("{ranks.count()}\n") }
+    search.each_match(edit index, edit scratch, fragment, ranks, options.context, found => {
+      print(excerpt.line(found, fragment))
+    })
+  })
+
+  ranks.count()
+}
+
 fn run() -> u8 {
   options = cli.read<Options>(tool)
   budget = parse_budget(options.memory)
@@ -67,6 +97,9 @@ fn run() -> u8 {
   var scratch = Scratch.new(options.scratch?.path() else folder, budget)
   match options.command {
     :build(documents, how) => run_build(documents, how, folder, edit scratch)
+    :search(fragment, how) => {
+      if run_search(fragment, how, folder, edit scratch) == 0 { return nothing_found }
+    }
   }
 
   0
@@ -77,6 +110,7 @@ fn main() -> u8 {
     match failure {
       cli.Error(e) => cli.report(e)
       io.Error(e) => io.report(trouble, "{tool}: {e}")
+      Damaged(_) => io.report(trouble, "{tool}: the index is damaged, so build it again")
       TooMuchText(_) => io.report(trouble, "{tool}: an index can't hold more than 4 TiB of text")
     }
   }

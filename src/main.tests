@@ -80,3 +80,56 @@ test "wrong command lines for a build" with scenarios {
     }
   })
 }
+
+fn printing(stdout: Str) -> CommandResult { CommandResult { stdout } }
+
+test "a search prints each match with its document and context" with scenarios {
+  with_tool(() => {
+    _ = run_command("build -i index dump c")
+    expect run_command("search -i index ana")
+      == printing("dump/a:1: b[ana]na\ndump/a:3: ban[ana]\nc:3: cab[ana]\n")
+    expect run_command("search -i index -C 1 ab") == printing("dump/mail/b:1: n[ab]\nc:1: c[ab]a\n")
+    expect run_command("search -i index -C 0 banana") == printing("dump/a:0: [banana]\n")
+    expect run_command("search -i index --count a") == printing("7\n")
+  })
+}
+
+test "a search that finds nothing exits with 1" with scenarios {
+  with_tool(() => {
+    _ = run_command("build -i index dump c")
+    for fragment in ["Ana", "ananab", "dump", "-- -a"] {
+      expect run_command("search -i index {fragment}") == CommandResult { exit_code: 1 }
+    }
+
+    _ = run_command("build -i index dump/empty")
+    expect run_command("search -i index -c a") == CommandResult { exit_code: 1, stdout: "0\n" }
+  })
+}
+
+test "a search with more matches than its memory holds" with scenarios {
+  with_tool(() => {
+    write_file("run", "a".repeat(2000))
+    _ = run_command("build -i index run")
+    expect run_command("search -i index -m 64K -C 0 aa")
+      == printing(List.filled_by(1999, offset => "run:{offset}: [aa]\n").join(""))
+  })
+}
+
+test "a missing or damaged index, or an empty fragment, is an error" with scenarios {
+  with_tool(() => {
+    expect run_command("search -i index a")
+      == trouble_saying("\"index/suffixes.idx\": no such file or folder")
+
+    write_file("long", repetitive_text(2000))
+    _ = run_command("build -i index long")
+    refusal = run_command("search -i index ''")
+    expect refusal.exit_code == 2 and refusal.stderr.contains("can't be empty")
+
+    whole = read_file_bytes("index/suffixes.idx") else panic("there's no index")
+    for size in [0, 3, 20, 4096, 4099, whole.size - 1] {
+      write_file("index/suffixes.idx", whole[..size])
+      expect run_command("search -i index a")
+        == trouble_saying("the index is damaged, so build it again")
+    }
+  })
+}

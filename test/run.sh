@@ -36,3 +36,19 @@ expect_text out 'indexed 40 bytes in 2 documents'
 expect_exit 2 build -i other dump/pipe
 expect_exit 2 build -i shortcut/index dump
 test "$(ls -A index)" = suffixes.idx
+
+# A search needs only the index, and shows odd names safely.
+rm -r dump
+expect_exit 0 search -i index B-104
+cat > expected <<'END'
+dump/ledger.txt:9: Invoice A[B-104]2 was paid. 
+dump/mail/caf\xe9\x0a.txt:6: Lose A[B-104]2. 
+END
+diff expected out
+expect_exit 1 search -i index private
+
+# A fragment needn't be UTF-8.
+printf 'caf\351 noir' > latin1
+expect_exit 0 build -i index latin1
+expect_exit 0 search -i index "$(printf 'f\351')"
+expect_text out 'latin1:2: ca[f\xe9] noir'
