@@ -10,6 +10,9 @@ pub const page_header_bytes = 16
 // each of which may double in size when it's read.
 const reserved_pages = 32
 
+// Longer runs would be no quicker, and a budget may be far more than the machine has.
+const max_run_records = 1 << 26
+
 pub type MemoryBytes = Int where min_bytes <= it <= 1 << 56
 type PageBytes = Int where 32 <= it <= 1 << 16
 
@@ -26,14 +29,16 @@ table page_bytes_for(memory: MemoryBytes) -> PageBytes {
   else          => 65_536
 }
 
-// Two sorters are alive together, as one feeds the next, and each has a run and a spare one.
+// Two sorters are alive together, as one feeds the next, and each has a run and a spare one. An
+// eighth is left for the program itself, and for the system to round buffers up to its huge pages.
 pub fn Budget.of(memory: MemoryBytes) -> Budget {
   claim 4 * result.run_records * record_bytes + reserved_pages * result.page_bytes <= memory
-  claim 4 * result.run_records * record_bytes > memory / 2
+  claim 4 * result.run_records * record_bytes > memory / 2 or result.run_records == max_run_records
 
   page_bytes = page_bytes_for(memory)
-  Budget { page_bytes, run_records: (memory - reserved_pages * page_bytes) / (4 * record_bytes) }
+  room = (memory - memory / 8 - reserved_pages * page_bytes) / (4 * record_bytes)
+  Budget { page_bytes, run_records: min(room, max_run_records) }
 }
 
-expect Budget.of(min_bytes) == Budget { page_bytes: 512, run_records: 768 }
-expect Budget.of(512 << 20) == Budget { page_bytes: 65_536, run_records: 8_355_840 }
+expect Budget.of(min_bytes) == Budget { page_bytes: 512, run_records: 640 }
+expect Budget.of(512 << 20) == Budget { page_bytes: 65_536, run_records: 7_307_264 }

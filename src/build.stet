@@ -23,7 +23,8 @@ pub fn build(
   var layout = Layout { documents_end: magic.size, document_count: 0, suffix_count: 0 }
   io.make_folders(folder)
   blocks.save(index_file(folder), write => {
-    var suffixes = Suffixes.new(), rows = Queue.new(2 * row_packing.bits, scratch.budget)
+    var suffixes = Suffixes.new(scratch.budget)
+    var rows = Queue.new(2 * row_packing.bits, scratch.budget)
     write(magic)
     for source in sources {
       dump.each_document(source, (name, file) => {

@@ -19,6 +19,7 @@
 //   pair     rank, the rank `depth` further on, position
 //   entry    position, rank, a bit that's set if it's settled
 //   place    rank, position
+import ./budget { Budget }
 import ./packing { Packing, Position, max_field_bits }
 import ./queue { Queue }
 import ./radix { Record }
@@ -36,14 +37,11 @@ pub data Round { depth: Int, tied: Int, carried: Int }
 
 // Collects the documents' text. `window` has the last `held` bytes, whose suffixes are yet to be
 // added, and `end` is the position after them.
-pub type Suffixes {
-  prefixes: Sorter = Sorter.new(8 * first_depth + size_bits + max_field_bits),
-  window: i128 = 0,
-  held: Int = 0,
-  end: Position = 0,
-}
+pub type Suffixes { prefixes: Sorter, window: i128 = 0, held: Int = 0, end: Position = 0 }
 
-pub fn Suffixes.new() -> Suffixes { Suffixes {} }
+pub fn Suffixes.new(budget: Budget) -> Suffixes {
+  Suffixes { prefixes: Sorter.new(8 * first_depth + size_bits + max_field_bits, budget) }
+}
 
 // Adds a piece of a document, which starts at position `start`. There may be gaps between
 // documents.
@@ -101,11 +99,11 @@ pub fn Suffixes.sort<E>(
   }
 
   runs.push(ranking.places.into_chain(edit scratch))
-  var places = Sorter.new(2 * packing.bits)
+  var places = Sorter.new(2 * packing.bits, scratch.budget)
   for run in take runs { places.add_run(edit scratch, run) }
   var merge = places.finish(edit scratch)
   while merge.advance(edit scratch) {
-    for place in merge.batch { emit(packing.last(place)) }
+    for place in merge.batch() { emit(packing.last(place)) }
   }
 }
 
@@ -127,9 +125,9 @@ type Ranking {
   is_held_tied: Bool = false,
 }
 
-fn Ranking.new(packing: Packing, scratch: Scratch) -> Ranking {
-  places = Queue.new(2 * packing.bits, scratch.budget)
-  Ranking { packing, entries: Sorter.new(entry_bits(packing)), places }
+fn Ranking.new(packing: Packing, budget: Budget) -> Ranking {
+  places = Queue.new(2 * packing.bits, budget)
+  Ranking { packing, entries: Sorter.new(entry_bits(packing), budget), places }
 }
 
 inline fn Ranking.add(edit self, edit scratch: Scratch, group: Int, key: Record, position: Int) {
@@ -148,9 +146,9 @@ inline fn Ranking.release(edit self, edit scratch: Scratch, is_tied: Bool) {
 }
 
 fn rank_prefixes(take prefixes: Merge, packing: Packing, edit scratch: Scratch) -> Ranking {
-  var ranking = Ranking.new(packing, scratch)
+  var ranking = Ranking.new(packing, scratch.budget)
   while prefixes.advance(edit scratch) {
-    for prefix in prefixes.batch {
+    for prefix in prefixes.batch() {
       // A suffix that ends within the prefix keeps its position in its key, so it ties with
       // nothing.
       position = prefix_packing.last(prefix)
@@ -165,9 +163,9 @@ fn rank_prefixes(take prefixes: Merge, packing: Packing, edit scratch: Scratch) 
 }
 
 fn rank_pairs(take pairs: Merge, packing: Packing, edit scratch: Scratch) -> Ranking {
-  var ranking = Ranking.new(packing, scratch)
+  var ranking = Ranking.new(packing, scratch.budget)
   while pairs.advance(edit scratch) {
-    for pair in pairs.batch {
+    for pair in pairs.batch() {
       ranks = packing.without_last(pair)
       ranking.add(edit scratch, Int(packing.without_last(ranks)), ranks, packing.last(pair))
     }
@@ -210,11 +208,11 @@ fn pair_up(
     depth,
     waiting: Queue.new(entry_bits(packing), scratch.budget),
     needed: Queue.new(entry_bits(packing), scratch.budget),
-    pairs: Sorter.new(3 * packing.bits),
+    pairs: Sorter.new(3 * packing.bits, scratch.budget),
   }
 
   while entries.advance(edit scratch) {
-    for entry in entries.batch {
+    for entry in entries.batch() {
       while carried.pop_below(edit scratch, entry) is some(earlier) {
         pairing.visit(edit scratch, earlier)
       }

@@ -1,6 +1,5 @@
 import random
 import system { FakeDisk }
-import ./budget { Budget }
 
 with Fs, Disk, FileInfo, FileControl = FakeDisk.new()
 
@@ -9,7 +8,7 @@ const gap = 3  // between documents
 
 // Returns the suffix array and the rounds. The text arrives in pieces of 7 bytes.
 fn sort_by_doubling(documents: [List<u8>], budget: Budget) -> (List<Int>, List<Round>) {
-  var scratch = Scratch.new(".", budget), suffixes = Suffixes.new(), end = 0
+  var scratch = Scratch.new(".", budget), suffixes = Suffixes.new(budget), end = 0
   for document in documents {
     for piece in document.chunks(7) {
       suffixes.add_text(edit scratch, end, piece)
@@ -101,7 +100,7 @@ test "a long passage that's quoted three times" {
 }
 
 test "the highest positions" {
-  var scratch = Scratch.new(".", tiny), suffixes = Suffixes.new(), positions = List<Int>()
+  var scratch = Scratch.new(".", tiny), suffixes = Suffixes.new(tiny), positions = List<Int>()
   start = packing.max_position - 50
   suffixes.add_text(edit scratch, start, [255; 50])
   suffixes.end_document(edit scratch)

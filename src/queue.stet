@@ -43,11 +43,13 @@ fn Queue.write_back(edit self, edit scratch: Scratch) {
 }
 
 fn Queue.refill_front(edit self, edit scratch: Scratch) {
-  @front.clear()
   @taken = 0
   if @middle.size > 0 {
-    @middle.read_page(edit scratch, edit @front)
+    @front.grow_to(@middle.page_records, 0)
+    count = @middle.read_page(edit scratch, edit @front)
+    @front.truncate(count)
   } else {
+    @front.clear()
     swap(edit @front, edit @back)
   }
 }

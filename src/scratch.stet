@@ -60,21 +60,20 @@ pub fn Chain.write_page(edit self, edit scratch: Scratch, records: [Record]) {
   @size += records.size
 }
 
-// Removes the first page, and adds its records to the end of a list.
-pub fn Chain.read_page(edit self, edit scratch: Scratch, edit records: List<Record>) {
-  require @size > 0
+// Removes the first page, puts its records at the start of `records`, and returns their count.
+pub fn Chain.read_page(edit self, edit scratch: Scratch, edit records: [Record]) -> Int {
+  require @size > 0, records.size >= @page_records
 
   page = copy @first_page
   scratch.load(page, scratch.budget.page_bytes)
   @first_page = Int(scratch.buffer.load_le64(0))
   count = Int(scratch.buffer.load_le64(8))
-  start = records.size
-  records.grow_by(count, 0)
-  decode(scratch.buffer[page_header_bytes..], @stored_bytes, edit records[start..])
+  decode(scratch.buffer[page_header_bytes..], @stored_bytes, edit records[..count])
 
   scratch.free(page)
   @size -= count
   if @size == 0 { scratch.free(@spare_page) }
+  count
 }
 
 // Each record overwrites the unused high bytes of the one before.

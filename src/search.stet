@@ -52,13 +52,13 @@ pub fn each_match<E>(
   context: Size,
   visit: fn(Match) fails E,
 ) {
-  var positions = Sorter.new(packing.max_field_bits)
+  var positions = Sorter.new(packing.max_field_bits, scratch.budget)
   for rank in ranks.start..ranks.end { positions.add(edit scratch, index.position_at(rank)) }
 
   var merge = positions.finish(edit scratch)
   var document = Document { name_start: 0, start: 0, end: 0 }
   while merge.advance(edit scratch) {
-    for record in merge.batch {
+    for record in merge.batch() {
       position = Position.of(record) else panic("only positions were sorted")
       if not document.has(position) { document = index.document_at(position) }
       visit(read_match(edit index, document, position, fragment, context))

@@ -29,7 +29,7 @@ fn records_in(order: Order, count: Size, bits: Int, seed: u64) -> List<Record> {
 
 // Also checks that no buffer outgrows the budget.
 fn sort_on_disk(records: [Record], bits: Int, edit scratch: Scratch) -> List<Record> {
-  var sorter = Sorter.new(bits), sorted = List<Record>()
+  var sorter = Sorter.new(bits, scratch.budget), sorted = List<Record>()
   for record in records {
     sorter.add(edit scratch, record)
     expect max(sorter.records.size, sorter.spare.size) <= scratch.budget.run_records
@@ -37,8 +37,8 @@ fn sort_on_disk(records: [Record], bits: Int, edit scratch: Scratch) -> List<Rec
 
   var merge = sorter.finish(edit scratch)
   while merge.advance(edit scratch) {
-    expect merge.pool.size + merge.batch.size <= scratch.budget.run_records
-    sorted.extend(merge.batch)
+    expect max(merge.pool.size, merge.sorted.size) <= scratch.budget.run_records
+    sorted.extend(merge.batch())
   }
 
   sorted
@@ -66,6 +66,6 @@ test "the scratch file is hardly larger than the records" {
 
 test "records that fit in memory never reach the disk" {
   var scratch = Scratch.new("missing", Budget.of(64 * 1024))
-  records = records_in(:shuffled, 768, 64, 1)
+  records = records_in(:shuffled, 640, 64, 1)
   expect sort_on_disk(records, 64, edit scratch) == records.sorted()
 }
