@@ -1,5 +1,5 @@
 // Divides the memory that the user allows among the buffers of a build or a search.
-must not panic
+must only panic explicitly
 
 pub const min_bytes = 64 * 1024
 pub const record_bytes = 16  // in memory, and at most that on disk

@@ -8,7 +8,7 @@
 //
 // Numbers are little-endian. A position is an offset in all this, and in the array it takes as few
 // bytes as the largest needs. The text is kept here so that a search needs nothing else.
-must not panic
+must only panic explicitly
 
 import ./packing { Position }
 

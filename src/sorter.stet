@@ -1,5 +1,5 @@
-// Sorts more records than fit in memory: it writes sorted runs to the scratch file, and merges
-// them.
+// Sorts more records than fit in memory: it writes runs to the scratch file, and merges them. A
+// run's pages are in order, but the records within a page needn't be, since a merge sorts those.
 import ./budget { Budget }
 import ./queue { Queue }
 import ./radix { Record }
@@ -59,8 +59,8 @@ fn Sorter.fan_in(self, budget: Budget) -> Int {
 }
 
 fn Sorter.spill(edit self, edit scratch: Scratch) {
-  radix.sort(edit @records[..@count], edit @spare[..@count])
   var chain = Chain.new(@bits, scratch.budget)
+  radix.sort_into_pages(edit @records[..@count], edit @spare[..@count], chain.page_records)
   for page in @records[..@count].chunks(chain.page_records) { chain.write_page(edit scratch, page) }
   @count = 0
   @add_run(edit scratch, chain)
@@ -129,8 +129,9 @@ pub fn Merge.advance(edit self, edit scratch: Scratch) -> Bool {
 fn Merge.fill_pool(edit self, edit scratch: Scratch) {
   while @runs.peek() is some(next) and @pooled + next.rest.page_records <= @pool.size {
     var run = @runs.pop(is_behind) else panic("it was just seen")
-    @pooled += run.rest.read_page(edit scratch, edit @pool[@pooled..])
-    run.highest = @pool[@pooled - 1]
+    count = run.rest.read_page(edit scratch, edit @pool[@pooled..])
+    run.highest = @pool[@pooled..@pooled + count].max() else panic("no page is empty")
+    @pooled += count
     if run.rest.size > 0 { @runs.push(run, is_behind) }
   }
 }
