@@ -21,27 +21,32 @@ fn checksum(number: Int, content: [u8]) -> u32 { crc.crc32c(u32.wrap(number), co
 // Saves the bytes that `fill` adds. Whatever fails, the file is the old one or the whole new one.
 pub fn save<E>(path: Path, fill: fn(fn([u8]) fails io.Error) fails E | io.Error) {
   io.save_with(path, write => {
-    var block = List<u8>(), number = 0
-    fill(bytes => {
-      var rest = bytes
-      while block.size + rest.size >= content_bytes {
-        room = content_bytes - block.size
-        block.extend(rest[..room])
-        block.put_le32(checksum(number, block))
-        write(block)
-        block.clear()
-        number += 1
-        rest = rest[room..]
-      }
-
-      block.extend(rest)
-    })
-
-    if not block.is_empty() {
-      block.put_le32(checksum(number, block))
-      write(block)
-    }
+    var writer = Writer {}
+    fill(bytes => writer.add(bytes, write))
+    if not writer.block.is_empty() { writer.end_block(write) }
   })
+}
+
+// The block that's being filled, and its number.
+type Writer { block: List<u8> = [], number: Int = 0 }
+
+fn Writer.add(edit self, bytes: [u8], write: fn([u8]) fails io.Error) {
+  var rest = bytes
+  while not rest.is_empty() {
+    if @block.size >= content_bytes { @end_block(write) }
+    piece = rest.first_items(content_bytes - @block.size)
+    @block.extend(piece)
+    rest = rest[piece.size..]
+  }
+}
+
+fn Writer.end_block(edit self, write: fn([u8]) fails io.Error) {
+  claim if succeeds { @block.is_empty() }
+
+  @block.put_le32(checksum(@number, @block))
+  write(@block)
+  @block.clear()
+  @number += 1
 }
 
 data Block { number: Int, content: List<u8> }

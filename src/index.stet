@@ -1,4 +1,4 @@
-// Reads the parts of an index. Whatever is in the file, a read succeeds or fails, and never panics.
+// Reads the parts of an index. It trusts none of the numbers in the file.
 must only panic explicitly
 
 import ./blocks { Damaged }

@@ -1,6 +1,7 @@
 // The command line. As with grep, it exits with 1 if a search finds nothing, and with 2 if anything
 // goes wrong.
 import cli
+import file_changes
 import io
 import settings
 import system
@@ -76,6 +77,9 @@ fn run_build(documents: Documents, options: BuildOptions, folder: Path, edit scr
 
 // Returns the number of occurrences.
 fn run_search(typed: Str, options: SearchOptions, folder: Path, edit scratch: Scratch) -> Int {
+  // A search changes no file but its own scratch file.
+  claim never uses files except [files.read, file_changes.create_unnamed, Scratch.write]
+
   fragment = system.raw_name_bytes(typed)
   var index = Index.open(folder)
   ranks = search.find(edit index, fragment)
