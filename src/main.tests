@@ -1,6 +1,9 @@
 // These tests run the real main on a simulated machine.
 import random
-import server/scenarios { CommandResult, read_file_bytes, run_command, write_file }
+import server/scenarios {
+  CommandResult, check_all_or_nothing, check_concurrent, main_host, read_file_bytes, run_command,
+  write_file,
+}
 
 fn with_tool(scene: fn()) {
   scenarios.run(
@@ -131,5 +134,62 @@ test "a missing or damaged index, or an empty fragment, is an error" with scenar
       expect run_command("search -i index a")
         == trouble_saying("the index is damaged, so build it again")
     }
+  })
+}
+
+test "whatever fails during a build, the index is the old one or the new one" with scenarios {
+  set_time_limit(120s)
+  with_tool(() => {
+    write_file("long", repetitive_text(30))
+    _ = run_command("build -i index c")
+    check_all_or_nothing("build -i index dump long", reads: ["search -i index a"])
+  })
+}
+
+test "the same goes for a build that sorts on disk" with scenarios {
+  set_time_limit(120s)
+  with_tool(() => {
+    write_file("long", repetitive_text(30) + List.filled_by(620, i => u8(i * i / 7 % 251)))
+    _ = run_command("build -i index c")
+    check_all_or_nothing("build -i index -m 64K long", reads: ["search -i index a"])
+  })
+}
+
+table Concurrent | arguments: Str {
+  build_folder   | "build -i index dump/mail"
+  build_file     | "build -i index dump/a"
+  search         | "search -i index a"
+}
+
+test "two commands at once act as if one ran after the other" with scenarios {
+  (first, second) = (each(Concurrent.all), each(Concurrent.all))
+  with_tool(() => {
+    _ = run_command("build -i index c")
+    check_concurrent(first.arguments, second.arguments, reads: ["search -i index a"])
+  })
+}
+
+test "a full disk or an unreadable folder stops a build, and leaves the old index" with scenarios {
+  with_tool(() => {
+    write_file("dump/long", repetitive_text(6000))
+    _ = run_command("build -i index c")
+    is_full = each(true, false)
+    main_host().edit_disk(disk => {
+      if is_full { disk.free_bytes = 50_000 } else { disk.denied = ["dump/mail"] }
+    })
+
+    result = run_command("build -i index -m 64K dump")
+    expect result.exit_code == 2
+    expect result.stderr.contains(if is_full { "the disk is full" } else { "denied" })
+    expect run_command("search -i index ana") == printing("c:3: cab[ana]\n")
+  })
+}
+
+test "--scratch moves the temporary file" with scenarios {
+  with_tool(() => {
+    write_file("long", repetitive_text(2000))
+    expect run_command("build -i index -m 64K --scratch dump long").exit_code == 0
+    result = run_command("build -i index -m 64K --scratch nowhere long")
+    expect result.exit_code == 2 and result.stderr.contains("nowhere")
   })
 }
