@@ -10,7 +10,28 @@
 1. A search finds every occurrence of my fragment, once each, even where they overlap.
 2. No match runs from one document into another, and nor does the context that's shown with it.
 3. I get the same index, byte for byte, whatever memory I allow.
-4. A build or a search keeps to the memory that I allow, however much text there is.
+4. A build or a search keeps to the memory that I allow, apart from the few extras that README.md
+   lists, however much text there is.
 5. A settled position is carried into a later round only while another still needs its rank.
 6. My documents are never changed, and a build that fails or is killed leaves my old index whole.
 7. A damaged index gives me an error, and never a wrong answer.
+
+## Other rules
+- A suffix ends where its document does. Equal suffixes are in the order of their documents.
+- Documents are in the order that they were named, and a folder's are in the byte order of their
+  names. Matches are listed in that order, and then by offset.
+- A document's name is the path as it was typed, so the same files under another path give another
+  index. A file that's named twice is indexed twice.
+- Hidden and binary files are documents too. A link that's named is followed. A link, a pipe or a
+  device inside a folder is left out, with a line on standard error.
+- A build fails if a file or folder can't be read, or a file changes while it's read.
+- A build replaces the whole index. It's refused if the index would be among its own documents.
+- A search shows the text as it was when the index was built. An empty fragment is refused.
+- In a match's line, tabs and line breaks in the text are shown as spaces. Other control characters,
+  and bytes that aren't UTF-8, are shown as `\xhh`. A character that the context cuts is left out.
+- A search that meets damage partway has printed its earlier matches, and exits with 2.
+- A search needs the temporary file only if its matches don't fit in memory. On a read-only disk, that
+  takes `--scratch`.
+- A killed build may leave a hidden, unfinished index, which the next build there removes.
+- Positions have 42 bits, so the names and the text together have to be under 4 TiB.
+- A budget above about 4.6G is accepted, but no more than 4G is used.
