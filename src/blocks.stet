@@ -8,46 +8,15 @@ must only panic explicitly
 import crc
 import io
 
-const block_bytes = 4096
-const checksum_bytes = 4
-const content_bytes = block_bytes - checksum_bytes
+pub const block_bytes = 4096
+pub const checksum_bytes = 4
+pub const content_bytes = block_bytes - checksum_bytes
 const cache_slots = 64
 
 // The file isn't as it was written.
 pub data Damaged {}
 
-fn checksum(number: Int, content: [u8]) -> u32 { crc.crc32c(u32.wrap(number), content) }
-
-// Saves the bytes that `fill` adds. Whatever fails, the file is the old one or the whole new one.
-pub fn save<E>(path: Path, fill: fn(fn([u8]) fails io.Error) fails E | io.Error) {
-  io.save_with(path, write => {
-    var writer = Writer {}
-    fill(bytes => writer.add(bytes, write))
-    if not writer.block.is_empty() { writer.end_block(write) }
-  })
-}
-
-// The block that's being filled, and its number.
-type Writer { block: List<u8> = [], number: Int = 0 }
-
-fn Writer.add(edit self, bytes: [u8], write: fn([u8]) fails io.Error) {
-  var rest = bytes
-  while not rest.is_empty() {
-    if @block.size >= content_bytes { @end_block(write) }
-    piece = rest.first_items(content_bytes - @block.size)
-    @block.extend(piece)
-    rest = rest[piece.size..]
-  }
-}
-
-fn Writer.end_block(edit self, write: fn([u8]) fails io.Error) {
-  claim if succeeds { @block.is_empty() }
-
-  @block.put_le32(checksum(@number, @block))
-  write(@block)
-  @block.clear()
-  @number += 1
-}
+pub fn checksum(number: Int, content: [u8]) -> u32 { crc.crc32c(u32.wrap(number), content) }
 
 data Block { number: Int, content: List<u8> }
 

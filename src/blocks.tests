@@ -1,12 +1,13 @@
 import random
 import system { FakeDisk }
+import ./helpers { save_blocks }
 
 with Fs, Disk, FileInfo, FileControl = FakeDisk.new()
 
 fn save_random(size: Size, piece_size: Int) -> List<u8> {
   var rng = random.new(1)
   bytes = List.filled_by(size, _ => u8(rng.below(256)))
-  save("file", add => for piece in bytes.chunks(piece_size) { add(piece) })
+  save_blocks(".", "file", bytes, piece_size)
   bytes
 }
 

@@ -1,9 +1,9 @@
 // Builds an index, which is written once from start to end.
 import io
-import ./blocks
+import ./draft
 import ./doubling { Round, Suffixes }
 import ./dump { Source }
-import ./layout { Layout, index_file, magic }
+import ./layout { Layout, index_name, magic }
 import ./packing { Packing, Position, max_field_bits }
 import ./queue { Queue }
 import ./scratch { Scratch }
@@ -22,29 +22,34 @@ pub fn build(
 ) -> Layout {
   var layout = Layout { documents_end: magic.size, document_count: 0, suffix_count: 0 }
   io.make_folders(folder)
-  blocks.save(index_file(folder), write => {
-    var suffixes = Suffixes.new(scratch.budget)
-    var rows = Queue.new(2 * row_packing.bits, scratch.budget)
-    write(magic)
-    for source in sources {
-      dump.each_document(source, (name, file) => {
-        write(name)
-        start = position_after(layout.documents_end, name)
-        end = copy_text(file, start, edit suffixes, edit scratch, write)
-        rows.push(edit scratch, row_packing.append(start, end))
-        layout.documents_end = end
-        layout.document_count += 1
-        layout.suffix_count += end - start
-      })
-    }
+  draft.save(folder, index_name, 1, blank => {
+    var index = copy blank
+    index.write_start(write => {
+      var suffixes = Suffixes.new(scratch.budget)
+      var rows = Queue.new(2 * row_packing.bits, scratch.budget)
+      write(magic)
+      for source in sources {
+        dump.each_document(source, (name, file) => {
+          write(name)
+          start = position_after(layout.documents_end, name)
+          end = copy_text(file, start, edit suffixes, edit scratch, write)
+          rows.push(edit scratch, row_packing.append(start, end))
+          layout.documents_end = end
+          layout.document_count += 1
+          layout.suffix_count += end - start
+        })
+      }
 
-    write_table(rows, edit scratch, write)
-    position_bytes = layout.position_bytes()
-    suffixes.sort(edit scratch, on_round, position => {
-      write(u64(position).le_bytes()[..position_bytes])
+      write_table(rows, edit scratch, write)
+      position_bytes = layout.position_bytes()
+      suffixes.sort(edit scratch, on_round, position => {
+        write(u64(position).le_bytes()[..position_bytes])
+      })
+
+      write(layout.trailer())
     })
 
-    write(layout.trailer())
+    index.seal(layout.total_bytes() - 1, layout.total_bytes())
   })
 
   layout

@@ -12,6 +12,7 @@ must only panic explicitly
 
 import ./packing { Position }
 
+pub const index_name = "suffixes.idx"
 pub const magic = "suffix-index 1\n"
 pub const trailer_bytes = 24
 pub const table_row_bytes = 16

@@ -3,6 +3,7 @@ import system { FakeDisk }
 import ./budget { Budget }
 import ./build
 import ./dump { Source }
+import ./helpers { save_blocks }
 
 with Fs, Disk, FileInfo, FileControl = FakeDisk.new()
 
@@ -90,7 +91,7 @@ test "a forged index fails or gives real matches" (at: u8, byte: u8) {
   var file = blocks.Reader.open("index/suffixes.idx")
   var content = file.read(0, file.size)
   content[Int(at) % content.size] = byte
-  blocks.save("index/suffixes.idx", add => add(content))
+  save_blocks("index", "suffixes.idx", content, 100)
   matches = search("ana", 100) catch Damaged(_) { return }
   for found in matches {
     expect content.contains(found.before + "ana".bytes + found.after)

@@ -1,0 +1,103 @@
+// Writes a file of checksummed blocks (blocks.stet) in any order, and from several cores. Offsets
+// count only the content.
+import file_changes { SaveOptions }
+import io
+import system { FileId }
+import ./blocks { block_bytes, checksum, checksum_bytes, content_bytes }
+
+// A file that's being written. Each core uses a copy of its own, for the sake of the buffer.
+pub type Draft { file: FileId, path: Path, stored: List<u8> }
+
+// Saves what `fill` writes, up to `blocks_at_once` in a call. Whatever fails, the file is the old
+// one or the whole new one.
+pub fn save<E>(folder: Path, name: Str, blocks_at_once: Size, fill: fn(Draft) fails E | io.Error) {
+  require blocks_at_once >= 1
+
+  options = SaveOptions { mode: 0o666 }
+  file_changes.with_uncommitted_file_in(io.Folder.open_to_edit(folder), name, options, pending => {
+    stored = List.filled(blocks_at_once * block_bytes, u8(0))
+    fill(Draft { file: pending.file, path: "{folder}/{name}", stored })
+    pending.commit()
+  })
+}
+
+fn stored_offset(offset: Size) -> Int { offset + offset / content_bytes * checksum_bytes }
+
+// Cuts a range at each multiple of `step`.
+inline fn each_part<E>(start: Size, end: Size, step: Size, visit: fn(Int, Int) fails E) {
+  var at = start
+  while at < end {
+    part_end = min(at - at % step + step, end)
+    visit(at, part_end)
+    at = part_end
+  }
+}
+
+fn Draft.bytes_at_once(self) -> Size { @stored.size / block_bytes * content_bytes }
+
+// Only the blocks that this covers whole get their checksums. Any other needs a `seal`.
+pub fn Draft.write(edit self, start: Size, content: [u8]) {
+  each_part(start, start + content.size, @bytes_at_once(), (from, to) => {
+    var size = 0
+    each_part(from, to, content_bytes, (block_from, block_to) => {
+      part = content[block_from - start..block_to - start]
+      @stored[size..size + part.size].copy_from(part)
+      size += part.size
+      if block_to % content_bytes == 0 {
+        @stored.store_le32(size, checksum(block_from / content_bytes, part))
+        size += checksum_bytes
+      }
+    })
+
+    @store(stored_offset(from), @stored[..size])
+  })
+}
+
+// Reads back what was written, whether or not it's sealed.
+pub fn Draft.read(edit self, start: Size, edit content: [u8]) {
+  each_part(start, start + content.size, @bytes_at_once(), (from, to) => {
+    @load(stored_offset(from), stored_offset(to) - stored_offset(from))
+    each_part(from, to, content_bytes, (block_from, block_to) => {
+      part = @stored[stored_offset(block_from) - stored_offset(from)..][..block_to - block_from]
+      content[block_from - start..block_to - start].copy_from(part)
+    })
+  })
+}
+
+// Sets the checksum of the block that has `offset`, once all of that block is written. `total` is
+// the size that the file's content will have.
+pub fn Draft.seal(edit self, offset: Size, total: Size) {
+  require offset < total
+
+  number = offset / content_bytes
+  size = min(total - number * content_bytes, content_bytes)
+  @load(number * block_bytes, size)
+  @store(number * block_bytes + size, checksum(number, @stored[..size]).le_bytes())
+}
+
+fn Draft.store(self, at: Int, bytes: [u8]) {
+  @file.write_at(at, bytes) catch reason { fail io.error(@path, reason) }
+}
+
+fn Draft.load(edit self, at: Int, size: Int) {
+  count = @file.read(at, edit @stored[..size]) catch reason { fail io.error(@path, reason) }
+  if count < size { fail io.error(@path, :changed) }
+}
+
+// Writes the start of the file, from the pieces that `fill` adds. Only its last block needs a seal.
+pub fn Draft.write_start<E>(edit self, fill: fn(fn([u8]) fails io.Error) fails E | io.Error) {
+  var held = List<u8>(), written = 0
+  fill(bytes => {
+    start = written + held.size
+    each_part(start, start + bytes.size, @bytes_at_once(), (from, to) => {
+      held.extend(bytes[from - start..to - start])
+      if held.size == @bytes_at_once() {
+        @write(written, held)
+        written += held.size
+        held.clear()
+      }
+    })
+  })
+
+  @write(written, held)
+}

@@ -1,0 +1,22 @@
+import random
+import system { FakeDisk }
+
+with Fs, Disk, FileInfo, FileControl = FakeDisk.new()
+
+test "pieces can be written in any order, and read back before and after they're sealed" {
+  var rng = random.new(1)
+  content = List.filled_by(each(12_276, 20_000), _ => u8(rng.below(256)))
+  piece_size = each(1000, 4092, 9000)
+  var starts = List.filled_by(content.size.ceil_div(piece_size), i => i * piece_size)
+  rng.shuffle(edit starts)
+  save(".", "file", each(1, 3), blank => {
+    var file = copy blank, read_back = List.filled(content.size - 7, u8(0))
+    for start in starts { file.write(start, content[start..].first_items(piece_size)) }
+    file.read(7, edit read_back)
+    expect read_back == content[7..]
+    for seam in starts + [content.size - 1] { file.seal(seam, content.size) }
+  })
+
+  var reader = blocks.Reader.open("file")
+  expect reader.read(0, reader.size) == content
+}
