@@ -1,4 +1,5 @@
 import ./draft
+import ./plan { Plan }
 
 // Saves a file of checksummed blocks, a piece at a time.
 pub fn save_blocks(folder: Path, name: Str, content: [u8], piece_size: Int) {
@@ -7,4 +8,14 @@ pub fn save_blocks(folder: Path, name: Str, content: [u8], piece_size: Int) {
     file.write_start(add => for piece in content.chunks(piece_size) { add(piece) })
     if not content.is_empty() { file.seal(content.size - 1, content.size) }
   })
+}
+
+// A page holds one of the largest records, and a batch holds six.
+pub const tiny = Plan {
+  workers: 3,
+  window_bytes: 16,
+  batch_records: 6,
+  page_bytes: 64,
+  fan_out: 4,
+  piece_bytes: 16,
 }

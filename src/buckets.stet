@@ -1,0 +1,84 @@
+// Deals records into buckets on disk. Any number of workers can add to the same buckets, and the
+// records of a bucket come back in no particular order.
+import hint
+import ./pages { Chain, Pages, Scratch, link_bytes }
+
+// A set of buckets that are being filled with records of `stride` bytes.
+pub type Buckets { set: Size, count: Size, stride: Size }
+
+pub fn Buckets.open(count: Size, stride: Size) -> Buckets {
+  require count >= 1
+
+  Buckets { set: Pages.open(count), count, stride }
+}
+
+// Returns each bucket's records. All the dealers have to be finished first.
+pub fn Buckets.close(self) -> List<Chain> { Pages.close(@set) }
+
+// One worker's page for each bucket. `cursors` says where in `pages` each one's next record goes.
+pub type Dealer {
+  buckets: Buckets,
+  worker: Size,
+  page_bytes: Size,
+  pages: List<u8>,
+  cursors: List<u32>,
+}
+
+// `spare` is memory to use for the pages.
+pub fn Buckets.dealer(self, scratch: Scratch, worker: Size, take spare: List<u8> = []) -> Dealer {
+  require u64(scratch.plan.page_bytes).is_power_of_two()
+
+  page_bytes = scratch.plan.page_bytes
+  size = @count * page_bytes
+  Dealer {
+    buckets: self,
+    worker,
+    page_bytes,
+    pages: if spare.size >= size { spare } else { List.filled(size, 0) },
+    cursors: List.filled_by(@count, bucket => u32(bucket * page_bytes)),
+  }
+}
+
+// Adds the record that `fill` writes at the start of its slice. It may overwrite 8 bytes more.
+pub inline fn Dealer.add(edit self, scratch: Scratch, bucket: Int, fill: fn(edit [u8])) {
+  var at = Int(@cursors[bucket])
+  if (at & (@page_bytes - 1)) + @buckets.stride + link_bytes > @page_bytes {
+    at = @flush(scratch, bucket)
+  }
+
+  @cursors[bucket] = u32(at + @buckets.stride)
+  fill(edit @pages[at..])
+}
+
+// Writes out a bucket's page, and returns where that page starts.
+fn Dealer.flush(edit self, scratch: Scratch, bucket: Size) -> u32 {
+  hint.no_inline()
+  start = bucket * @page_bytes
+  size = @cursors[bucket] - start
+  if size > 0 {
+    scratch.push(@worker, @buckets.set, bucket, edit @pages[start..start + @page_bytes], size)
+  }
+
+  u32(start)
+}
+
+// Writes out what's left.
+pub fn Dealer.finish(edit self, scratch: Scratch) {
+  for bucket in 0..@buckets.count { @cursors[bucket] = @flush(scratch, bucket) }
+}
+
+pub fn Dealer.into_spare(take self) -> List<u8> { @pages }
+
+// Calls `visit` with each of a bucket's records, and frees its pages. The slice goes on for at
+// least 8 bytes past the record.
+pub inline fn drain<E>(scratch: Scratch, bucket: Chain, stride: Size, visit: fn([u8]) fails E) {
+  var rest = bucket, page = List.filled(scratch.plan.page_bytes, u8(0))
+  while rest.bytes > 0 {
+    size = scratch.pop(edit rest, edit page)
+    var at = 0
+    while at < size {
+      visit(page[at..])
+      at += stride
+    }
+  }
+}

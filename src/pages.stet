@@ -1,0 +1,131 @@
+// Keeps chains of pages in temporary files, for all the cores at once.
+//
+// There's a file for each worker, since the system lets only one thread write to a file at a time.
+// A chain is a stack: each page holds some records, and then a link to the page before. A page is
+// free for reuse as soon as it has been consumed, so the files grow only to the most that's stored
+// at one time. They have no names, so a kill can't leave them behind.
+import file_changes
+import io
+import ./plan { Plan }
+
+pub const link_bytes = 8
+const size_bits = 16
+
+pub type Scratch { pub readonly plan: Plan, files: List<io.File> }
+
+pub fn Scratch.new(folder: Path, plan: Plan) -> Scratch {
+  Scratch { plan, files: List.filled_by(plan.workers, _ => file_changes.create_unnamed(folder)) }
+}
+
+// `link` has the top page's number, and below that the size of its records. `bytes` is the size of
+// all the chain's records.
+pub type Chain { link: Size = 0, pub readonly bytes: Size = 0 }
+
+// Adds the first `size` bytes of `page` to a chain of an open set, and overwrites a few more.
+pub fn Scratch.push(self, worker: Size, set: Size, chain: Size, edit page: [u8], size: Size) {
+  (number, below) = Pages.push(self, worker, set, chain, size)
+  page.store_le64(size, u64(below))
+
+  // To write part of one of its own blocks, the system might have to read it first.
+  @write(number, page.first_items((size + link_bytes).round_up(4096)))
+}
+
+// Moves a chain down by a page, puts that page's records at the start of `into`, and returns their
+// size. It overwrites `link_bytes` more.
+pub fn Scratch.peek(self, edit chain: Chain, edit into: [u8]) -> Size {
+  require chain.bytes > 0
+
+  size = chain.link % (1 << size_bits)
+  @read(chain.link >> size_bits, edit into[..size + link_bytes])
+  chain = Chain { link: Int(into.load_le64(size)), bytes: chain.bytes - size }
+  size
+}
+
+// Like `peek`, but it frees the page.
+pub fn Scratch.pop(self, edit chain: Chain, edit into: [u8]) -> Size {
+  number = chain.link >> size_bits
+  size = @peek(edit chain, edit into)
+  Pages.free(self, number)
+  size
+}
+
+// Pages are numbered across the files, which take turns.
+pub fn Scratch.write(self, number: Size, bytes: [u8]) {
+  @files[number % @files.size].write_at(number / @files.size * @plan.page_bytes, bytes)
+}
+
+// This runs under a lock too, so it can't use `io.File.read_at`, which may wait.
+fn Scratch.read(self, number: Size, edit into: [u8]) {
+  file = @files[number % @files.size]
+  match Disk.read_at(file.handle, number / @files.size * @plan.page_bytes, edit into) {
+    :ok(size) => if size < into.size { fail file.error(:changed) }
+    :failed(reason) => fail file.error(reason)
+  }
+}
+
+// One file's free pages. When `listed` has a page's worth of numbers, they move into a free page,
+// which is then `overflow`, along with the number of the one before.
+type Space { page_count: Size = 0, listed: List<Int> = [], overflow: Int = -1 }
+
+// What the cores have to agree on: the free pages, and the chains that are being added to.
+pub port type Ledger { spaces: List<Space>, sets: List<List<Chain>> = [] }
+
+pub locked port Pages = Ledger
+
+pub fn Ledger.new(plan: Plan) -> Ledger { Ledger { spaces: List.filled(plan.workers, Space {}) } }
+
+// Starts a set of empty chains, and returns its number.
+pub fn Ledger.open(edit self, chain_count: Size) -> Size {
+  set = @sets.find_where(chains => chains.is_empty()) else @sets.size
+  @sets.grow_to(set + 1, [])
+  @sets[set] = List.filled(chain_count, Chain {})
+  set
+}
+
+pub fn Ledger.close(edit self, set: Size) -> List<Chain> { @sets[set].take() }
+
+pub fn Ledger.page_count(self) -> Int { @spaces.sum(space => space.page_count) }
+
+// Puts a page on top of a chain. Returns its number, and the link to write in it.
+pub fn Ledger.push(
+  edit self,
+  scratch: Scratch,
+  worker: Size,
+  set: Size,
+  chain: Size,
+  size: Size,
+) -> (Size, Size) fails io.Error {
+  number = @allocate(scratch, worker)
+  edit top = @sets[set][chain]
+  top.bytes += size
+  (number, replace(edit top.link, (number << size_bits) + size))
+}
+
+// Prefers the worker's own file, but makes it longer only if no file has a free page.
+fn Ledger.allocate(edit self, scratch: Scratch, worker: Size) -> Size {
+  for turn in 0..@spaces.size {
+    edit space = @spaces[(worker + turn) % @spaces.size]
+    if space.listed.pop() is some(number) { return number }
+    if space.overflow >= 0 {
+      var page = List.filled(scratch.plan.page_bytes, u8(0))
+      scratch.read(space.overflow, edit page)
+      space.listed = page[8..].load_le64s(number => Int(number))
+      return replace(edit space.overflow, Int.wrap(page.load_le64(0)))
+    }
+  }
+
+  @spaces[worker].page_count += 1
+  (@spaces[worker].page_count - 1) * @spaces.size + worker
+}
+
+pub fn Ledger.free(edit self, scratch: Scratch, number: Size) fails io.Error {
+  edit space = @spaces[number % @spaces.size]
+  if 8 * (space.listed.size + 1) < scratch.plan.page_bytes { return space.listed.push(number) }
+
+  var page = List<u8>()
+  page.put_le_i64(space.overflow)
+  page.put_le64s(space.listed, listed => u64(listed))
+  scratch.write(number, page)
+  space.listed.clear()
+  space.overflow = number
+}

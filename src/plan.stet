@@ -1,0 +1,63 @@
+// Divides the memory that the user allows among the cores, and each core's share among its buffers.
+must only panic explicitly
+
+import ./budget { MemoryBytes, min_bytes }
+
+pub const max_record_bytes = 32
+pub const max_batch_records = 1 << 16
+
+const min_share_bytes = 256 << 10  // A core with less wouldn't pay for its thread.
+const ample_share_bytes = 4 << 20  // With less, a dump has to make more trips to the disk.
+const max_window_bytes = 2 << 20   // Anything larger would fall out of a core's cache.
+const max_fan_out = 8192
+
+// What each of the `workers` may hold at once: a window or a batch, a page for each of `fan_out`
+// buckets, and two pieces of the index.
+pub data Plan {
+  workers: Int where 1 <= it <= 256,
+  window_bytes: Int where 16 <= it <= max_window_bytes,
+  batch_records: Int where 4 <= it <= max_batch_records,
+  page_bytes: Int where 64 <= it <= 1 << 16,
+  fan_out: Int where 4 <= it <= max_fan_out,
+  piece_bytes: Int where 8 <= it <= 1 << 16,
+}
+
+// Large pages make the disk quicker, and small ones let more buckets be filled at once.
+table page_bytes_for(share: Size) -> Int {
+  ..0x2_0000  => 512
+  ..0x8_0000  => 1024
+  ..0x20_0000 => 4096
+  ..0x80_0000 => 8192
+  else        => 16_384
+}
+
+table window_bytes_for(share: Size) -> Int {
+  ..0x2_0000  => 32 << 10
+  ..0x3_8000  => 64 << 10
+  ..0x7_0000  => 128 << 10
+  ..0xe_0000  => 256 << 10
+  ..0x1c_0000 => 512 << 10
+  ..0x38_0000 => 1 << 20
+  else        => max_window_bytes
+}
+
+// An eighth of the memory is left for the program itself.
+pub fn Plan.of(memory: MemoryBytes, cores: Int) -> Plan {
+  require 1 <= cores <= 256
+  claim result.workers * result.share_bytes() <= memory
+  claim result.batch_records * (max_record_bytes + 8) <= result.window_bytes
+
+  workers = min(cores, max((memory / min_share_bytes).clamp(1, 4), memory / ample_share_bytes))
+  share = (memory - memory / 8) / workers
+  (window_bytes, page_bytes) = (window_bytes_for(share), page_bytes_for(share))
+  piece_bytes = max(window_bytes / 32, 4096)
+  fan_out = min((share - window_bytes - 2 * piece_bytes) / page_bytes, max_fan_out)
+  Plan { workers, window_bytes, batch_records: window_bytes / 48, page_bytes, fan_out, piece_bytes }
+}
+
+pub fn Plan.share_bytes(self) -> Int { @window_bytes + @fan_out * @page_bytes + 2 * @piece_bytes }
+
+expect Plan.of(min_bytes, 4).workers == 1
+expect Plan.of(16 << 20, 16).workers == 4
+expect Plan.of(16 << 20, 4).share_bytes() == 3584 << 10
+expect Plan.of(512 << 20, 16).workers == 16
