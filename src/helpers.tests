@@ -1,3 +1,4 @@
+import random
 import ./draft
 import ./plan { Plan }
 
@@ -18,4 +19,24 @@ pub const tiny = Plan {
   page_bytes: 64,
   fan_out: 4,
   piece_bytes: 16,
+}
+
+// How often a byte of a record isn't the usual one.
+pub table Spread | one_in: Int {
+  even           | 1
+  lopsided       | 5
+  nearly_equal   | 200
+  equal          | 1 << 40
+}
+
+pub fn random_records(count: Size, stride: Size, spread: Spread, seed: u64) -> List<List<u8>> {
+  var rng = random.new(seed)
+  usual = [u8(0), 'a', 255][rng.below(3)]
+  List.filled_by(count, _ => {
+    List.filled_by(stride, _ => if rng.below(spread.one_in) == 0 {
+      u8(rng.below(256))
+    } else {
+      usual
+    })
+  })
 }

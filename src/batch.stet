@@ -1,0 +1,103 @@
+// Sorts a batch of records in memory, by their first bytes.
+//
+// The records stay where they are. What's sorted is a *handle* for each: a number that has six
+// bytes of the record's key, and below them its place in the batch. Handles that come out tied get
+// the next six bytes in which their records differ, and are sorted again.
+import sorted/numbers
+import ./pages { Chain, Scratch }
+import ./plan { Plan, max_batch_records, max_record_bytes }
+
+const place_bits = 16
+const place_mask: u64 = max_batch_records - 1
+
+pub type RecordBytes = Int where 1 <= it <= max_record_bytes
+
+pub data Records { bytes: List<u8>, stride: RecordBytes }
+
+// Returns a record and whatever follows it, which is always `max_record_bytes` and 8 more.
+pub inline fn Records.at(self, handle: u64) -> [u8] {
+  start = Int(handle & place_mask) * @stride
+  @bytes[start..start + max_record_bytes + 8]
+}
+
+pub data Batch { records: Records, handles: List<u64> }
+
+// Its buffers take memory only as they're used.
+pub fn Batch.new(plan: Plan, stride: RecordBytes) -> Batch {
+  var handles = List<u64>()
+  handles.reserve_exact(plan.batch_records)
+  bytes = List.filled((plan.batch_records + 2) * max_record_bytes, u8(0))
+  Batch { records: Records { bytes, stride }, handles }
+}
+
+// Replaces the batch with a chain's records, and frees its pages.
+pub fn Batch.load(edit self, scratch: Scratch, chain: Chain) {
+  require chain.bytes <= scratch.plan.batch_records * @records.stride
+
+  var rest = chain
+  while rest.bytes > 0 {
+    _ = scratch.pop(edit rest, edit @records.bytes[chain.bytes - rest.bytes..])
+  }
+
+  @handles.clear()
+  for place in 0..chain.bytes / @records.stride { @handles.push(u64(place)) }
+}
+
+// Returns up to 8 bytes of a record, from `start` to `end`, as a number that has the same order.
+pub inline fn key_word(record: [u8], start: Int, end: Int) -> u64 {
+  record.load_be64(start) & (u64.max_value() <<% (64 - 8 * min(end - start, 8)))
+}
+
+// The bits in which some records differ from a first one.
+pub type Differences { words: [u64; 4] }
+
+pub inline fn Differences.new() -> Differences { Differences { words: [0; 4] } }
+
+pub inline fn Differences.add(edit self, first: [u8], other: [u8]) {
+  for k in 0..4 { @words[k] |= first.load_le64(8 * k) ^ other.load_le64(8 * k) }
+}
+
+// Returns how many bytes all of the records start with.
+pub inline fn Differences.shared_bytes(self) -> Int {
+  var bits = 0
+  for k in reverse 0..4 {
+    bits = @words[k].trailing_zeros() + (bits & -Int(@words[k] == 0))
+  }
+
+  bits >> 3
+}
+
+// Sorts handles by the first `key_bytes` of their records. Calls `on_tie`, in order, with each
+// group of two or more whose keys are equal, and with `rank` plus the number of handles before it.
+pub fn sort<E>(
+  records: Records,
+  edit handles: [u64],
+  key_bytes: RecordBytes,
+  rank: Int,
+  on_tie: fn(edit [u64], Int) fails E,
+) {
+  if handles.size < 2 { return }
+  var differences = Differences.new()
+  first = records.at(handles[0])
+  for handle in handles[1..] { differences.add(first, records.at(handle)) }
+  shared = differences.shared_bytes()
+  if shared >= key_bytes { return on_tie(edit handles, rank) }
+
+  end = min(shared + 6, key_bytes)
+  for edit handle in handles {
+    handle = key_word(records.at(handle), shared, end) | (handle & place_mask)
+  }
+
+  numbers.sort_u64s(edit handles)
+  var start = 0
+  while start + 1 < handles.size {
+    key = handles[start] >> place_bits
+    var stop = start + 1
+    while stop < handles.size and handles[stop] >> place_bits == key { stop += 1 }
+    if stop - start > 1 {
+      sort(records, edit handles[start..stop], key_bytes, rank + start, on_tie)
+    }
+
+    start = stop
+  }
+}
