@@ -20,19 +20,21 @@ pub inline fn Records.at(self, handle: u64) -> [u8] {
   @bytes[start..start + max_record_bytes + 8]
 }
 
-pub data Batch { records: Records, handles: List<u64> }
+pub data Batch { records: Records, handles: List<u64>, capacity: Size }
 
 // Its buffers take memory only as they're used.
 pub fn Batch.new(plan: Plan, stride: RecordBytes) -> Batch {
   var handles = List<u64>()
   handles.reserve_exact(plan.batch_records)
   bytes = List.filled((plan.batch_records + 2) * max_record_bytes, u8(0))
-  Batch { records: Records { bytes, stride }, handles }
+  Batch { records: Records { bytes, stride }, handles, capacity: plan.batch_records }
 }
+
+pub fn Batch.fits(self, chain: Chain) -> Bool { chain.bytes <= @capacity * @records.stride }
 
 // Replaces the batch with a chain's records, and frees its pages.
 pub fn Batch.load(edit self, scratch: Scratch, chain: Chain) {
-  require chain.bytes <= scratch.plan.batch_records * @records.stride
+  require @fits(chain)
 
   var rest = chain
   while rest.bytes > 0 {

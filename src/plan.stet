@@ -57,6 +57,9 @@ pub fn Plan.of(memory: MemoryBytes, cores: Int) -> Plan {
 
 pub fn Plan.share_bytes(self) -> Int { @window_bytes + @fan_out * @page_bytes + 2 * @piece_bytes }
 
+// How many buckets to deal records into, so that nearly all fit in a batch despite being uneven.
+pub fn Plan.buckets_for(self, records: Size) -> Int { (5 * records).ceil_div(3 * @batch_records) }
+
 expect Plan.of(min_bytes, 4).workers == 1
 expect Plan.of(16 << 20, 16).workers == 4
 expect Plan.of(16 << 20, 4).share_bytes() == 3584 << 10
