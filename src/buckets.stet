@@ -1,6 +1,7 @@
 // Deals records into buckets on disk. Any number of workers can add to the same buckets, and the
 // records of a bucket come back in no particular order.
 import hint
+import ./fields { Fields }
 import ./pages { Chain, Pages, Scratch, link_bytes }
 
 // A set of buckets that are being filled with records of `stride` bytes.
@@ -48,6 +49,24 @@ pub inline fn Dealer.add(edit self, scratch: Scratch, bucket: Int, fill: fn(edit
 
   @cursors[bucket] = u32(at + @buckets.stride)
   fill(edit @pages[at..])
+}
+
+pub inline fn Dealer.add_fields<n>(
+  edit self,
+  scratch: Scratch,
+  bucket: Int,
+  fields: Fields,
+  values: [Int; n],
+) {
+  @add(scratch, bucket, (edit to) => fields.put_all(edit to, values))
+}
+
+// `record` has to go on for 8 bytes past its end.
+pub inline fn Dealer.add_copy(edit self, scratch: Scratch, bucket: Int, record: [u8]) {
+  stride = copy @buckets.stride
+  @add(scratch, bucket, (edit to) => {
+    for at in 0..stride by 8 { to.store_le64(at, record.load_le64(at)) }
+  })
 }
 
 // Writes out a bucket's page, and returns where that page starts.

@@ -93,9 +93,7 @@ fn split(
   (parts, splitters) = (Buckets.open(bounds.size, stride), Splitters.new(bounds))
   var dealer = parts.dealer(scratch, worker, batch.records.bytes.take())
   drain(scratch, bucket, stride, record => {
-    dealer.add(scratch, splitters.buckets_of([key_word(record, key.0, key.1)])[0], (edit to) => {
-      for at in 0..stride by 8 { to.store_le64(at, record.load_le64(at)) }
-    })
+    dealer.add_copy(scratch, splitters.buckets_of([key_word(record, key.0, key.1)])[0], record)
   })
 
   dealer.finish(scratch)

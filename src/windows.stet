@@ -1,0 +1,115 @@
+// Brings records together by ranges of their first field. A *window* is a range that's so short
+// that an array in memory can have a slot for each of its numbers, so its records needn't be
+// sorted.
+import ./buckets { Buckets, Dealer, drain }
+import ./fields { Fields, Width }
+import ./pages { Chain, Scratch }
+import ./plan { Plan }
+
+pub type Shift = Int where 0 <= it <= 48
+
+// Cuts the numbers from `start` to `end` into ranges of `1 << shift`.
+pub data Ranges { start: Size = 0, end: Size, shift: Shift }
+
+// Makes the shortest ranges that are no more than `most` in number.
+pub fn Ranges.at_most(self, most: Size) -> Ranges {
+  needed = u64(max(@end - @start - 1, 0) / most).bit_width()
+  Ranges { ..self, shift: max(needed, @shift) }
+}
+
+// Cuts the numbers below `end` into windows, for slots of this width.
+pub fn Ranges.windows(end: Size, width: Width, plan: Plan) -> Ranges {
+  Ranges { end, shift: u64(plan.window_bytes / width).bit_width() - 1 }
+}
+
+pub fn Ranges.count(self) -> Size { max((@end - @start).ceil_div(1 << @shift), 1) }
+
+pub inline fn Ranges.find(self, number: Size) -> Int { (number - @start) >> @shift }
+
+// Returns one of the ranges, which is itself cut by `shift`.
+pub fn Ranges.part(self, number: Size, shift: Shift) -> Ranges {
+  start = @start + (number << @shift)
+  Ranges { start, end: min(start + (1 << @shift), @end), shift }
+}
+
+// A bucket for each range.
+pub type Bins { pub readonly ranges: Ranges, fields: Fields, buckets: Buckets }
+
+pub fn Bins.open(ranges: Ranges, fields: Fields, field_count: Size) -> Bins {
+  Bins { ranges, fields, buckets: Buckets.open(ranges.count(), field_count * fields.width) }
+}
+
+pub fn Bins.close(self) -> List<Chain> { @buckets.close() }
+
+// One worker's way to add to the bins.
+pub type Binner { bins: Bins, dealer: Dealer }
+
+pub fn Bins.binner(self, scratch: Scratch, worker: Size) -> Binner {
+  Binner { bins: self, dealer: @buckets.dealer(scratch, worker) }
+}
+
+pub inline fn Binner.add<n>(edit self, scratch: Scratch, values: [Int; n]) {
+  @dealer.add_fields(scratch, @bins.ranges.find(values[0]), @bins.fields, values)
+}
+
+pub fn Binner.finish(edit self, scratch: Scratch) { @dealer.finish(scratch) }
+
+// Makes the memory for a window's slots.
+pub fn new_slots(plan: Plan) -> List<u8> { List.filled(plan.window_bytes + 8, 0) }
+
+// Slots are little-endian, like the suffix array. Each needs 8 bytes from its start.
+pub inline fn get_slot(slots: [u8], width: Width, slot: Int) -> Size {
+  Int(slots.load_le64(slot * width) & slot_mask(width))
+}
+
+pub inline fn set_slot(edit slots: [u8], width: Width, slot: Int, value: Size) {
+  // This is the width for dumps from 16 MB to 2 GB, and it needs no load.
+  if width == 4 { return slots.store_le32(slot * 4, u32(value)) }
+  slots.store_le64(slot * width, (slots.load_le64(slot * width) & ~slot_mask(width)) | u64(value))
+}
+
+inline fn slot_mask(width: Width) -> u64 { (u64(1) << (8 * width)) - 1 }
+
+// Records that have this many fields, of which the first says where they belong.
+pub data Pile { records: Chain, field_count: Size }
+
+// Calls `visit` with each of `windows` in order, its part of each pile, and `slots`, which serves
+// for pages between the calls. `visit` has to consume the parts.
+pub fn each_window<E>(
+  scratch: Scratch,
+  worker: Size,
+  fields: Fields,
+  windows: Ranges,
+  piles: [Pile],
+  edit slots: List<u8>,
+  visit: fn(Ranges, [Pile], edit [u8]) fails E,
+) {
+  if windows.count() == 1 { return visit(windows, piles, edit slots) }
+
+  ranges = windows.at_most(max(slots.size / scratch.plan.page_bytes, 4))
+  var parts = List.filled(ranges.count(), List<Pile>())
+  for pile in piles {
+    stride = pile.field_count * fields.width
+    buckets = Buckets.open(ranges.count(), stride)
+    var dealer = buckets.dealer(scratch, worker, slots.take())
+    drain(scratch, pile.records, stride, record => {
+      dealer.add_copy(scratch, ranges.find(fields.get(record, 0)), record)
+    })
+
+    dealer.finish(scratch)
+    slots = dealer.into_spare()
+    for number, records in buckets.close() { parts[number].push(Pile { ..pile, records }) }
+  }
+
+  for number, part in parts {
+    each_window(
+      scratch,
+      worker,
+      fields,
+      ranges.part(number, windows.shift),
+      part,
+      edit slots,
+      visit,
+    )
+  }
+}
