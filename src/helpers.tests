@@ -1,5 +1,7 @@
+import io
 import random
-import ./draft
+import ./draft { Draft }
+import ./layout { Layout }
 import ./plan { Plan }
 
 // Saves a file of checksummed blocks, a piece at a time.
@@ -39,4 +41,67 @@ pub fn random_records(count: Size, stride: Size, spread: Spread, seed: u64) -> L
       usual
     })
   })
+}
+
+// Documents are made of a few pieces, so that they have long stretches in common.
+pub table Piece | bytes: [u8] {
+  zero          | [0]
+  zeros         | [0; 24]
+  highest       | [255; 23]
+  letter        | "a"
+  letters       | "aaaaaaaaaaaaaaaaaaaaaaaaaa"
+  pattern       | "abababababab"
+  sentence      | "the minister denied it, and then resigned"
+}
+
+pub type Pieces = List<Piece> where it.size <= 6
+pub type Dump = List<Pieces> where it.size <= 5
+
+pub fn texts_of(dump: Dump) -> List<List<u8>> {
+  dump.map(pieces => concat(pieces.map(piece => piece.bytes)))
+}
+
+const document_name = "aaa"  // A sort that strayed into it would be misled.
+
+// Calls `scene` with a draft that has the documents and their table.
+pub fn with_documents<E>(documents: [List<u8>], scene: fn(Draft, Layout) fails E | io.Error) {
+  var content = List<u8>(), table = List.filled(8, u8(0))
+  for document in documents {
+    content.extend(document_name)
+    table.put_le64(u64(content.size))
+    content.extend(document)
+    table.put_le64(u64(content.size))
+  }
+
+  suffix_count = documents.sum(document => document.size)
+  draft.save(".", "index", 1, blank => {
+    var index = copy blank
+    index.write(0, content + table)
+    scene(index, Layout {
+      documents_end: content.size,
+      document_count: documents.size,
+      suffix_count,
+    })
+  })
+}
+
+// `previous` is the byte before it in its document.
+pub data Suffix { text: [u8], position: Int, previous: u8? }
+
+// The plain version: each suffix of the documents that `with_documents` writes, sorted.
+pub fn plain_suffixes(documents: [List<u8>]) -> List<Suffix> {
+  var suffixes = List<Suffix>(), start = document_name.size
+  for document in documents {
+    for at in 0..document.size {
+      suffixes.push(Suffix {
+        text: document[at..],
+        position: start + at,
+        previous: document.get(at - 1),
+      })
+    }
+
+    start += document.size + document_name.size
+  }
+
+  suffixes.sorted_by(suffix => (suffix.text, suffix.position))
 }

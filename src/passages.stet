@@ -1,0 +1,80 @@
+// Reads the documents' text back from an index that's being built, in jobs of equal length.
+import ./draft { Draft }
+import ./layout { Layout, table_row_bytes }
+import ./plan { Plan }
+
+pub const lookahead = 24
+const slack_bytes = 80  // so that a vector can be loaded at any position of a passage
+const pieces_per_job = 8
+const rows_at_once = 64
+
+// The positions from `start` to `end`, which are all in one document. `text` begins a byte before
+// them, and has `lookahead` bytes after them, with zeros for any that are past the document's end.
+pub data Passage { text: [u8], start: Size, end: Size, document_start: Size, document_end: Size }
+
+pub fn job_count(layout: Layout, plan: Plan) -> Size {
+  layout.documents_end.ceil_div(pieces_per_job * plan.piece_bytes)
+}
+
+pub type PassageReader { index: Draft, layout: Layout, piece_bytes: Size, piece: List<u8> }
+
+// The documents and their table have to be written already.
+pub fn PassageReader.new(index: Draft, layout: Layout, plan: Plan) -> PassageReader {
+  piece = List.filled(plan.piece_bytes + slack_bytes, u8(0))
+  PassageReader { index, layout, piece_bytes: plan.piece_bytes, piece }
+}
+
+pub fn PassageReader.each_passage<E>(edit self, job: Size, visit: fn(Passage) fails E) {
+  job_start = job * pieces_per_job * @piece_bytes
+  job_end = min(job_start + pieces_per_job * @piece_bytes, @layout.documents_end)
+  var piece_start = 0, piece_end = 0, number = @first_document_after(job_start)
+  while number < @layout.document_count {
+    for (document_start, document_end) in @read_rows(number, rows_at_once) {
+      if document_start >= job_end { return }
+      var start = max(document_start, job_start)
+      while start < min(document_end, job_end) {
+        if start >= piece_end {
+          (piece_start, piece_end) = (start - 1, min(start + @piece_bytes, job_end))
+          size = min(piece_end + lookahead, @layout.documents_end) - piece_start
+          @index.read(piece_start, edit @piece[..size])
+        }
+
+        end = min(document_end, piece_end)
+        padding = min(document_end, end + lookahead) - piece_start
+        var covered = [u8(0); lookahead]
+        covered.copy_from(@piece[padding..padding + lookahead])
+        @piece[padding..padding + lookahead].fill(0)
+        visit(Passage {
+          text: @piece[start - 1 - piece_start..],
+          start,
+          end,
+          document_start,
+          document_end,
+        })
+
+        @piece[padding..padding + lookahead].copy_from(covered)
+        start = end
+      }
+    }
+
+    number += rows_at_once
+  }
+}
+
+// Returns the number of the first document that ends after `position`.
+fn PassageReader.first_document_after(edit self, position: Size) -> Size {
+  var low = 0, high = @layout.document_count
+  while low < high {
+    middle = (low + high) / 2
+    if @read_rows(middle, 1)[0].1 > position { high = middle } else { low = middle + 1 }
+  }
+
+  low
+}
+
+// Returns where the texts of up to `most` documents start and end.
+fn PassageReader.read_rows(edit self, first: Size, most: Size) -> List<(Size, Size)> {
+  var rows = List.filled(min(most, @layout.document_count - first) * table_row_bytes, u8(0))
+  @index.read(@layout.documents_end + 8 + first * table_row_bytes, edit rows)
+  rows.chunks(table_row_bytes).map(row => (Size(row.load_le64(0)), Size(row.load_le64(8))))
+}

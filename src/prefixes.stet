@@ -1,0 +1,209 @@
+// Makes a record of each suffix's first bytes, and deals those into buckets by their order.
+//
+// The records are 32 times as large as the text, so they aren't all made at once. Each *sweep*
+// reads the whole text, and takes only the suffixes that belong in its share of the buckets.
+//
+// A record has the suffix's first 24 bytes, which are its *stem*, padded with zeros. Then comes its
+// *tail*, a big-endian word whose fields, from the highest, are:
+//   size      the suffix's size, up to 25, which puts it before any that really has those zeros
+//   next      the byte after the stem
+//   position
+//   previous  the byte before the suffix, or 256 at the start of a document
+import masks
+import sorted/numbers
+import ./buckets { Buckets, Dealer }
+import ./crew { Jobs }
+import ./draft { Draft }
+import ./fields { Position, max_position, position_bits }
+import ./layout { Layout }
+import ./pages { Chain, Scratch }
+import ./passages { Passage, PassageReader, job_count, lookahead }
+import ./plan { Plan }
+import ./sorting { samples_per_bucket }
+import ./splitters { Splitters, choose_bounds }
+
+pub const stem_bytes = lookahead
+pub const prefix_record_bytes = stem_bytes + 8
+
+const max_sweeps = 16
+const previous_bits = 9
+const no_previous = 256
+const next_shift = previous_bits + position_bits
+const size_shift = next_shift + 8
+
+const strip_size = 2048  // how many positions are sifted at once
+const lanes = 8
+
+pub data Tail { bits: u64 }
+
+type PrefixSize = Int where 0 <= it <= stem_bytes + 1
+type Previous = Int where 0 <= it <= no_previous
+
+inline fn Tail.of(size: PrefixSize, next: u8, position: Position, previous: Previous) -> Tail {
+  claim result.size() == size and result.position() == position
+  claim result.starts_document() == (previous == no_previous)
+
+  ending = (u64(size) << size_shift) | (u64(next) << next_shift)
+  Tail { bits: ending | (u64(position) << previous_bits) | u64(previous) }
+}
+
+pub inline fn Tail.read(record: [u8]) -> Tail { Tail { bits: record.load_be64(stem_bytes) } }
+
+pub inline fn Tail.size(self) -> Int { Int(@bits >> size_shift) }
+
+pub inline fn Tail.position(self) -> Position { Int((@bits >> previous_bits) & max_position) }
+
+pub inline fn Tail.starts_document(self) -> Bool { (@bits & no_previous) != 0 }
+
+// The size and the next byte.
+pub inline fn Tail.ending(self) -> u64 { @bits >> next_shift }
+
+// All but the position.
+pub inline fn Tail.surroundings(self) -> u64 { @bits & ~(u64(max_position) << previous_bits) }
+
+// Calls `visit` with each sweep's buckets. All of them together are in the order of their stems,
+// and equal stems are in the same one.
+pub fn each_sweep<E>(scratch: Scratch, index: Draft, layout: Layout, visit: fn([Chain]) fails E) {
+  plan = scratch.plan
+  bucket_count = min(plan.buckets_for(layout.suffix_count), max_sweeps * plan.fan_out)
+  all_bounds = if bucket_count <= 1 {
+    [u64.max_value()].list()
+  } else {
+    sample_size = min(bucket_count * samples_per_bucket, plan.window_bytes / 16)
+    choose_bounds(sample_keys(index, layout, plan, sample_size), bucket_count)
+  }
+
+  var lowest: u64 = 0
+  for bounds in all_bounds.chunks(
+    max(all_bounds.size.ceil_div(max_sweeps), min(plan.fan_out, 64))
+  ) {
+    sweep = Sweep {
+      lowest,
+      highest: bounds[bounds.size - 1],
+      splitters: Splitters.new(bounds),
+      buckets: Buckets.open(bounds.size, prefix_record_bytes),
+    }
+
+    sweep.run(scratch, index, layout)
+    visit(sweep.buckets.close())
+    lowest = sweep.highest.checked_add(1) else break
+  }
+}
+
+// Returns the first 8 bytes of about `count` suffixes, in order. Each is from an arbitrary place in
+// its part of the text, so that text with a period doesn't fool it.
+fn sample_keys(index: Draft, layout: Layout, plan: Plan, count: Size) -> List<u64> {
+  gap = layout.suffix_count.ceil_div(count)
+  var sample = crew
+    .share(plan.workers, job_count(layout, plan), _ => {
+      var reader = PassageReader.new(index, layout, plan), keys = List<u64>()
+      while Jobs.next() is some(job) {
+        reader.each_passage(job, passage => {
+          for part in passage.start / gap..passage.end.ceil_div(gap) {
+            position = part * gap + Int((u64(part) *% 0x9e37_79b9_7f4a_7c15).mul_high(u64(gap)))
+            if passage.start <= position < passage.end {
+              keys.push(passage.text.load_be64(1 + position - passage.start))
+            }
+          }
+        })
+      }
+
+      keys
+    })
+    .flatten()
+
+  numbers.sort_u64s(edit sample)
+  sample
+}
+
+// It takes the suffixes whose first 8 bytes are from `lowest` to `highest`.
+type Sweep { lowest: u64, highest: u64, splitters: Splitters, buckets: Buckets }
+
+// Offsets in a strip, with room to write a few too many.
+type Offsets = [u16; strip_size + lanes]
+
+fn Sweep.run(self, scratch: Scratch, index: Draft, layout: Layout) {
+  crew.share(scratch.plan.workers, job_count(layout, scratch.plan), worker => {
+    var reader = PassageReader.new(index, layout, scratch.plan)
+    var dealer = @buckets.dealer(scratch, worker), offsets: Offsets = [0; strip_size + lanes]
+    while Jobs.next() is some(job) {
+      reader.each_passage(job, passage => {
+        for start in passage.start..passage.end by strip_size {
+          text = passage.text[start - passage.start..]
+          strip = Passage { ..passage, text, start, end: min(start + strip_size, passage.end) }
+          count = @sift(text[1..], strip.end - start, edit offsets)
+          @deal(scratch, strip, offsets, count, edit dealer)
+        }
+      })
+    }
+
+    dealer.finish(scratch)
+  })
+}
+
+// Finds which of the first `size` suffixes of `text` are in the sweep, and returns their count.
+// Vectors test two bytes of each, and only those that pass have all 8 tested.
+simd fn Sweep.sift(self, text: [u8], size: Size, edit offsets: Offsets) -> Int {
+  require size <= strip_size, size + 72 <= text.size
+
+  (low, high) = (u16(@lowest >> 48), u16(@highest >> 48))
+  var candidates = 0
+  for block in 0..size by 64 {
+    bytes = text[block..block + 65]
+    var passed =
+      masks.bitmask_x64(k => ((u16(bytes[k]) << 8) | u16(bytes[k + 1])) -% low <= high -% low)
+    if size - block < 64 { passed &= (u64(1) << (size - block)) - 1 }
+
+    // Writing a whole row of offsets, needed or not, saves a branch that's hard to predict.
+    var at = candidates
+    candidates += passed.count_ones()
+    while at < candidates {
+      edit row = offsets[at..at + lanes]
+      for k in 0..lanes {
+        row[k] = u16(block + masks.first_set_bit(passed))
+        passed = masks.clear_first_set_bit(passed)
+      }
+
+      at += lanes
+    }
+  }
+
+  var count = 0
+  for i in 0..candidates {
+    offset = copy offsets[i]
+    offsets[count] = offset
+    count += Int(text.load_be64(offset) -% @lowest <= @highest -% @lowest)
+  }
+
+  offsets[count..count + lanes].fill(0)
+  count
+}
+
+// Makes and deals the records for the first `count` offsets.
+simd fn Sweep.deal(
+  self,
+  scratch: Scratch,
+  strip: Passage,
+  offsets: Offsets,
+  count: Size,
+  edit dealer: Dealer,
+) {
+  require count <= strip_size
+
+  for first in 0..count by lanes {
+    var keys = [u64(0); lanes]
+    for k in 0..lanes { keys[k] = strip.text.load_be64(1 + Int(offsets[first + k])) }
+    buckets = @splitters.buckets_of(keys)
+    for k in 0..min(lanes, count - first) {
+      offset = Int(offsets[first + k])
+      bytes = strip.text[offset..offset + stem_bytes + 2]
+      position = strip.start + offset
+      size = min(strip.document_end - position, stem_bytes + 1)
+      previous = if position == strip.document_start { no_previous } else { Int(bytes[0]) }
+      dealer.add(scratch, buckets[k], (edit record) => {
+        record.store_be64(stem_bytes, Tail.of(size, bytes[stem_bytes + 1], position, previous).bits)
+        record[..stem_bytes].copy_from(bytes[1..stem_bytes + 1])
+      })
+    }
+  }
+}
