@@ -1,0 +1,189 @@
+// Ranks every position by its first 25 bytes. suffix_array.stet explains the terms.
+//
+// A *cluster* is two or more suffixes that have the same stem, which is 24 bytes. If they all have
+// the same byte before that and the same byte after it, they're followers. A suffix that's in no
+// cluster is settled, and so is the one before it, so nobody needs its rank.
+import ./batch { Batch, Records, sort }
+import ./crew { Jobs }
+import ./draft { Draft }
+import ./layout { Layout }
+import ./pages { Chain, Scratch }
+import ./prefixes { Tail, prefix_record_bytes, stem_bytes }
+import ./rounds { Entry }
+import ./sorting
+import ./windows { Binner, Bins }
+
+// Writes the suffix array as far as it's known, which leaves tied positions in any order. Adds each
+// stop's entry to `stops`, and each follower's position and rank to `followers`.
+pub fn rank_all(scratch: Scratch, index: Draft, layout: Layout, stops: Bins, followers: Bins) {
+  var ranked = 0
+  prefixes.each_sweep(scratch, index, layout, buckets => {
+    first_rank = ranked
+    ranked += record_count(buckets)
+    crew.share(scratch.plan.workers, buckets.size, worker => {
+      var batch = Batch.new(scratch.plan, prefix_record_bytes)
+      var array = ArrayWriter.new(index, layout, scratch.plan.batch_records)
+      var ranker = Ranker {
+        worker,
+        stops: stops.binner(scratch, worker),
+        followers: followers.binner(scratch, worker),
+      }
+
+      while Jobs.next() is some(job) {
+        array.rank = first_rank + record_count(buckets[..job])
+        sorting.each_part(
+          scratch,
+          worker,
+          buckets[job],
+          stem_bytes,
+          edit batch,
+          (part, edit room) => {
+            if room.fits(part) {
+              ranker.rank_batch(scratch, part, edit room, edit array)
+            } else {
+              ranker.rank_huge_cluster(scratch, part, edit room, edit array)
+            }
+          },
+        )
+      }
+
+      ranker.stops.finish(scratch)
+      ranker.followers.finish(scratch)
+    })
+  })
+}
+
+fn record_count(buckets: [Chain]) -> Size {
+  buckets.sum(bucket => bucket.bytes) / prefix_record_bytes
+}
+
+// A stop is held back until the next one in its cluster shows whether it's tied.
+type Stop { tail: Tail, rank: Int, is_tied: Bool }
+
+type Ranker { worker: Size, stops: Binner, followers: Binner, held: Stop? = none }
+
+fn Ranker.rank_batch(
+  edit self,
+  scratch: Scratch,
+  part: Chain,
+  edit batch: Batch,
+  edit array: ArrayWriter,
+) {
+  batch.load(scratch, part)
+  @rank_records(scratch, batch.records, edit batch.handles, array.rank)
+  array.write_all(batch.records, batch.handles)
+}
+
+fn Ranker.rank_records(
+  edit self,
+  scratch: Scratch,
+  records: Records,
+  edit handles: [u64],
+  first_rank: Size,
+) {
+  sort(records, edit handles, stem_bytes, first_rank, (edit cluster, rank) => {
+    if are_followers(records, cluster) {
+      for handle in cluster {
+        @followers.add(scratch, [Tail.read(records.at(handle)).position(), rank])
+      }
+    } else {
+      sort(records, edit cluster, prefix_record_bytes, rank, (_, _) => {})
+      for i, handle in cluster { @add_stop(scratch, Tail.read(records.at(handle)), rank + i) }
+      @release(scratch, false)
+    }
+  })
+}
+
+inline fn are_followers(records: Records, cluster: [u64]) -> Bool {
+  first = Tail.read(records.at(cluster[0]))
+  first.size() > stem_bytes
+    and not first.starts_document()
+    and cluster[1..].all(
+      handle => Tail.read(records.at(handle)).surroundings() == first.surroundings()
+    )
+}
+
+// A cluster that doesn't fit in memory is taken for stops, which is always safe.
+fn Ranker.rank_huge_cluster(
+  edit self,
+  scratch: Scratch,
+  cluster: Chain,
+  edit batch: Batch,
+  edit array: ArrayWriter,
+) {
+  var rank = copy array.rank
+  sorting.each_record(scratch, @worker, cluster, prefix_record_bytes, edit batch, record => {
+    @add_stop(scratch, Tail.read(record), rank)
+    array.add(Tail.read(record).position())
+    rank += 1
+  })
+
+  @release(scratch, false)
+  array.flush()
+}
+
+// Takes a cluster's suffixes in the order of their tails. `place` is how many come before this one.
+fn Ranker.add_stop(edit self, scratch: Scratch, tail: Tail, place: Int) {
+  var stop = Stop { tail, rank: place, is_tied: false }
+  if @held is some(held) and tail.size() > stem_bytes and tail.ending() == held.tail.ending() {
+    stop = Stop { tail, rank: held.rank, is_tied: true }
+  }
+
+  @release(scratch, stop.is_tied)
+  @held = stop
+}
+
+fn Ranker.release(edit self, scratch: Scratch, is_tied_with_next: Bool) {
+  stop = @held.take() else return
+  is_settled = not (stop.is_tied or is_tied_with_next)
+  if is_settled and (stop.tail.size() < stem_bytes or stop.tail.starts_document()) {
+    return  // No tied position can be just before it.
+  }
+
+  position = stop.tail.position()
+  Entry { key: position, rank: stop.rank, position, is_settled }.add_to(scratch, edit @stops)
+}
+
+// Writes positions into the suffix array. It holds `count` of them, which belong at `rank`.
+type ArrayWriter {
+  index: Draft,
+  start: Size,
+  width: Size,
+  held: List<u8>,
+  count: Size = 0,
+  rank: Size = 0,
+}
+
+fn ArrayWriter.new(index: Draft, layout: Layout, capacity: Size) -> ArrayWriter {
+  width = layout.position_bytes()
+  ArrayWriter {
+    index,
+    start: layout.array_start(),
+    width,
+    held: List.filled(capacity * width + 8, 0),
+  }
+}
+
+fn ArrayWriter.add(edit self, position: Size) {
+  if @count * @width + 8 > @held.size { @flush() }
+  @held.store_le64(@count * @width, u64(position))
+  @count += 1
+}
+
+fn ArrayWriter.write_all(edit self, records: Records, handles: [u64]) {
+  require @count == 0
+
+  width = copy @width
+  edit held = @held[..]
+  for i, handle in handles {
+    held.store_le64(i * width, u64(Tail.read(records.at(handle)).position()))
+  }
+
+  @count = handles.size
+  @flush()
+}
+
+fn ArrayWriter.flush(edit self) {
+  @index.write(@start + @rank * @width, @held[..@count * @width])
+  @rank += replace(edit @count, 0)
+}

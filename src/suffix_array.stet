@@ -1,0 +1,223 @@
+// Sorts the suffixes of an index's documents on disk, by prefix doubling.
+//
+// A suffix stops at the end of its document, and equal suffixes go in the order of their positions.
+// Suffixes are *tied* while they agree as far as they've been compared. A position's *rank* is the
+// number of suffixes that are known to come before it. A position that's tied with no other is
+// *settled*: its rank is its place in the suffix array.
+//
+// Most ties are inside passages that are repeated whole. There, a group of tied positions is just
+// the group before it moved on by a byte, so it has to end up in the same order. Positions that are
+// seen to be like that are *followers*. The other tied positions are *stops*, and so are the
+// settled ones that may come just after a tied one. Two tied suffixes can't part ways before their
+// next stops, so:
+//   1. first_ranks.stet ranks every position by its first 25 bytes, and finds stops and followers.
+//   2. rounds.stet compares 2 stops of each suffix, then 4, and so on until they're all settled.
+//   3. `place_tied` raises each follower's rank by as much as that of the stop before it rose.
+//   4. `fill_array` puts the positions that were tied in their places.
+import ./buckets { drain }
+import ./crew { Jobs }
+import ./draft { Draft }
+import ./fields { Fields }
+import ./first_ranks
+import ./layout { Layout }
+import ./pages { Chain, Ledger, Pages, Scratch }
+import ./rounds { Round, entry_fields, outcome_fields }
+import ./windows { Binner, Bins, Pile, Ranges, each_window, get_slot, new_slots, set_slot }
+
+const follower_fields = 2  // position, first rank
+const place_fields = 2     // rank, position
+
+// Writes the suffix array into an index that has all of its other parts, and seals each block that
+// has some of the array. Calls `on_round` as each round starts its ranking.
+pub fn write(
+  scratch: Scratch,
+  edit index: Draft,
+  layout: Layout,
+  fields: Fields,
+  on_round: fn(Round),
+) {
+  plan = scratch.plan
+  with Pages = Ledger.new(plan) {
+    // The stops are few, so they get few of the pages.
+    stop_pages = plan.fan_out.ceil_div(8)
+    positions = Ranges { end: layout.documents_end, shift: 0 }
+    stop_bins = plan.buckets_for(layout.suffix_count).clamp(1, stop_pages)
+    stops = Bins.open(positions.at_most(stop_bins), fields, entry_fields)
+    windows = Ranges.windows(layout.documents_end, fields.width, plan)
+    followers = Bins.open(windows.at_most(plan.fan_out - stop_pages), fields, follower_fields)
+    first_ranks.rank_all(scratch, index, layout, stops, followers)
+
+    outcomes = rounds.settle(scratch, fields, stops, layout.suffix_count, on_round)
+
+    ranks = Ranges.windows(layout.suffix_count, layout.position_bytes(), plan)
+    places = Bins.open(ranks.at_most(plan.fan_out), fields, place_fields)
+    place_tied(scratch, fields, windows, followers, outcomes, places)
+    fill_array(scratch, fields, ranks, places, edit index, layout)
+  }
+}
+
+// Of some stops, the one with the highest position, and how far its rank rose.
+type LastStop { position: Int = -1, rise: Int = 0 }
+
+inline fn LastStop.note(edit self, stop: LastStop) {
+  if stop.position > @position { self = stop }
+}
+
+// Adds the final rank of each position that was tied to `places`.
+fn place_tied(
+  scratch: Scratch,
+  fields: Fields,
+  windows: Ranges,
+  followers: Bins,
+  outcomes: [Chain],
+  places: Bins,
+) {
+  (outcome_bins, last_stops) = bin_outcomes(scratch, fields, followers.ranges, outcomes)
+  follower_bins = followers.close()
+  crew.share(scratch.plan.workers, follower_bins.size, worker => {
+    var binner = places.binner(scratch, worker), memory = new_slots(scratch.plan)
+    while Jobs.next() is some(job) {
+      var last = LastStop {}
+      for stop in last_stops[..job] { last.note(stop) }
+      piles = [
+        Pile { records: follower_bins[job], field_count: follower_fields },
+        Pile { records: outcome_bins[job], field_count: outcome_fields },
+      ]
+
+      range = followers.ranges.part(job, windows.shift)
+      each_window(
+        scratch,
+        worker,
+        fields,
+        range,
+        piles,
+        edit memory,
+        (window, parts, edit slots) => {
+          place_window(scratch, fields, window, parts, edit slots, edit last, edit binner)
+        },
+      )
+    }
+
+    binner.finish(scratch)
+  })
+}
+
+// Returns the outcomes in each of the ranges, and each range's last stop.
+fn bin_outcomes(
+  scratch: Scratch,
+  fields: Fields,
+  ranges: Ranges,
+  outcomes: [Chain],
+) -> (List<Chain>, List<LastStop>) {
+  bins = Bins.open(ranges, fields, outcome_fields)
+  found = crew.share(scratch.plan.workers, outcomes.size, worker => {
+    var binner = bins.binner(scratch, worker), last = List.filled(ranges.count(), LastStop {})
+    while Jobs.next() is some(job) {
+      drain(scratch, outcomes[job], outcome_fields * fields.width, outcome => {
+        (position, rise) = (fields.get(outcome, 0), fields.get(outcome, 2))
+        binner.add(scratch, [position, fields.get(outcome, 1), rise])
+        last[ranges.find(position)].note(LastStop { position, rise })
+      })
+    }
+
+    binner.finish(scratch)
+    last
+  })
+
+  var last_stops = List.filled(ranges.count(), LastStop {})
+  for stops in found {
+    for range, stop in stops { last_stops[range].note(stop) }
+  }
+
+  (bins.close(), last_stops)
+}
+
+// `piles` has a window's followers, and then its outcomes. `last` is the last stop before the
+// window, and becomes the last before the next.
+fn place_window(
+  scratch: Scratch,
+  fields: Fields,
+  window: Ranges,
+  piles: [Pile],
+  edit slots: [u8],
+  edit last: LastStop,
+  edit places: Binner,
+) {
+  if piles.all(pile => pile.records.bytes == 0) { return }
+
+  // A follower's slot has its first rank plus 1, and any other slot has 0.
+  slots[..(window.end - window.start) * fields.width].fill(0)
+  drain(scratch, piles[0].records, follower_fields * fields.width, follower => {
+    set_slot(
+      edit slots,
+      fields.width,
+      fields.get(follower, 0) - window.start,
+      fields.get(follower, 1) + 1,
+    )
+  })
+
+  place_followers(scratch, fields, window, slots, window.start, last.rise, edit places)
+  drain(scratch, piles[1].records, outcome_fields * fields.width, outcome => {
+    (position, rise) = (fields.get(outcome, 0), fields.get(outcome, 2))
+    places.add(scratch, [fields.get(outcome, 1), position])
+    place_followers(scratch, fields, window, slots, position + 1, rise, edit places)
+    last.note(LastStop { position, rise })
+  })
+}
+
+// Places the run of followers that begins at `start`, as far as the window goes.
+fn place_followers(
+  scratch: Scratch,
+  fields: Fields,
+  window: Ranges,
+  slots: [u8],
+  start: Size,
+  rise: Size,
+  edit places: Binner,
+) {
+  for position in start..window.end {
+    slot = get_slot(slots, fields.width, position - window.start)
+    if slot == 0 { return }
+    places.add(scratch, [slot - 1 + rise, position])
+  }
+}
+
+fn fill_array(
+  scratch: Scratch,
+  fields: Fields,
+  windows: Ranges,
+  places: Bins,
+  edit index: Draft,
+  layout: Layout,
+) {
+  (bins, start, width) = (places.close(), layout.array_start(), layout.position_bytes())
+  crew.share(scratch.plan.workers, bins.size, worker => {
+    var file = copy index, memory = new_slots(scratch.plan)
+    while Jobs.next() is some(job) {
+      piles = [Pile { records: bins[job], field_count: place_fields }]
+      range = places.ranges.part(job, windows.shift)
+      each_window(
+        scratch,
+        worker,
+        fields,
+        range,
+        piles,
+        edit memory,
+        (window, parts, edit slots) => {
+          size = (window.end - window.start) * width
+          file.read(start + window.start * width, edit slots[..size])
+          drain(scratch, parts[0].records, place_fields * fields.width, place => {
+            set_slot(edit slots, width, fields.get(place, 0) - window.start, fields.get(place, 1))
+          })
+
+          file.write(start + window.start * width, slots[..size])
+        },
+      )
+    }
+  })
+
+  for number in 0..=windows.count() {
+    seam = min(number << windows.shift, windows.end)
+    index.seal(start + seam * width, layout.total_bytes())
+  }
+}
