@@ -1,6 +1,7 @@
 // The command line. As with grep, it exits with 1 if a search finds nothing, and with 2 if anything
 // goes wrong.
 import cli
+import cores
 import file_changes
 import io
 import settings
@@ -12,6 +13,7 @@ import ./dump { Source }
 import ./excerpt
 import ./index { Index }
 import ./layout { index_file }
+import ./plan { Plan }
 import ./scratch { Scratch }
 import ./search
 
@@ -53,11 +55,17 @@ const tool: Literal = "suffix-index"
 const nothing_found: u8 = 1
 const trouble: u8 = 2
 
-fn parse_budget(size: Str) -> Budget? {
-  Budget.of(try MemoryBytes.of(try settings.SizeBase.binary.parse_size(size)))
+fn parse_budget(size: Str) -> MemoryBytes? {
+  MemoryBytes.of(try settings.SizeBase.binary.parse_size(size))
 }
 
-fn run_build(documents: Documents, options: BuildOptions, folder: Path, edit scratch: Scratch) {
+fn run_build(
+  documents: Documents,
+  options: BuildOptions,
+  folder: Path,
+  scratch_folder: Path,
+  memory: MemoryBytes,
+) {
   sources = documents.map(document => Source { path: document.path(), name: document.text() })
   for source in sources {
     if io.is_within(index_file(folder), source.path) {
@@ -65,9 +73,9 @@ fn run_build(documents: Documents, options: BuildOptions, folder: Path, edit scr
     }
   }
 
-  layout = build.build(sources, folder, edit scratch, round => {
+  layout = build.build(sources, folder, scratch_folder, Plan.of(memory, cores.count()), round => {
     if options.verbose {
-      Log.line("after {round.depth} bytes: {round.tied} tied, {round.carried} settled and carried")
+      Log.line("after step {round.depth}: {round.tied} tied, {round.carried} settled and carried")
     }
   })
 
@@ -95,12 +103,13 @@ fn run_search(typed: Str, options: SearchOptions, folder: Path, edit scratch: Sc
 
 fn run() -> u8 {
   options = cli.read<Options>(tool)
-  budget = parse_budget(options.memory)
+  memory = parse_budget(options.memory)
     else fail cli.invalid(tool, "--memory takes a size of at least 64K, such as 512M or 2G")
   folder = options.index.path()
-  var scratch = Scratch.new(options.scratch?.path() else folder, budget)
+  scratch_folder = options.scratch?.path() else folder
+  var scratch = Scratch.new(scratch_folder, Budget.of(memory))
   match options.command {
-    :build(documents, how) => run_build(documents, how, folder, edit scratch)
+    :build(documents, how) => run_build(documents, how, folder, scratch_folder, memory)
     :search(fragment, how) => {
       if run_search(fragment, how, folder, edit scratch) == 0 { return nothing_found }
     }

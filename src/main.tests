@@ -52,10 +52,10 @@ test "the index is the same for every budget" with scenarios {
 
 test "--verbose reports each round" with scenarios {
   with_tool(() => {
-    write_file("twins", "abcdefghijklmnopqrstuvwxyz1 abcdefghijklmnopqrstuvwxyz2")
-    expect run_command("build -v -i index twins").stderr
-      == "after 10 bytes: 34 tied, 20 settled and carried\n"
-        + "after 20 bytes: 14 tied, 14 settled and carried\n"
+    write_file("run", "a".repeat(28))
+    expect run_command("build -v -i index run").stderr
+      == "after step 1: 4 tied, 1 settled and carried\n"
+        + "after step 2: 3 tied, 2 settled and carried\n"
   })
 }
 
@@ -140,7 +140,7 @@ test "a missing or damaged index, or an empty fragment, is an error" with scenar
 test "whatever fails during a build, the index is the old one or the new one" with scenarios {
   set_time_limit(120s)
   with_tool(() => {
-    write_file("long", repetitive_text(30))
+    write_file("long", repetitive_text(60))
     _ = run_command("build -i index c")
     check_all_or_nothing("build -i index dump long", reads: ["search -i index a"])
   })
@@ -149,7 +149,7 @@ test "whatever fails during a build, the index is the old one or the new one" wi
 test "the same goes for a build that sorts on disk" with scenarios {
   set_time_limit(120s)
   with_tool(() => {
-    write_file("long", repetitive_text(30) + List.filled_by(620, i => u8(i * i / 7 % 251)))
+    write_file("long", repetitive_text(60) + List.filled_by(820, i => u8(i * i / 7 % 251)))
     _ = run_command("build -i index c")
     check_all_or_nothing("build -i index -m 64K long", reads: ["search -i index a"])
   })

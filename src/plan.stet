@@ -60,6 +60,11 @@ pub fn Plan.share_bytes(self) -> Int { @window_bytes + @fan_out * @page_bytes + 
 // How many buckets to deal records into, so that nearly all fit in a batch despite being uneven.
 pub fn Plan.buckets_for(self, records: Size) -> Int { (5 * records).ceil_div(3 * @batch_records) }
 
+// Leaves out the workers that so few records wouldn't keep busy.
+pub fn Plan.for_records(self, records: Size) -> Plan {
+  Plan { ..self, workers: @buckets_for(records).clamp(1, @workers) }
+}
+
 expect Plan.of(min_bytes, 4).workers == 1
 expect Plan.of(16 << 20, 16).workers == 4
 expect Plan.of(16 << 20, 4).share_bytes() == 3584 << 10

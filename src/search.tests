@@ -13,14 +13,14 @@ const tiny = Budget { page_bytes: 48, run_records: 24 }
 fn name_of(number: Int) -> Text { "{Char(u8('a' + number))}" }
 
 fn build_index(documents: [List<u8>]) {
-  var scratch = Scratch.new(".", tiny), sources = List<Source>()
+  var sources = List<Source>()
   for number, text in documents {
     name = name_of(number)
     io.save("./{name}", text)
     sources.push(Source { path: "./{name}", name })
   }
 
-  _ = build.build(sources, "index", edit scratch, _ => {})
+  _ = build.build(sources, "index", ".", helpers.tiny, _ => {})
 }
 
 fn search(fragment: [u8], context: Size) -> List<Match> {
