@@ -3,13 +3,20 @@ must only panic explicitly
 
 import ./blocks { Damaged }
 import ./layout { Layout, index_file, magic, read_position, table_row_bytes, trailer_bytes }
-import ./packing { Position }
+import ./fields { Position }
+
+const ranks_at_once = 1024
 
 // Where a document's name and text are. The name ends where the text starts.
 pub data Document { name_start: Position, start: Position, end: Position }
   where name_start <= start <= end
 
 pub fn Document.has(self, position: Int) -> Bool { @start <= position < @end }
+
+// The suffixes that start with a fragment are next to each other in the suffix array.
+pub data Ranks { start: Position, end: Position } where start <= end
+
+pub fn Ranks.count(self) -> Size { @end - @start }
 
 pub type Index { pub readonly layout: Layout, file: blocks.Reader }
 
@@ -27,6 +34,24 @@ pub fn Index.position_at(edit self, rank: Position) -> Position {
   size = @layout.position_bytes()
   bytes = @file.read(@layout.array_start() + rank * size, size)
   Position.of(bytes.load_le64_padded()) else fail Damaged {}
+}
+
+// Calls `visit` with the position that has each of the ranks, which is below `documents_end`.
+pub inline fn Index.each_position<E>(edit self, ranks: Ranks, visit: fn(Int) fails E) {
+  size = @layout.position_bytes()
+  mask = (u64(1) << (8 * size)) - 1
+  for first in ranks.start..ranks.end by ranks_at_once {
+    count = min(ranks.end - first, ranks_at_once)
+    var bytes = @file.read(@layout.array_start() + first * size, count * size)
+    bytes.grow_by(7, 0)
+    var at: Size = 0
+    while at + 8 <= bytes.size {
+      position = bytes.load_le64(at) & mask
+      if position >= u64(@layout.documents_end) { fail Damaged {} }
+      visit(Int(position))
+      at += size
+    }
+  }
 }
 
 // Finds the document whose text has this position. Each position in the suffix array has one.

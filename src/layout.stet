@@ -10,7 +10,7 @@
 // bytes as the largest needs. The text is kept here so that a search needs nothing else.
 must only panic explicitly
 
-import ./packing { Position }
+import ./fields { Position }
 
 pub const index_name = "suffixes.idx"
 pub const magic = "suffix-index 1\n"

@@ -7,14 +7,14 @@ import io
 import settings
 import system
 import ./blocks { Damaged }
-import ./budget { Budget, MemoryBytes }
 import ./build { TooMuchText }
 import ./dump { Source }
 import ./excerpt
 import ./index { Index }
 import ./layout { index_file }
-import ./plan { Plan }
-import ./scratch { Scratch }
+import ./ordering { Room }
+import ./pages { Scratch }
+import ./plan { MemoryBytes, Plan }
 import ./search
 
 // Indexes more text than fits in memory, and finds any exact fragment in it.
@@ -84,7 +84,7 @@ fn run_build(
 }
 
 // Returns the number of occurrences.
-fn run_search(typed: Str, options: SearchOptions, folder: Path, edit scratch: Scratch) -> Int {
+fn run_search(typed: Str, options: SearchOptions, folder: Path, room: Room) -> Int {
   // A search changes no file but its own scratch file.
   claim never uses files except [files.read, file_changes.create_unnamed, Scratch.write]
 
@@ -93,7 +93,7 @@ fn run_search(typed: Str, options: SearchOptions, folder: Path, edit scratch: Sc
   ranks = search.find(edit index, fragment)
   io.with_stdout(print => {
     if options.count { return print("{ranks.count()}\n") }
-    search.each_match(edit index, edit scratch, fragment, ranks, options.context, found => {
+    search.each_match(edit index, room, fragment, ranks, options.context, found => {
       print(excerpt.line(found, fragment))
     })
   })
@@ -107,11 +107,11 @@ fn run() -> u8 {
     else fail cli.invalid(tool, "--memory takes a size of at least 64K, such as 512M or 2G")
   folder = options.index.path()
   scratch_folder = options.scratch?.path() else folder
-  var scratch = Scratch.new(scratch_folder, Budget.of(memory))
   match options.command {
     :build(documents, how) => run_build(documents, how, folder, scratch_folder, memory)
     :search(fragment, how) => {
-      if run_search(fragment, how, folder, edit scratch) == 0 { return nothing_found }
+      room = Room { memory: memory - memory / 4, plan: Plan.of(memory, 1), folder: scratch_folder }
+      if run_search(fragment, how, folder, room) == 0 { return nothing_found }
     }
   }
 

@@ -1,8 +1,7 @@
 // Divides the memory that the user allows among the cores, and each core's share among its buffers.
 must only panic explicitly
 
-import ./budget { MemoryBytes, min_bytes }
-
+const min_bytes = 64 << 10
 pub const max_record_bytes = 32
 pub const max_batch_records = 1 << 16
 
@@ -10,6 +9,8 @@ const min_share_bytes = 256 << 10  // A core with less wouldn't pay for its thre
 const ample_share_bytes = 4 << 20  // With less, a dump has to make more trips to the disk.
 const max_window_bytes = 2 << 20   // Anything larger would fall out of a core's cache.
 const max_fan_out = 8192
+
+pub type MemoryBytes = Int where min_bytes <= it <= 1 << 56
 
 // What each of the `workers` may hold at once: a window or a batch, a page for each of `fan_out`
 // buckets, and two pieces of the index.

@@ -2,15 +2,9 @@
 must only panic explicitly
 
 import ./blocks { Damaged }
-import ./index { Document, Index }
-import ./packing { Position }
-import ./scratch { Scratch }
-import ./sorter { Sorter }
-
-// The suffixes that start with a fragment are next to each other in the suffix array.
-pub data Ranks { start: Position, end: Position } where start <= end
-
-pub fn Ranks.count(self) -> Int { @end - @start }
+import ./fields { Position }
+import ./index { Document, Index, Ranks }
+import ./ordering { Room }
 
 pub fn find(edit index: Index, fragment: [u8]) -> Ranks {
   start = first_rank_where(edit index, 0, fragment.size, prefix => not prefix.less(fragment))
@@ -42,28 +36,23 @@ fn first_rank_where(
 // An occurrence, with the text on each side. `offset` counts bytes from the start of its document.
 pub data Match { name: List<u8>, offset: Size, before: List<u8>, after: List<u8> }
 
-// Calls `visit` with each match, in the order of the documents and then of the offsets. There may
-// be more matches than fit in memory, so they're sorted on disk too.
+// Calls `visit` with each match, in the order of the documents and then of the offsets.
 pub fn each_match<E>(
   edit index: Index,
-  edit scratch: Scratch,
+  room: Room,
   fragment: [u8],
   ranks: Ranks,
   context: Size,
   visit: fn(Match) fails E,
 ) {
-  var positions = Sorter.new(packing.max_field_bits, scratch.budget)
-  for rank in ranks.start..ranks.end { positions.add(edit scratch, index.position_at(rank)) }
-
-  var merge = positions.finish(edit scratch)
   var document = Document { name_start: 0, start: 0, end: 0 }
-  while merge.advance(edit scratch) {
-    for record in merge.batch() {
-      position = Position.of(record) else panic("only positions were sorted")
-      if not document.has(position) { document = index.document_at(position) }
-      visit(read_match(edit index, document, position, fragment, context))
+  ordering.each_batch(edit index, ranks, room, (positions, edit source) => {
+    for number in positions {
+      position = Position.of(number) else panic("only positions were sorted")
+      if not document.has(position) { document = source.document_at(position) }
+      visit(read_match(edit source, document, position, fragment, context))
     }
-  }
+  })
 }
 
 // It doesn't take the suffix array's word for it: the fragment has to be there.

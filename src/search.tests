@@ -1,18 +1,17 @@
 import io
+import random
 import system { FakeDisk }
-import ./budget { Budget }
 import ./build
 import ./dump { Source }
-import ./helpers { save_blocks }
+import ./helpers { save_blocks, tiny }
+import ./plan { Plan }
 
 with Fs, Disk, FileInfo, FileControl = FakeDisk.new()
-
-const tiny = Budget { page_bytes: 48, run_records: 24 }
 
 // The documents are named a, b and so on, so a search that strayed into a name would find it.
 fn name_of(number: Int) -> Text { "{Char(u8('a' + number))}" }
 
-fn build_index(documents: [List<u8>]) {
+fn build_index(documents: [List<u8>], plan: Plan = tiny) {
   var sources = List<Source>()
   for number, text in documents {
     name = name_of(number)
@@ -20,13 +19,15 @@ fn build_index(documents: [List<u8>]) {
     sources.push(Source { path: "./{name}", name })
   }
 
-  _ = build.build(sources, "index", ".", helpers.tiny, _ => {})
+  _ = build.build(sources, "index", ".", plan, _ => {})
 }
 
-fn search(fragment: [u8], context: Size) -> List<Match> {
-  var index = Index.open("index"), scratch = Scratch.new(".", tiny), matches = List<Match>()
+// With no memory, it orders the matches on disk.
+fn search(fragment: [u8], context: Size, memory: Size = 0) -> List<Match> {
+  var index = Index.open("index"), matches = List<Match>()
+  room = Room { memory, plan: tiny, folder: "." }
   ranks = find(edit index, fragment)
-  each_match(edit index, edit scratch, fragment, ranks, context, found => matches.push(found))
+  each_match(edit index, room, fragment, ranks, context, found => matches.push(found))
   expect ranks.count() == matches.size
   matches
 }
@@ -76,8 +77,30 @@ test "a search finds what a scan of each document does" (
   var fragments = [bytes_of(other)] + Piece.all.map(piece => copy piece.bytes)
   for start in 0..joined.size by 7 { fragments.push(joined[start..].first_items(2 + start % 23)) }
   for fragment in fragments {
-    expect search(fragment, context) == scan(documents, fragment, context)
+    for memory in [0, 1000] {
+      expect search(fragment, context, memory) == scan(documents, fragment, context)
+    }
   }
+}
+
+test "a search of long documents, whose matches are rare or common" {
+  var rng = random.new(1)
+  documents = List.filled_by(2, _ => List.filled_by(5000, _ => u8('a' + rng.below(3))))
+  build_index(documents, Plan.of(1 << 20, 1))
+  for fragment in ["a", "abc", "abcabc"] {
+    for (context, memory) in [(0, 1 << 20), (3, 0), (50, 1 << 20)] {
+      expect search(fragment, context, memory) == scan(documents, fragment, context)
+    }
+  }
+
+  expect search("abcabc", 4500) == scan(documents, "abcabc", 4500)
+}
+
+test "matches that fit in memory never reach the disk" {
+  build_index([List.filled(200, u8('a')) + "b".bytes])
+  Fs.free_bytes = 0
+  expect search("a", 0, 100).size == 200 and search("b", 0, 8).size == 1
+  expect search("a", 0, 8) fails io.Error { reason: :full, .. }
 }
 
 test "a match doesn't cross documents, with or without the name between them" {
@@ -92,7 +115,7 @@ test "a forged index fails or gives real matches" (at: u8, byte: u8) {
   var content = file.read(0, file.size)
   content[Int(at) % content.size] = byte
   save_blocks("index", "suffixes.idx", content, 100)
-  matches = search("ana", 100) catch Damaged(_) { return }
+  matches = search("ana", 100, each(0, 1000)) catch Damaged(_) { return }
   for found in matches {
     expect content.contains(found.before + "ana".bytes + found.after)
   }

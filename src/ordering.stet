@@ -1,0 +1,93 @@
+// Puts a search's matches in the order of their positions. There may be more than fit in memory.
+import masks
+import sorted/numbers
+import ./batch { Batch }
+import ./blocks { Damaged }
+import ./buckets { Buckets }
+import ./fields { Fields, Position }
+import ./index { Index, Ranks }
+import ./pages { Ledger, Pages, Scratch }
+import ./plan { Plan }
+import ./sorting
+
+const positions_at_once = 1024
+
+// Up to `memory` bytes may be used to order the positions all at once. If that's too little,
+// they're sorted by `plan`, in a file in `folder`.
+pub data Room { memory: Size, plan: Plan, folder: Path }
+
+// Calls `visit` with the positions that have these ranks, in order, some at a time.
+pub fn each_batch<E>(
+  edit index: Index,
+  ranks: Ranks,
+  room: Room,
+  visit: fn([Int], edit Index) fails E,
+) {
+  (list_bytes, bitmap_bytes) = (8 * ranks.count(), index.layout.documents_end / 8)
+  if min(list_bytes, bitmap_bytes) > room.memory {
+    sort_on_disk(edit index, ranks, room, visit)
+  } else if list_bytes < bitmap_bytes {
+    var positions = List<Int>()
+    positions.reserve_exact(ranks.count())
+    index.each_position(ranks, position => positions.push(position))
+    numbers.sort_ints(edit positions)
+    visit(positions, edit index)
+  } else {
+    sort_by_bitmap(edit index, ranks, visit)
+  }
+}
+
+fn sort_by_bitmap<E>(edit index: Index, ranks: Ranks, visit: fn([Int], edit Index) fails E) {
+  var bitmap = List.filled(index.layout.documents_end.ceil_div(64), u64(0))
+  index.each_position(ranks, position => { bitmap[position / 64] |= u64(1) << (position % 64) })
+
+  // A suffix array has no position twice.
+  if bitmap.sum(word => word.count_ones()) != ranks.count() { fail Damaged {} }
+  var positions = List<Int>()
+  for number, word in bitmap {
+    var rest = word
+    while rest != 0 {
+      positions.push(64 * number + masks.first_set_bit(rest))
+      rest = masks.clear_first_set_bit(rest)
+    }
+
+    pass_on_if_full(edit positions, edit index, visit)
+  }
+
+  visit(positions, edit index)
+}
+
+fn sort_on_disk<E>(
+  edit index: Index,
+  ranks: Ranks,
+  room: Room,
+  visit: fn([Int], edit Index) fails E,
+) {
+  fields = Fields.up_to(index.layout.documents_end)
+  scratch = Scratch.new(room.folder, room.plan)
+  with Pages = Ledger.new(room.plan) {
+    pile = Buckets.open(1, fields.width)
+    var dealer = pile.dealer(scratch, 0)
+    index.each_position(ranks, position => dealer.add_fields(scratch, 0, fields, [position]))
+    dealer.finish(scratch)
+
+    var batch = Batch.new(room.plan, fields.width), positions = List<Int>()
+    sorting.each_record(scratch, 0, pile.close()[0], fields.width, edit batch, record => {
+      positions.push(fields.get(record, 0))
+      pass_on_if_full(edit positions, edit index, visit)
+    })
+
+    visit(positions, edit index)
+  }
+}
+
+inline fn pass_on_if_full<E>(
+  edit positions: List<Int>,
+  edit index: Index,
+  visit: fn([Int], edit Index) fails E,
+) {
+  if positions.size >= positions_at_once {
+    visit(positions, edit index)
+    positions.clear()
+  }
+}
