@@ -2,22 +2,62 @@
 // terminal would act on gets through.
 must only panic explicitly
 
-import ./search { Match }
+import ./search { Stretch, around }
 
-const line_spacing = ascii_set("\t\n\r")
+const flush_bytes = 256 << 10
 
-// Returns a line such as `mail/7.txt:120: paid invoice [AB-1042] in cash`.
-pub fn line(found: Match, fragment: [u8]) -> Text {
-  var out = ""
-  add_printable(edit out, found.name, ascii_set(""))
-  out.add(":{found.offset}: ")
-  add_printable(edit out, trim_partial_start(found.before), line_spacing)
-  out.add("[")
-  add_printable(edit out, fragment, line_spacing)
-  out.add("]")
-  add_printable(edit out, found.after.trim_partial_char(), line_spacing)
-  out.add("\n")
-  out
+const printable = ascii_set_where(byte => byte is ' '..='~')
+
+// Gathers lines such as `mail/7.txt:120: paid invoice [AB-1042] in cash`. `middle` is the part in
+// brackets.
+pub type Lines { fragment_size: Size, context: Size, middle: List<u8>, out: List<u8> = [] }
+
+pub fn Lines.new(fragment: [u8], context: Size) -> Lines {
+  var spaced = copy fragment, middle: List<u8> = ['[']
+  _ = space_out(edit spaced)
+  add_printable(edit middle, spaced)
+  middle.push(']')
+  Lines { fragment_size: fragment.size, context, middle }
+}
+
+// Adds a line for each match, and prints the lines whenever there are enough.
+pub fn Lines.add<E>(edit self, take stretch: Stretch, print: fn([u8]) fails E) {
+  var label = List<u8>()
+  add_printable(edit label, stretch.name)
+  label.push(':')
+  is_plain = space_out(edit stretch.text)
+  for start in stretch.starts {
+    (before, after) = around(stretch.text, start, @fragment_size, @context)
+    @out.extend(label)
+    @out.extend_number(stretch.offset + start, 10)
+    @out.extend(": ")
+    if is_plain {
+      @out.extend(before)
+    } else {
+      add_printable(edit @out, trim_partial_start(before))
+    }
+
+    @out.extend(@middle)
+    if is_plain { @out.extend(after) } else { add_printable(edit @out, after.trim_partial_char()) }
+    @out.push('\n')
+    if @out.size >= flush_bytes { @flush(print) }
+  }
+}
+
+pub fn Lines.flush<E>(edit self, print: fn([u8]) fails E) {
+  print(@out)
+  @out.clear()
+}
+
+// Turns tabs and line breaks into spaces, and returns whether that leaves only printable ASCII.
+simd fn space_out(edit text: [u8]) -> Bool {
+  var others: u8 = 0
+  for edit byte in text {
+    byte = if (byte == '\t') | (byte == '\n') | (byte == '\r') { ' ' } else { byte }
+    others |= if byte is ' '..='~' { 0 } else { 1 }
+  }
+
+  others == 0
 }
 
 // Drops the rest of a UTF-8 character that began before the context did.
@@ -26,17 +66,20 @@ fn trim_partial_start(bytes: [u8]) -> [u8] {
   bytes[start.find_where(byte => byte is not 0x80..=0xbf) else start.size..]
 }
 
-// Writes a space for each byte in `as_space`, and `\xhh` for any other that's unsafe or isn't
-// UTF-8.
-fn add_printable(edit out: Text, bytes: [u8], as_space: AsciiSet) {
-  var at = 0
-  while at < bytes.size {
-    if bytes.decode_char(at) is some((character, size)) and not character.is_unsafe_to_print() {
-      out.push_char(character)
-      at += size
+// Writes `\xhh` for each byte that's unsafe or isn't UTF-8.
+fn add_printable(edit out: List<u8>, bytes: [u8]) {
+  var rest = bytes
+  loop {
+    plain_size = rest.skip(0, printable)
+    out.extend(rest[..plain_size])
+    rest = rest[plain_size..]
+    if rest.is_empty() { return }
+    if rest.decode_char(0) is some((character, size)) and not character.is_unsafe_to_print() {
+      out.extend(rest[..size])
+      rest = rest[size..]
     } else {
-      if as_space.has(bytes[at]) { out.add(" ") } else { out.add("\\x{bytes[at].hex(2)}") }
-      at += 1
+      out.extend("\\x{rest[0].hex(2)}")
+      rest = rest[1..]
     }
   }
 }

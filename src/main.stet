@@ -9,7 +9,7 @@ import system
 import ./blocks { Damaged }
 import ./build { TooMuchText }
 import ./dump { Source }
-import ./excerpt
+import ./excerpt { Lines }
 import ./index { Index }
 import ./layout { index_file }
 import ./ordering { Room }
@@ -93,9 +93,15 @@ fn run_search(typed: Str, options: SearchOptions, folder: Path, room: Room) -> I
   ranks = search.find(edit index, fragment)
   io.with_stdout(print => {
     if options.count { return print("{ranks.count()}\n") }
-    search.each_match(edit index, room, fragment, ranks, options.context, found => {
-      print(excerpt.line(found, fragment))
-    })
+    var lines = Lines.new(fragment, options.context)
+    search.each_stretch(edit index, room, fragment, ranks, options.context, (take stretch) => {
+      lines.add(stretch, print)
+    }) catch failure {
+      lines.flush(print)
+      fail failure
+    }
+
+    lines.flush(print)
   })
 
   ranks.count()

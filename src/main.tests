@@ -137,6 +137,20 @@ test "a missing or damaged index, or an empty fragment, is an error" with scenar
   })
 }
 
+test "a search that meets damage has printed its earlier matches" with scenarios {
+  with_tool(() => {
+    // The binary search needs none of the block that's damaged.
+    write_file("run", "a".repeat(40_000))
+    _ = run_command("build -i index run")
+    var saved = read_file_bytes("index/suffixes.idx") else panic("there's no index")
+    saved[3 * 4096] ^= 1
+    write_file("index/suffixes.idx", saved)
+    stdout = List.filled_by(3 * 4092 - 18, offset => "run:{offset}: [a]\n").join("")
+    expect run_command("search -i index -C 0 a")
+      == CommandResult { ..trouble_saying("the index is damaged, so build it again"), stdout }
+  })
+}
+
 test "whatever fails during a build, the index is the old one or the new one" with scenarios {
   set_time_limit(120s)
   with_tool(() => {

@@ -1,7 +1,8 @@
 // Finds the occurrences of a fragment.
 must only panic explicitly
 
-import ./blocks { Damaged }
+import io
+import ./blocks { Damaged, content_bytes }
 import ./fields { Position }
 import ./index { Document, Index, Ranks }
 import ./ordering { Room }
@@ -33,52 +34,78 @@ fn first_rank_where(
   low
 }
 
-// An occurrence, with the text on each side. `offset` counts bytes from the start of its document.
-pub data Match { name: List<u8>, offset: Size, before: List<u8>, after: List<u8> }
+// Matches that are close together in one document, and the text that has them and their context.
+// That text is at `offset` in the document, and `starts` says where each match is in the text.
+pub data Stretch { name: [u8], offset: Size, text: List<u8>, starts: List<Size> }
 
-// Calls `visit` with each match, in the order of the documents and then of the offsets.
-pub fn each_match<E>(
+// Calls `visit` with all the matches, in the order of the documents and then of the offsets.
+pub fn each_stretch<E>(
   edit index: Index,
   room: Room,
   fragment: [u8],
   ranks: Ranks,
   context: Size,
-  visit: fn(Match) fails E,
+  visit: fn(take Stretch) fails E | io.Error,
 ) {
-  var document = Document { name_start: 0, start: 0, end: 0 }
+  var document = Document { name_start: 0, start: 0, end: 0 }, name = List<u8>()
   ordering.each_batch(edit index, ranks, room, (positions, edit source) => {
-    for number in positions {
-      position = Position.of(number) else panic("only positions were sorted")
-      if not document.has(position) { document = source.document_at(position) }
-      visit(read_match(edit source, document, position, fragment, context))
+    var rest = positions
+    while not rest.is_empty() {
+      first = Position.of(rest[0]) else panic("only positions were sorted")
+      if not document.has(first) {
+        document = source.document_at(first)
+        name = source.name(document)
+      }
+
+      // A stretch needs no block that its first match doesn't, so damage hides no earlier match.
+      reach = fragment.size + context
+      limit = min((first + reach).round_up(content_bytes) - reach, document.end - 1)
+      near = rest[..max(rest.partition_point(position => position <= limit), 1)]
+      visit(read_stretch(edit source, document, name, near, fragment, context))
+      rest = rest[near.size..]
     }
   })
 }
 
-// It doesn't take the suffix array's word for it: the fragment has to be there.
-fn read_match(
+// It doesn't take the suffix array's word for it: the fragment has to be at each position.
+fn read_stretch(
   edit index: Index,
   document: Document,
-  position: Position,
+  name: [u8],
+  positions: [Int],
   fragment: [u8],
   context: Size,
-) -> Match {
-  require document.has(position)
+) -> Stretch {
+  require positions.size > 0, document.has(positions[0])
 
-  // The match and its context all fit in the document, and no context that fits is left out.
+  // The text is all in the document, and no context that fits there is left out.
   claim if succeeds {
-    result.offset == position - document.start
-      and result.offset + fragment.size <= document.end - document.start
-      and result.before.size == min(context, result.offset)
-      and result.after.size == min(context, document.end - position - fragment.size)
+    result.offset == max(positions[0] - document.start - context, 0)
+      and document.start + result.offset + result.text.size
+        == min(positions[positions.size - 1] + fragment.size + context, document.end)
   }
 
-  end = position + fragment.size
-  if end > document.end or index.text(document, position, end) != fragment { fail Damaged {} }
-  Match {
-    name: index.name(document),
-    offset: position - document.start,
-    before: index.text(document, max(position - context, document.start), position),
-    after: index.text(document, end, min(end + context, document.end)),
-  }
+  (first, last) = (positions[0], positions[positions.size - 1])
+  if not (first <= last < document.end) { panic("the positions are in order") }
+  start = max(first - context, document.start)
+  text = index.text(document, start, min(last + fragment.size + context, document.end))
+  starts = positions.map(position => {
+    if not (first <= position <= last) { panic("the positions are in order") }
+    if text.slice(position - start, position - start + fragment.size) != fragment {
+      fail Damaged {}
+    }
+
+    Size(position - start)
+  })
+
+  Stretch { name, offset: start - document.start, text, starts }
+}
+
+// Returns the context on each side of a match that's at `start` in a stretch's text.
+pub inline fn around(text: [u8], start: Size, fragment_size: Size, context: Size) -> ([u8], [u8]) {
+  claim result.0.size == min(context, start)
+  claim result.1.size == min(context, text.size - start - fragment_size)
+
+  if start + fragment_size > text.size { panic("a stretch has its matches") }
+  (text[..start].last_items(context), text[start + fragment_size..].first_items(context))
 }

@@ -22,12 +22,20 @@ fn build_index(documents: [List<u8>], plan: Plan = tiny) {
   _ = build.build(sources, "index", ".", plan, _ => {})
 }
 
+data Match { name: List<u8>, offset: Size, before: List<u8>, after: List<u8> }
+
 // With no memory, it orders the matches on disk.
 fn search(fragment: [u8], context: Size, memory: Size = 0) -> List<Match> {
   var index = Index.open("index"), matches = List<Match>()
   room = Room { memory, plan: tiny, folder: "." }
   ranks = find(edit index, fragment)
-  each_match(edit index, room, fragment, ranks, context, found => matches.push(found))
+  each_stretch(edit index, room, fragment, ranks, context, (take stretch) => {
+    for start in stretch.starts {
+      (before, after) = around(stretch.text, start, fragment.size, context)
+      matches.push(Match { name: stretch.name, offset: stretch.offset + start, before, after })
+    }
+  })
+
   expect ranks.count() == matches.size
   matches
 }
