@@ -21,8 +21,9 @@ pub type Dealer {
   buckets: Buckets,
   worker: Size,
   page_bytes: Size,
+  last_start: Size,  // the furthest into its page that a record can start
   pages: List<u8>,
-  cursors: List<u32>,
+  cursors: List<Size>,
 }
 
 // `spare` is memory to use for the pages.
@@ -35,19 +36,19 @@ pub fn Buckets.dealer(self, scratch: Scratch, worker: Size, take spare: List<u8>
     buckets: self,
     worker,
     page_bytes,
+    last_start: page_bytes - link_bytes - @stride,
     pages: if spare.size >= size { spare } else { List.filled(size, 0) },
-    cursors: List.filled_by(@count, bucket => u32(bucket * page_bytes)),
+    cursors: List.filled_by(@count, bucket => Size(bucket * page_bytes)),
   }
 }
 
 // Adds the record that `fill` writes at the start of its slice. It may overwrite 8 bytes more.
 pub inline fn Dealer.add(edit self, scratch: Scratch, bucket: Int, fill: fn(edit [u8])) {
-  var at = Int(@cursors[bucket])
-  if (at & (@page_bytes - 1)) + @buckets.stride + link_bytes > @page_bytes {
-    at = @flush(scratch, bucket)
-  }
+  var at = @cursors[bucket]
+  if (at & (@page_bytes - 1)) > @last_start { at = @flush(scratch, bucket) }
 
-  @cursors[bucket] = u32(at + @buckets.stride)
+  @cursors[bucket] = at + @buckets.stride
+  @pages.prefetch(at + 96)
   fill(edit @pages[at..])
 }
 
@@ -70,7 +71,7 @@ pub inline fn Dealer.add_copy(edit self, scratch: Scratch, bucket: Int, record: 
 }
 
 // Writes out a bucket's page, and returns where that page starts.
-fn Dealer.flush(edit self, scratch: Scratch, bucket: Size) -> u32 {
+fn Dealer.flush(edit self, scratch: Scratch, bucket: Size) -> Size {
   hint.no_inline()
   start = bucket * @page_bytes
   size = @cursors[bucket] - start
@@ -78,7 +79,7 @@ fn Dealer.flush(edit self, scratch: Scratch, bucket: Size) -> u32 {
     scratch.push(@worker, @buckets.set, bucket, edit @pages[start..start + @page_bytes], size)
   }
 
-  u32(start)
+  start
 }
 
 // Writes out what's left.

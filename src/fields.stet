@@ -5,6 +5,9 @@
 pub const position_bits = 42
 pub const max_position = (1 << position_bits) - 1
 
+// This is the width for dumps from 8 MB to 2 GB, and it needs no shifts.
+pub const usual_width = 4
+
 pub type Position = Int where 0 <= it <= max_position
 pub type Width = Int where 1 <= it <= 6
 
@@ -26,10 +29,16 @@ pub inline fn Fields.put(self, edit record: [u8], field: u8, value: Int) {
 }
 
 pub inline fn Fields.put_all<n>(self, edit record: [u8], values: [Int; n]) {
-  for field in 0..n { @put(edit record, u8(field), values[field]) }
+  if @width == usual_width {
+    edit room = record[..4 * n]
+    for field in 0..n { room.store_be32(4 * field, u32(values[field])) }
+  } else {
+    for field in 0..n { @put(edit record, u8(field), values[field]) }
+  }
 }
 
 pub inline fn Fields.get(self, record: [u8], field: u8) -> Size {
+  if @width == usual_width { return record.load_be32(4 * Int(field)) }
   Int(record.load_be64(Int(field) * @width) >> (64 - 8 * @width))
 }
 

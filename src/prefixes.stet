@@ -9,6 +9,7 @@
 //   next      the byte after the stem
 //   position
 //   previous  the byte before the suffix, or 256 at the start of a document
+import hint
 import masks
 import sorted/numbers
 import ./buckets { Buckets, Dealer }
@@ -33,6 +34,7 @@ const size_shift = next_shift + 8
 
 const strip_size = 2048  // how many positions are sifted at once
 const lanes = 8
+const chosen_room = strip_size + lanes
 
 pub data Tail { bits: u64 }
 
@@ -119,20 +121,27 @@ fn sample_keys(index: Draft, layout: Layout, plan: Plan, count: Size) -> List<u6
 // It takes the suffixes whose first 8 bytes are from `lowest` to `highest`.
 type Sweep { lowest: u64, highest: u64, splitters: Splitters, buckets: Buckets }
 
-// Offsets in a strip, with room to write a few too many.
-type Offsets = [u16; strip_size + lanes]
+// The suffixes of a strip that are in the sweep. The arrays have room to write a few too many.
+type Chosen {
+  count: Int where 0 <= it <= strip_size = 0,
+  candidates: [u16; chosen_room] = [0; chosen_room],
+  offsets: [u16; chosen_room] = [0; chosen_room],
+  keys: [u64; chosen_room] = [0; chosen_room],
+  buckets: [u16; chosen_room] = [0; chosen_room],
+}
 
 fn Sweep.run(self, scratch: Scratch, index: Draft, layout: Layout) {
   crew.share(scratch.plan.workers, job_count(layout, scratch.plan), worker => {
     var reader = PassageReader.new(index, layout, scratch.plan)
-    var dealer = @buckets.dealer(scratch, worker), offsets: Offsets = [0; strip_size + lanes]
+    var dealer = @buckets.dealer(scratch, worker), chosen = Chosen {}
     while Jobs.next() is some(job) {
       reader.each_passage(job, passage => {
         for start in passage.start..passage.end by strip_size {
           text = passage.text[start - passage.start..]
           strip = Passage { ..passage, text, start, end: min(start + strip_size, passage.end) }
-          count = @sift(text[1..], strip.end - start, edit offsets)
-          @deal(scratch, strip, offsets, count, edit dealer)
+          @sift(text[1..], strip.end - start, edit chosen)
+          @splitters.find_all(chosen.keys[..chosen.count], edit chosen.buckets[..chosen.count])
+          chosen.deal(scratch, strip, edit dealer)
         }
       })
     }
@@ -141,24 +150,23 @@ fn Sweep.run(self, scratch: Scratch, index: Draft, layout: Layout) {
   })
 }
 
-// Finds which of the first `size` suffixes of `text` are in the sweep, and returns their count.
-// Vectors test two bytes of each, and only those that pass have all 8 tested.
-simd fn Sweep.sift(self, text: [u8], size: Size, edit offsets: Offsets) -> Int {
+// Chooses those of the first `size` suffixes of `text` that are in the sweep. Vectors test two
+// bytes of each, and only the candidates that pass have all 8 tested.
+simd fn Sweep.sift(self, text: [u8], size: Size, edit chosen: Chosen) {
   require size <= strip_size, size + 72 <= text.size
 
-  (low, high) = (u16(@lowest >> 48), u16(@highest >> 48))
-  var candidates = 0
+  (low, high) = (@lowest.be_bytes(), @highest.be_bytes())
+  var candidate_count = 0
   for block in 0..size by 64 {
-    bytes = text[block..block + 65]
-    var passed =
-      masks.bitmask_x64(k => ((u16(bytes[k]) << 8) | u16(bytes[k + 1])) -% low <= high -% low)
+    var passed = u64(starts_between(text[block..], low, high))
+      | (u64(starts_between(text[block + 32..], low, high)) << 32)
     if size - block < 64 { passed &= (u64(1) << (size - block)) - 1 }
 
     // Writing a whole row of offsets, needed or not, saves a branch that's hard to predict.
-    var at = candidates
-    candidates += passed.count_ones()
-    while at < candidates {
-      edit row = offsets[at..at + lanes]
+    var at = candidate_count
+    candidate_count += passed.count_ones()
+    while at < candidate_count {
+      edit row = chosen.candidates[at..at + lanes]
       for k in 0..lanes {
         row[k] = u16(block + masks.first_set_bit(passed))
         passed = masks.clear_first_set_bit(passed)
@@ -169,41 +177,42 @@ simd fn Sweep.sift(self, text: [u8], size: Size, edit offsets: Offsets) -> Int {
   }
 
   var count = 0
-  for i in 0..candidates {
-    offset = copy offsets[i]
-    offsets[count] = offset
-    count += Int(text.load_be64(offset) -% @lowest <= @highest -% @lowest)
+  for offset in chosen.candidates[..candidate_count] {
+    key = text.load_be64(offset)
+    (chosen.offsets[count], chosen.keys[count]) = (offset, key)
+    count += Int((@lowest <= key) & (key <= @highest))
   }
 
-  offsets[count..count + lanes].fill(0)
-  count
+  chosen.count = count
 }
 
-// Makes and deals the records for the first `count` offsets.
-simd fn Sweep.deal(
-  self,
-  scratch: Scratch,
-  strip: Passage,
-  offsets: Offsets,
-  count: Size,
-  edit dealer: Dealer,
-) {
-  require count <= strip_size
+// Returns a bit for each of 32 suffixes, which is set if its first two bytes are within the
+// limits'.
+inline fn starts_between(text: [u8], low: [u8; 8], high: [u8; 8]) -> u32 {
+  require text.size >= 33
 
-  for first in 0..count by lanes {
-    var keys = [u64(0); lanes]
-    for k in 0..lanes { keys[k] = strip.text.load_be64(1 + Int(offsets[first + k])) }
-    buckets = @splitters.buckets_of(keys)
-    for k in 0..min(lanes, count - first) {
-      offset = Int(offsets[first + k])
-      bytes = strip.text[offset..offset + stem_bytes + 2]
-      position = strip.start + offset
-      size = min(strip.document_end - position, stem_bytes + 1)
-      previous = if position == strip.document_start { no_previous } else { Int(bytes[0]) }
-      dealer.add(scratch, buckets[k], (edit record) => {
-        record.store_be64(stem_bytes, Tail.of(size, bytes[stem_bytes + 1], position, previous).bits)
-        record[..stem_bytes].copy_from(bytes[1..stem_bytes + 1])
-      })
-    }
+  masks.bitmask_x32(k => {
+    (first, second) = (text[k], text[k + 1])
+    (first >= low[0])
+      & ((first != low[0]) | (second >= low[1]))
+      & (first <= high[0])
+      & ((first != high[0]) | (second <= high[1]))
+  })
+}
+
+// Makes their records, and deals them.
+fn Chosen.deal(self, scratch: Scratch, strip: Passage, edit dealer: Dealer) {
+  hint.no_inline()
+  for i in 0..@count {
+    offset = Int(@offsets[i])
+    bytes = strip.text[offset..offset + stem_bytes + 2]
+    position = strip.start + offset
+    size = min(strip.document_end - position, stem_bytes + 1)
+    previous = if position == strip.document_start { no_previous } else { Int(bytes[0]) }
+    tail = Tail.of(size, bytes[stem_bytes + 1], position, previous)
+    dealer.add(scratch, @buckets[i], (edit record) => {
+      record.store_be64(stem_bytes, tail.bits)
+      record[..stem_bytes].copy_from(bytes[1..stem_bytes + 1])
+    })
   }
 }

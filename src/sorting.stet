@@ -93,7 +93,7 @@ fn split(
   (parts, splitters) = (Buckets.open(bounds.size, stride), Splitters.new(bounds))
   var dealer = parts.dealer(scratch, worker, batch.records.bytes.take())
   drain(scratch, bucket, stride, record => {
-    dealer.add_copy(scratch, splitters.buckets_of([key_word(record, key.0, key.1)])[0], record)
+    dealer.add_copy(scratch, splitters.bucket_of(key_word(record, key.0, key.1)), record)
   })
 
   dealer.finish(scratch)

@@ -1,5 +1,7 @@
 // Divides keys among buckets of about the same size, going by a sample of them.
 
+import hint
+
 // Returns the highest key of each of up to `count` buckets, in order. A key that's common in the
 // sample gets a bucket to itself. So does the first that's chosen, so that with a `count` of three
 // or more, different keys can't all fall in one bucket.
@@ -20,31 +22,52 @@ pub fn choose_bounds(sorted_sample: [u64], count: Size) -> List<u64> {
   bounds
 }
 
-// The bounds are padded to a power of two, so that every search takes the same steps.
-pub type Splitters { bounds: List<u64> }
+// A complete search tree of the bounds, so that every search takes the same steps. The root is node
+// 1, and a node's children are at twice its number and just after.
+pub type Splitters { tree: List<u64>, levels: Size }
 
 pub fn Splitters.new(bounds: [u64]) -> Splitters {
   require bounds.size >= 1
 
-  var padded = copy bounds
-  padded.grow_to(1 << u64(bounds.size - 1).bit_width(), u64.max_value())
-  Splitters { bounds: padded }
-}
-
-// Returns the first bucket whose bound isn't below each key. The searches run side by side, with no
-// branches.
-pub inline fn Splitters.buckets_of<n>(self, keys: [u64; n]) -> [Int; n] {
-  var buckets = [0; n], step = @bounds.size >> 1
-  while step > 0 {
-    for k in 0..n {
-      buckets[k] |= step & -Int(@bounds[buckets[k] | (step - 1)] < keys[k])
-    }
-
-    step >>= 1
+  levels = u64(bounds.size - 1).bit_width()
+  var tree = List.filled(1 << levels, u64.max_value())
+  for place in 1..bounds.size {
+    tree[(tree.size + place) >> (place.trailing_zeros() + 1)] = bounds[place - 1]
   }
 
-  buckets
+  Splitters { tree, levels }
 }
+
+// Returns the first bucket whose bound isn't below the key.
+pub inline fn Splitters.bucket_of(self, key: u64) -> Int {
+  var node = 1
+  for _ in 0..@levels { node = @child(node, key) }
+  node - @tree.size
+}
+
+// Does that for each key. Six searches run side by side, so that none waits for its own loads.
+// They aren't an array, which the compiler would make into vectors and then fill a lane at a time.
+pub fn Splitters.find_all(self, keys: [u64], edit buckets: [u16]) {
+  require buckets.size == keys.size
+
+  hint.no_inline()
+  var at = 0
+  while at + 6 <= keys.size {
+    row = keys[at..at + 6]
+    var a = 1, b = 1, c = 1, d = 1, e = 1, f = 1
+    for _ in 0..@levels {
+      (a, b, c) = (@child(a, row[0]), @child(b, row[1]), @child(c, row[2]))
+      (d, e, f) = (@child(d, row[3]), @child(e, row[4]), @child(f, row[5]))
+    }
+
+    for k, node in [a, b, c, d, e, f] { buckets[at + k] = u16(node - @tree.size) }
+    at += 6
+  }
+
+  for i in at..keys.size { buckets[i] = u16(@bucket_of(keys[i])) }
+}
+
+inline fn Splitters.child(self, node: Int, key: u64) -> Int { Int(@tree[node] < key) + 2 * node }
 
 expect choose_bounds([1, 2, 3, 9, 9, 9, 9, 12], 5) == [2, 3, 8, 9, u64.max_value()]
 
@@ -55,7 +78,8 @@ test "a key's bucket is the first whose bound isn't below it" (
 ) {
   bounds = choose_bounds(sample.sorted(), Int(count) + 2)
   expect bounds.is_sorted() and bounds.size <= Int(count) + 2
-  for wanted in sample + [key] {
-    expect Splitters.new(bounds).buckets_of([wanted])[0] == bounds.count(bound => bound < wanted)
-  }
+  keys = sample + [key]
+  var buckets = List.filled(keys.size, u16(0))
+  Splitters.new(bounds).find_all(keys, edit buckets)
+  expect buckets == keys.map(wanted => u16(bounds.count(bound => bound < wanted)))
 }

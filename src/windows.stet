@@ -2,7 +2,7 @@
 // that an array in memory can have a slot for each of its numbers, so its records needn't be
 // sorted.
 import ./buckets { Buckets, Dealer, drain }
-import ./fields { Fields, Width }
+import ./fields { Fields, Width, usual_width }
 import ./pages { Chain, Scratch }
 import ./plan { Plan }
 
@@ -59,12 +59,12 @@ pub fn new_slots(plan: Plan) -> List<u8> { List.filled(plan.window_bytes + 8, 0)
 
 // Slots are little-endian, like the suffix array. Each needs 8 bytes from its start.
 pub inline fn get_slot(slots: [u8], width: Width, slot: Int) -> Size {
+  if width == usual_width { return slots.load_le32(slot * 4) }
   Int(slots.load_le64(slot * width) & slot_mask(width))
 }
 
 pub inline fn set_slot(edit slots: [u8], width: Width, slot: Int, value: Size) {
-  // This is the width for dumps from 16 MB to 2 GB, and it needs no load.
-  if width == 4 { return slots.store_le32(slot * 4, u32(value)) }
+  if width == usual_width { return slots.store_le32(slot * 4, u32(value)) }
   slots.store_le64(slot * width, (slots.load_le64(slot * width) & ~slot_mask(width)) | u64(value))
 }
 
