@@ -22,11 +22,10 @@ pub inline fn Records.at(self, handle: u64) -> [u8] {
 
 pub data Batch { records: Records, handles: List<u64>, capacity: Size }
 
-// Its buffers take memory only as they're used.
 pub fn Batch.new(plan: Plan, stride: RecordBytes) -> Batch {
   var handles = List<u64>()
   handles.reserve_exact(plan.batch_records)
-  bytes = List.filled((plan.batch_records + 2) * max_record_bytes, u8(0))
+  bytes = plan.new_window()
   Batch { records: Records { bytes, stride }, handles, capacity: plan.batch_records }
 }
 

@@ -3,6 +3,7 @@
 import hint
 import ./fields { Fields }
 import ./pages { Chain, Pages, Scratch, link_bytes }
+import ./plan { Plan, max_piles }
 
 // A set of buckets that are being filled with records of `stride` bytes.
 pub type Buckets { set: Size, count: Size, stride: Size }
@@ -88,6 +89,29 @@ pub fn Dealer.finish(edit self, scratch: Scratch) {
 }
 
 pub fn Dealer.into_spare(take self) -> List<u8> { @pages }
+
+// A few buckets for records that are only being set aside. They take few pages, and there are
+// enough of them for several workers to read them back.
+pub type Piles { fields: Fields, buckets: Buckets }
+
+pub fn Piles.open(plan: Plan, fields: Fields, field_count: Size) -> Piles {
+  Piles { fields, buckets: Buckets.open(min(plan.workers, max_piles), field_count * fields.width) }
+}
+
+pub fn Piles.close(self) -> List<Chain> { @buckets.close() }
+
+// One worker's way to add to the piles.
+pub type Piler { fields: Fields, pile: Size, dealer: Dealer }
+
+pub fn Piles.piler(self, scratch: Scratch, worker: Size) -> Piler {
+  Piler { fields: @fields, pile: worker % @buckets.count, dealer: @buckets.dealer(scratch, worker) }
+}
+
+pub inline fn Piler.add<n>(edit self, scratch: Scratch, values: [Int; n]) {
+  @dealer.add_fields(scratch, @pile, @fields, values)
+}
+
+pub fn Piler.finish(edit self, scratch: Scratch) { @dealer.finish(scratch) }
 
 // Calls `visit` with each of a bucket's records, and frees its pages. The slice goes on for at
 // least 8 bytes past the record.

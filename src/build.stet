@@ -30,7 +30,7 @@ pub fn build(
     total = layout.total_bytes()
     index.write(total - trailer_bytes, layout.trailer())
 
-    scratch = Scratch.new(scratch_folder, plan.for_records(layout.suffix_count))
+    scratch = Scratch.new(scratch_folder, plan.for_positions(layout.documents_end))
     suffix_array.write(scratch, edit index, layout, Fields.up_to(layout.documents_end), on_round)
     index.seal(total - 1, total)
   })
@@ -46,7 +46,7 @@ fn write_documents(
   scratch_folder: Path,
   plan: Plan,
 ) {
-  file_changes.spool_with(scratch_folder, plan.window_bytes / 2, (edit table) => {
+  file_changes.spool_with(scratch_folder, plan.piece_bytes, (edit table) => {
     index.write_start(write => {
       write(magic)
       table.add(u64(magic.size).le_bytes())

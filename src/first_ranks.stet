@@ -4,33 +4,42 @@
 // the same byte before that and the same byte after it, they're followers. A suffix that's in no
 // cluster is settled, and so is the one before it, so nobody needs its rank.
 import ./batch { Batch, Records, sort }
+import ./buckets { Piler, Piles }
 import ./crew { Jobs }
 import ./draft { Draft }
+import ./fields { Fields }
 import ./layout { Layout }
-import ./pages { Chain, Scratch }
+import ./pages { Chain, Scratch, record_count }
 import ./prefixes { Tail, prefix_record_bytes, stem_bytes }
-import ./rounds { Entry }
+import ./rounds { Entry, entry_fields }
 import ./sorting
 import ./windows { Binner, Bins }
 
 // Writes the suffix array as far as it's known, which leaves tied positions in any order. Adds each
-// stop's entry to `stops`, and each follower's position and rank to `followers`.
-pub fn rank_all(scratch: Scratch, index: Draft, layout: Layout, stops: Bins, followers: Bins) {
+// follower's position and rank to `followers`, and returns the stops' entries.
+pub fn rank_all(
+  scratch: Scratch,
+  index: Draft,
+  layout: Layout,
+  fields: Fields,
+  followers: Bins,
+) -> List<Chain> {
+  stops = Piles.open(scratch.plan, fields, entry_fields)
   var ranked = 0
   prefixes.each_sweep(scratch, index, layout, buckets => {
     first_rank = ranked
-    ranked += record_count(buckets)
+    ranked += record_count(buckets, prefix_record_bytes)
     crew.share(scratch.plan.workers, buckets.size, worker => {
       var batch = Batch.new(scratch.plan, prefix_record_bytes)
-      var array = ArrayWriter.new(index, layout, scratch.plan.batch_records)
+      var array = ArrayWriter.new(index, layout, scratch.plan.piece_bytes)
       var ranker = Ranker {
         worker,
-        stops: stops.binner(scratch, worker),
+        stops: stops.piler(scratch, worker),
         followers: followers.binner(scratch, worker),
       }
 
       while Jobs.next() is some(job) {
-        array.rank = first_rank + record_count(buckets[..job])
+        array.rank = first_rank + record_count(buckets[..job], prefix_record_bytes)
         sorting.each_part(
           scratch,
           worker,
@@ -51,16 +60,14 @@ pub fn rank_all(scratch: Scratch, index: Draft, layout: Layout, stops: Bins, fol
       ranker.followers.finish(scratch)
     })
   })
-}
 
-fn record_count(buckets: [Chain]) -> Size {
-  buckets.sum(bucket => bucket.bytes) / prefix_record_bytes
+  stops.close()
 }
 
 // A stop is held back until the next one in its cluster shows whether it's tied.
 type Stop { tail: Tail, rank: Int, is_tied: Bool }
 
-type Ranker { worker: Size, stops: Binner, followers: Binner, held: Stop? = none }
+type Ranker { worker: Size, stops: Piler, followers: Binner, held: Stop? = none }
 
 fn Ranker.rank_batch(
   edit self,
@@ -141,7 +148,7 @@ fn Ranker.release(edit self, scratch: Scratch, is_tied_with_next: Bool) {
   }
 
   position = stop.tail.position()
-  Entry { key: position, rank: stop.rank, position, is_settled }.add_to(scratch, edit @stops)
+  @stops.add(scratch, Entry { key: position, rank: stop.rank, position, is_settled }.values())
 }
 
 // Writes positions into the suffix array. It holds `count` of them, which belong at `rank`.
@@ -154,14 +161,9 @@ type ArrayWriter {
   rank: Size = 0,
 }
 
-fn ArrayWriter.new(index: Draft, layout: Layout, capacity: Size) -> ArrayWriter {
+fn ArrayWriter.new(index: Draft, layout: Layout, piece_bytes: Size) -> ArrayWriter {
   width = layout.position_bytes()
-  ArrayWriter {
-    index,
-    start: layout.array_start(),
-    width,
-    held: List.filled(capacity * width + 8, 0),
-  }
+  ArrayWriter { index, start: layout.array_start(), width, held: List.filled(piece_bytes, 0) }
 }
 
 fn ArrayWriter.add(edit self, position: Size) {
@@ -174,13 +176,15 @@ fn ArrayWriter.write_all(edit self, records: Records, handles: [u64]) {
   require @count == 0
 
   width = copy @width
-  edit held = @held[..]
-  for i, handle in handles {
-    held.store_le64(i * width, u64(Tail.read(records.at(handle)).position()))
-  }
+  for part in handles.chunks((@held.size - 8) / width + 1) {
+    edit held = @held[..]
+    for i, handle in part {
+      held.store_le64(i * width, u64(Tail.read(records.at(handle)).position()))
+    }
 
-  @count = handles.size
-  @flush()
+    @count = part.size
+    @flush()
+  }
 }
 
 fn ArrayWriter.flush(edit self) {

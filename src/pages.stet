@@ -21,6 +21,10 @@ pub fn Scratch.new(folder: Path, plan: Plan) -> Scratch {
 // all the chain's records.
 pub type Chain { link: Size = 0, pub readonly bytes: Size = 0 }
 
+pub fn record_count(chains: [Chain], stride: Size) -> Size {
+  chains.sum(chain => chain.bytes) / stride
+}
+
 // Adds the first `size` bytes of `page` to a chain of an open set, and overwrites a few more.
 pub fn Scratch.push(self, worker: Size, set: Size, chain: Size, edit page: [u8], size: Size) {
   (number, below) = Pages.push(self, worker, set, chain, size)

@@ -4,16 +4,20 @@ must only panic explicitly
 const min_bytes = 64 << 10
 pub const max_record_bytes = 32
 pub const max_batch_records = 1 << 16
+pub const max_piles = 4
 
 const min_share_bytes = 256 << 10  // A core with less wouldn't pay for its thread.
 const ample_share_bytes = 4 << 20  // With less, a dump has to make more trips to the disk.
-const max_window_bytes = 2 << 20   // Anything larger would fall out of a core's cache.
+const max_window_bytes = 1 << 20   // Anything larger would fall out of a core's cache.
 const max_fan_out = 8192
 
 pub type MemoryBytes = Int where min_bytes <= it <= 1 << 56
 
-// What each of the `workers` may hold at once: a window or a batch, a page for each of `fan_out`
-// buckets, and two pieces of the index.
+// What each of the `workers` may hold: a window or a batch's records, the batch's handles, a page
+// for each of `fan_out` buckets and a few more, and two pieces of the index.
+//
+// The allocator keeps a large buffer that's dropped, and reuses it only for one of about its size.
+// So each of these has one size for the whole build, however little of it a pass needs.
 pub data Plan {
   workers: Int where 1 <= it <= 256,
   window_bytes: Int where 16 <= it <= max_window_bytes,
@@ -33,12 +37,12 @@ table page_bytes_for(share: Size) -> Int {
 }
 
 table window_bytes_for(share: Size) -> Int {
-  ..0x2_0000  => 32 << 10
-  ..0x3_8000  => 64 << 10
-  ..0x7_0000  => 128 << 10
-  ..0xe_0000  => 256 << 10
-  ..0x1c_0000 => 512 << 10
-  ..0x38_0000 => 1 << 20
+  ..0x1_c000  => 16 << 10
+  ..0x3_8000  => 32 << 10
+  ..0x7_0000  => 64 << 10
+  ..0xe_0000  => 128 << 10
+  ..0x1c_0000 => 256 << 10
+  ..0x30_0000 => 512 << 10
   else        => max_window_bytes
 }
 
@@ -46,25 +50,43 @@ table window_bytes_for(share: Size) -> Int {
 pub fn Plan.of(memory: MemoryBytes, cores: Int) -> Plan {
   require 1 <= cores <= 256
   claim result.workers * result.share_bytes() <= memory
-  claim result.batch_records * (max_record_bytes + 8) <= result.window_bytes
+  claim result.batch_records * max_record_bytes <= result.window_bytes
 
   workers = min(cores, max((memory / min_share_bytes).clamp(1, 4), memory / ample_share_bytes))
   share = (memory - memory / 8) / workers
   (window_bytes, page_bytes) = (window_bytes_for(share), page_bytes_for(share))
-  piece_bytes = max(window_bytes / 32, 4096)
-  fan_out = min((share - window_bytes - 2 * piece_bytes) / page_bytes, max_fan_out)
-  Plan { workers, window_bytes, batch_records: window_bytes / 48, page_bytes, fan_out, piece_bytes }
+  least = Plan {
+    workers,
+    window_bytes,
+    batch_records: window_bytes / max_record_bytes,
+    page_bytes,
+    fan_out: 4,
+    piece_bytes: max(window_bytes / 16, 4096),
+  }
+
+  Plan { ..least, fan_out: min(4 + (share - least.share_bytes()) / page_bytes, max_fan_out) }
 }
 
-pub fn Plan.share_bytes(self) -> Int { @window_bytes + @fan_out * @page_bytes + 2 * @piece_bytes }
+pub fn Plan.share_bytes(self) -> Int {
+  @window_bytes + 8 * @batch_records + (@fan_out + max_piles + 2) * @page_bytes + 2 * @piece_bytes
+}
 
 // How many buckets to deal records into, so that nearly all fit in a batch despite being uneven.
 pub fn Plan.buckets_for(self, records: Size) -> Int { (5 * records).ceil_div(3 * @batch_records) }
 
-// Leaves out the workers that so few records wouldn't keep busy.
-pub fn Plan.for_records(self, records: Size) -> Plan {
-  Plan { ..self, workers: @buckets_for(records).clamp(1, @workers) }
+// Leaves out the workers and the pages that so few positions wouldn't keep busy.
+pub fn Plan.for_positions(self, count: Size) -> Plan {
+  buckets = @buckets_for(count)
+  useful = max(min(buckets + 2, 256), buckets / 8)
+  Plan { ..self, workers: buckets.clamp(1, @workers), fan_out: useful.clamp(4, @fan_out) }
 }
+
+// Makes the memory for a window's slots or a batch's records, with room to read past the last.
+pub fn Plan.new_window(self) -> List<u8> {
+  List.filled(max(@window_bytes, @batch_records * max_record_bytes) + 2 * max_record_bytes, 0)
+}
+
+pub fn Plan.new_pages(self) -> List<u8> { List.filled(@fan_out * @page_bytes, 0) }
 
 expect Plan.of(min_bytes, 4).workers == 1
 expect Plan.of(16 << 20, 16).workers == 4

@@ -71,8 +71,7 @@ pub fn each_sweep<E>(scratch: Scratch, index: Draft, layout: Layout, visit: fn([
   all_bounds = if bucket_count <= 1 {
     [u64.max_value()].list()
   } else {
-    sample_size = min(bucket_count * samples_per_bucket, plan.window_bytes / 16)
-    choose_bounds(sample_keys(index, layout, plan, sample_size), bucket_count)
+    choose_bounds(sample_keys(index, layout, plan, bucket_count * samples_per_bucket), bucket_count)
   }
 
   var lowest: u64 = 0
@@ -95,24 +94,20 @@ pub fn each_sweep<E>(scratch: Scratch, index: Draft, layout: Layout, visit: fn([
 // Returns the first 8 bytes of about `count` suffixes, in order. Each is from an arbitrary place in
 // its part of the text, so that text with a period doesn't fool it.
 fn sample_keys(index: Draft, layout: Layout, plan: Plan, count: Size) -> List<u64> {
-  gap = layout.suffix_count.ceil_div(count)
-  var sample = crew
-    .share(plan.workers, job_count(layout, plan), _ => {
-      var reader = PassageReader.new(index, layout, plan), keys = List<u64>()
-      while Jobs.next() is some(job) {
-        reader.each_passage(job, passage => {
-          for part in passage.start / gap..passage.end.ceil_div(gap) {
-            position = part * gap + Int((u64(part) *% 0x9e37_79b9_7f4a_7c15).mul_high(u64(gap)))
-            if passage.start <= position < passage.end {
-              keys.push(passage.text.load_be64(1 + position - passage.start))
-            }
-          }
-        })
+  var reader = PassageReader.new(index, layout, plan), sample = List<u64>()
+  room = plan.fan_out * plan.page_bytes / 8  // The pages aren't in use yet.
+  sample.reserve_exact(room)
+  gap = layout.suffix_count.ceil_div(min(count, room - room / 8))
+  for job in 0..job_count(layout, plan) {
+    reader.each_passage(job, passage => {
+      for part in passage.start / gap..passage.end.ceil_div(gap) {
+        position = part * gap + Int((u64(part) *% 0x9e37_79b9_7f4a_7c15).mul_high(u64(gap)))
+        if passage.start <= position < passage.end and sample.size < room {
+          sample.push(passage.text.load_be64(1 + position - passage.start))
+        }
       }
-
-      keys
     })
-    .flatten()
+  }
 
   numbers.sort_u64s(edit sample)
   sample
@@ -133,7 +128,7 @@ type Chosen {
 fn Sweep.run(self, scratch: Scratch, index: Draft, layout: Layout) {
   crew.share(scratch.plan.workers, job_count(layout, scratch.plan), worker => {
     var reader = PassageReader.new(index, layout, scratch.plan)
-    var dealer = @buckets.dealer(scratch, worker), chosen = Chosen {}
+    var dealer = @buckets.dealer(scratch, worker, scratch.plan.new_pages()), chosen = Chosen {}
     while Jobs.next() is some(job) {
       reader.each_passage(job, passage => {
         for start in passage.start..passage.end by strip_size {

@@ -19,12 +19,12 @@
 //   pair       rank, the rank `depth` steps on, the next round's key, position, rise
 //   outcome    position, rank, rise
 import ./batch { Batch }
-import ./buckets { Buckets, Dealer }
+import ./buckets { Buckets, Dealer, Piler, Piles, drain }
 import ./crew { Jobs }
 import ./fields { Fields }
-import ./pages { Chain, Scratch }
-import ./plan { Plan }
-import ./sorting
+import ./pages { Chain, Scratch, record_count }
+import ./sorting { samples_per_bucket }
+import ./splitters { Splitters, choose_bounds }
 import ./windows { Binner, Bins, Ranges }
 
 pub const entry_fields = 4
@@ -37,8 +37,8 @@ pub data Round { depth: Int, tied: Int, carried: Int }
 
 pub data Entry { key: Int, rank: Int, position: Int, rise: Int = 0, is_settled: Bool }
 
-pub inline fn Entry.add_to(self, scratch: Scratch, edit entries: Binner) {
-  entries.add(scratch, [@key, @rank, @position, 2 * @rise + Int(@is_settled)])
+pub inline fn Entry.values(self) -> [Int; entry_fields] {
+  [@key, @rank, @position, 2 * @rise + Int(@is_settled)]
 }
 
 inline fn Entry.read(fields: Fields, record: [u8]) -> Entry {
@@ -51,51 +51,41 @@ inline fn Entry.read(fields: Fields, record: [u8]) -> Entry {
   }
 }
 
-// Takes the stops' entries, whose keys are their positions and whose ranks are below `rank_end`.
-// Calls `on_round` as each round starts its ranking. Returns an outcome for each stop that was
-// tied.
+// Takes the stops' entries, whose keys are their positions, which are below `end`. Calls `on_round`
+// as each round starts its ranking. Returns an outcome for each stop that was tied.
 pub fn settle(
   scratch: Scratch,
   fields: Fields,
-  stops: Bins,
-  rank_end: Size,
+  stops: [Chain],
+  end: Size,
   on_round: fn(Round),
 ) -> List<Chain> {
-  outcomes = Buckets.open(scratch.plan.workers, outcome_fields * fields.width)
-  var entries = stops.close(), depth = 1
+  outcomes = Piles.open(scratch.plan, fields, outcome_fields)
+  var entries =
+    rank_pairs(scratch, fields, Paired { pairs: [], carried: stops, key_end: end }, outcomes)
+  var depth = 1
   loop {
-    count = entries.sum(bin => bin.bytes) / (entry_fields * fields.width)
-    stage = Stage {
-      fields,
-      depth,
-      // Ranks are uneven.
-      pairs: open_bins(scratch.plan, fields, pair_fields, rank_end, 2 * count),
-      next_entries: open_bins(scratch.plan, fields, entry_fields, count, count),
-      outcomes,
-    }
-
-    carried = stage.pair_up(scratch, entries, count)
-    pairs = stage.pairs.close()
-    tied = pairs.sum(bin => bin.bytes) / (pair_fields * fields.width)
-    if tied > 0 {
-      on_round(Round { depth, tied, carried })
-      stage.rank_pairs(scratch, pairs)
-    }
-
-    entries = stage.next_entries.close()
+    paired = pair_up(scratch, fields, entries, depth)
+    (tied, carried) = paired.counts(fields)
     if tied == 0 { return outcomes.close() }
+    on_round(Round { depth, tied, carried })
+    entries = rank_pairs(scratch, fields, paired, outcomes)
     depth *= 2
   }
 }
 
-// Two sets of bins are filled at once, so each gets half of the pages.
-fn open_bins(plan: Plan, fields: Fields, field_count: Size, end: Size, records: Size) -> Bins {
-  most = plan.buckets_for(records).clamp(1, plan.fan_out / 2)
-  Bins.open(Ranges { end, shift: 0 }.at_most(most), fields, field_count)
-}
+// The entries in bins by their keys, and the bounds of even buckets for the ranks of the tied ones.
+type Entries { bins: List<Chain>, count: Size, rank_bounds: List<u64> }
 
-// A round, and where it puts its records.
-type Stage { fields: Fields, depth: Int, pairs: Bins, next_entries: Bins, outcomes: Buckets }
+// The pairs in buckets by their ranks, and the entries that go on as they are.
+type Paired { pairs: List<Chain>, carried: List<Chain>, key_end: Size }
+
+fn Paired.counts(self, fields: Fields) -> (Size, Size) {
+  (
+    record_count(@pairs, pair_fields * fields.width),
+    record_count(@carried, entry_fields * fields.width),
+  )
+}
 
 // An entry whose key has become the next round's, with the one that it was sorted by.
 type Sorted { entry: Entry, old_key: Int }
@@ -103,18 +93,25 @@ type Sorted { entry: Entry, old_key: Int }
 // The first and last entries of a bin, whose neighbors are in other bins.
 type Edges { first: Sorted, last: Sorted }
 
-// Pairs each of the `count` entries that's tied with the next one, and returns how many settled
-// entries were needed, and so are carried on.
-fn Stage.pair_up(self, scratch: Scratch, entries: [Chain], count: Size) -> Int {
-  stride = entry_fields * @fields.width
-  results = crew.share(scratch.plan.workers, entries.size, worker => {
-    var batch = Batch.new(scratch.plan, stride), pairing = @pairing(scratch, worker)
+// Pairs each tied entry with the next one, and carries that on if it's settled.
+fn pair_up(scratch: Scratch, fields: Fields, entries: Entries, depth: Int) -> Paired {
+  stride = entry_fields * fields.width
+  stage = Stage {
+    fields,
+    depth,
+    splitters: Splitters.new(entries.rank_bounds),
+    pairs: Buckets.open(entries.rank_bounds.size, pair_fields * fields.width),
+    carried: Piles.open(scratch.plan, fields, entry_fields),
+  }
+
+  found = crew.share(scratch.plan.workers, entries.bins.size, worker => {
+    var batch = Batch.new(scratch.plan, stride), pairing = stage.pairing(scratch, worker)
     var edges = List<Edges>()
     while Jobs.next() is some(job) {
-      var place = entries[..job].sum(bin => bin.bytes) / stride, seen: Edges? = none
-      sorting.each_record(scratch, worker, entries[job], @fields.width, edit batch, record => {
-        entry = Entry.read(@fields, record)
-        key = place % 2 * count.ceil_div(2) + place / 2
+      var place = record_count(entries.bins[..job], stride), seen: Edges? = none
+      sorting.each_record(scratch, worker, entries.bins[job], fields.width, edit batch, record => {
+        entry = Entry.read(fields, record)
+        key = place % 2 * entries.count.ceil_div(2) + place / 2
         next = Sorted { entry: Entry { ..entry, key }, old_key: entry.key }
         place += 1
         if edit seen is some(so_far) {
@@ -127,64 +124,98 @@ fn Stage.pair_up(self, scratch: Scratch, entries: [Chain], count: Size) -> Int {
       if seen is some(ends) { edges.push(ends) }
     }
 
-    (pairing.finish(scratch), edges)
+    pairing.finish(scratch)
+    edges
   })
 
-  edges = results.flat_map(result => result.1).sorted_by(ends => ends.first.old_key)
-  var pairing = @pairing(scratch, 0)
-  for i in 1..edges.size { pairing.join(scratch, edges[i - 1].last, edges[i].first) }
+  edges = found.flatten().sorted_by(ends => ends.first.old_key)
   if edges.last()?.last.entry.is_settled == false { panic(rank_was_dropped) }
-  results.sum(result => result.0) + pairing.finish(scratch)
+  var pairing = stage.pairing(scratch, 0)
+  for i in 1..edges.size { pairing.join(scratch, edges[i - 1].last, edges[i].first) }
+  pairing.finish(scratch)
+  Paired { pairs: stage.pairs.close(), carried: stage.carried.close(), key_end: entries.count }
 }
 
 const rank_was_dropped: Literal = "a rank that was needed had been dropped"
 
-type Pairing { is_first_round: Bool, pairs: Binner, needed: Binner, carried: Int = 0 }
+// Where a round's pairing puts its records.
+type Stage { fields: Fields, depth: Int, splitters: Splitters, pairs: Buckets, carried: Piles }
+
+// One worker's part in that.
+type Pairing { stage: read Stage, pairs: Dealer, carried: Piler }
 
 fn Stage.pairing(self, scratch: Scratch, worker: Size) -> Pairing {
   Pairing {
-    is_first_round: @depth == 1,
-    pairs: @pairs.binner(scratch, worker),
-    needed: @next_entries.binner(scratch, worker),
+    stage: self,
+    pairs: @pairs.dealer(scratch, worker, scratch.plan.new_pages()),
+    carried: @carried.piler(scratch, worker),
   }
 }
 
 inline fn Pairing.join(edit self, scratch: Scratch, earlier: Sorted, later: Sorted) {
   (entry, next) = (earlier.entry, later.entry)
   if entry.is_settled { return }
-  if not @is_first_round and later.old_key != earlier.old_key + 1 { panic(rank_was_dropped) }
-  @pairs.add(scratch, [entry.rank, next.rank, entry.key, entry.position, entry.rise])
-  if next.is_settled {
-    next.add_to(scratch, edit @needed)
-    @carried += 1
-  }
+  if @stage.depth > 1 and later.old_key != earlier.old_key + 1 { panic(rank_was_dropped) }
+  pair = [entry.rank, next.rank, entry.key, entry.position, entry.rise]
+  @pairs.add_fields(scratch, @stage.splitters.bucket_of(u64(entry.rank)), @stage.fields, pair)
+  if next.is_settled { @carried.add(scratch, next.values()) }
 }
 
-// Returns how many entries it carried.
-fn Pairing.finish(edit self, scratch: Scratch) -> Int {
+fn Pairing.finish(edit self, scratch: Scratch) {
   @pairs.finish(scratch)
-  @needed.finish(scratch)
-  @carried
+  @carried.finish(scratch)
 }
 
-fn Stage.rank_pairs(self, scratch: Scratch, pairs: [Chain]) {
-  crew.share(scratch.plan.workers, pairs.size, worker => {
-    var batch = Batch.new(scratch.plan, pair_fields * @fields.width)
-    var ranking = Ranking {
-      fields: @fields,
-      worker,
-      entries: @next_entries.binner(scratch, worker),
-      outcomes: @outcomes.dealer(scratch, worker),
-    }
+// Makes the next round's entries: a new one for each pair, and those that were carried.
+fn rank_pairs(scratch: Scratch, fields: Fields, paired: Paired, outcomes: Piles) -> Entries {
+  plan = scratch.plan
+  (pair_count, carried_count) = paired.counts(fields)
+  count = pair_count + carried_count
+  most_bins = (plan.buckets_for(count) * 4 / 3).clamp(1, plan.fan_out)
+  bins =
+    Bins.open(Ranges { end: paired.key_end, shift: 0 }.at_most(most_bins), fields, entry_fields)
+  gap = count / (most_bins * samples_per_bucket) + 1
+  samples = crew.share(
+    min(plan.workers, most_bins),
+    paired.carried.size + paired.pairs.size,
+    worker => {
+      var batch = Batch.new(plan, pair_fields * fields.width)
+      var ranking = Ranking {
+        fields,
+        entries: bins.binner(scratch, worker),
+        outcomes: outcomes.piler(scratch, worker),
+        gap,
+      }
 
-    while Jobs.next() is some(job) {
-      sorting.each_record(scratch, worker, pairs[job], 2 * @fields.width, edit batch, pair => {
-        ranking.add(scratch, pair)
-      })
-    }
+      while Jobs.next() is some(job) {
+        if paired.carried.get(job) is some(pile) {
+          drain(
+            scratch,
+            pile,
+            entry_fields * fields.width,
+            entry => ranking.pass_on(scratch, Entry.read(fields, entry)),
+          )
+        } else {
+          pairs = paired.pairs[job - paired.carried.size]
+          sorting.each_record(
+            scratch,
+            worker,
+            pairs,
+            2 * fields.width,
+            edit batch,
+            pair => ranking.add(scratch, pair),
+          )
+        }
+      }
 
-    ranking.finish(scratch)
-  })
+      ranking.finish(scratch)
+      ranking.sample
+    },
+  )
+
+  sample = samples.flatten().sorted()
+  bucket_count = (plan.buckets_for(sample.size * gap) + 1).clamp(2, plan.fan_out)
+  Entries { bins: bins.close(), count, rank_bounds: choose_bounds(sample, bucket_count) }
 }
 
 // Turns sorted pairs into ranks. A *group* is the stops that had one rank before this round, and a
@@ -192,9 +223,11 @@ fn Stage.rank_pairs(self, scratch: Scratch, pairs: [Chain]) {
 // until the next pair shows whether it's tied.
 type Ranking {
   fields: Fields,
-  worker: Size,
   entries: Binner,
-  outcomes: Dealer,
+  outcomes: Piler,
+  sample: List<u64> = [],  // of the ranks of one in `gap` of the entries that are tied
+  gap: Size,
+  until_sample: Int = 0,
   group: Int = -1,
   group_size: Int = 0,  // so far
   later_rank: Int = -1,
@@ -221,9 +254,18 @@ inline fn Ranking.add(edit self, scratch: Scratch, pair: [u8]) {
 inline fn Ranking.release(edit self, scratch: Scratch, is_tied_with_next: Bool) {
   held = @held else return
   entry = Entry { ..held, is_settled: held.is_settled and not is_tied_with_next }
-  entry.add_to(scratch, edit @entries)
+  @pass_on(scratch, entry)
   if entry.is_settled {
-    @outcomes.add_fields(scratch, @worker, @fields, [entry.position, entry.rank, entry.rise])
+    @outcomes.add(scratch, [entry.position, entry.rank, entry.rise])
+  }
+}
+
+inline fn Ranking.pass_on(edit self, scratch: Scratch, entry: Entry) {
+  @entries.add(scratch, entry.values())
+  @until_sample -= Int(not entry.is_settled)
+  if @until_sample < 0 {
+    @sample.push(u64(entry.rank))
+    @until_sample += @gap
   }
 }
 

@@ -26,19 +26,19 @@ fn plain_tied(steps: [u8], depth: Size) -> List<Int> {
 fn expect_plain_answer(steps: [u8], start: Size) {
   end = start + 2 * steps.size
   (scratch, fields) = (Scratch.new(".", tiny), Fields.up_to(end))
-  stops = Bins.open(Ranges { start, end, shift: 0 }.at_most(3), fields, entry_fields)
-  var binner = stops.binner(scratch, 0), tied = plain_tied(steps, 1)
+  stops = Piles.open(tiny, fields, entry_fields)
+  var piler = stops.piler(scratch, 0), tied = plain_tied(steps, 1)
   for at in 0..steps.size {
     (position, rank) = (start + 2 * at, plain_rank(steps, at, 1))
-    Entry { key: position, rank, position, is_settled: not tied.has(at) }.add_to(
+    piler.add(
       scratch,
-      edit binner,
+      Entry { key: position, rank, position, is_settled: not tied.has(at) }.values(),
     )
   }
 
-  binner.finish(scratch)
+  piler.finish(scratch)
   var rounds = List<Round>(), outcomes = List<(Int, Int, Int)>()
-  for pile in settle(scratch, fields, stops, steps.size, round => rounds.push(round)) {
+  for pile in settle(scratch, fields, stops.close(), end, round => rounds.push(round)) {
     drain(scratch, pile, outcome_fields * fields.width, record => {
       outcomes.push((fields.get(record, 0), fields.get(record, 1), fields.get(record, 2)))
     })

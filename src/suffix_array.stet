@@ -21,8 +21,8 @@ import ./fields { Fields }
 import ./first_ranks
 import ./layout { Layout }
 import ./pages { Chain, Ledger, Pages, Scratch }
-import ./rounds { Round, entry_fields, outcome_fields }
-import ./windows { Binner, Bins, Pile, Ranges, each_window, get_slot, new_slots, set_slot }
+import ./rounds { Round, outcome_fields }
+import ./windows { Binner, Bins, Lot, Ranges, each_window, get_slot, set_slot }
 
 const follower_fields = 2  // position, first rank
 const place_fields = 2     // rank, position
@@ -38,15 +38,9 @@ pub fn write(
 ) {
   plan = scratch.plan
   with Pages = Ledger.new(plan) {
-    // The stops are few, so they get few of the pages.
-    stop_pages = plan.fan_out.ceil_div(8)
-    positions = Ranges { end: layout.documents_end, shift: 0 }
-    stop_bins = plan.buckets_for(layout.suffix_count).clamp(1, stop_pages)
-    stops = Bins.open(positions.at_most(stop_bins), fields, entry_fields)
     windows = Ranges.windows(layout.documents_end, fields.width, plan)
-    followers = Bins.open(windows.at_most(plan.fan_out - stop_pages), fields, follower_fields)
-    first_ranks.rank_all(scratch, index, layout, stops, followers)
-
+    followers = Bins.open(windows.at_most(plan.fan_out), fields, follower_fields)
+    stops = first_ranks.rank_all(scratch, index, layout, fields, followers)
     outcomes = rounds.settle(scratch, fields, stops, layout.suffix_count, on_round)
 
     ranks = Ranges.windows(layout.suffix_count, layout.position_bytes(), plan)
@@ -75,13 +69,13 @@ fn place_tied(
   (outcome_bins, last_stops) = bin_outcomes(scratch, fields, followers.ranges, outcomes)
   follower_bins = followers.close()
   crew.share(scratch.plan.workers, follower_bins.size, worker => {
-    var binner = places.binner(scratch, worker), memory = new_slots(scratch.plan)
+    var binner = places.binner(scratch, worker), memory = scratch.plan.new_window()
     while Jobs.next() is some(job) {
       var last = LastStop {}
       for stop in last_stops[..job] { last.note(stop) }
-      piles = [
-        Pile { records: follower_bins[job], field_count: follower_fields },
-        Pile { records: outcome_bins[job], field_count: outcome_fields },
+      lots = [
+        Lot { records: follower_bins[job], field_count: follower_fields },
+        Lot { records: outcome_bins[job], field_count: outcome_fields },
       ]
 
       range = followers.ranges.part(job, windows.shift)
@@ -90,7 +84,7 @@ fn place_tied(
         worker,
         fields,
         range,
-        piles,
+        lots,
         edit memory,
         (window, parts, edit slots) => {
           place_window(scratch, fields, window, parts, edit slots, edit last, edit binner)
@@ -132,22 +126,22 @@ fn bin_outcomes(
   (bins.close(), last_stops)
 }
 
-// `piles` has a window's followers, and then its outcomes. `last` is the last stop before the
+// `lots` has a window's followers, and then its outcomes. `last` is the last stop before the
 // window, and becomes the last before the next.
 fn place_window(
   scratch: Scratch,
   fields: Fields,
   window: Ranges,
-  piles: [Pile],
+  lots: [Lot],
   edit slots: [u8],
   edit last: LastStop,
   edit places: Binner,
 ) {
-  if piles.all(pile => pile.records.bytes == 0) { return }
+  if lots.all(lot => lot.records.bytes == 0) { return }
 
   // A follower's slot has its first rank plus 1, and any other slot has 0.
   slots[..(window.end - window.start) * fields.width].fill(0)
-  drain(scratch, piles[0].records, follower_fields * fields.width, follower => {
+  drain(scratch, lots[0].records, follower_fields * fields.width, follower => {
     set_slot(
       edit slots,
       fields.width,
@@ -157,7 +151,7 @@ fn place_window(
   })
 
   place_followers(scratch, fields, window, slots, window.start, last.rise, edit places)
-  drain(scratch, piles[1].records, outcome_fields * fields.width, outcome => {
+  drain(scratch, lots[1].records, outcome_fields * fields.width, outcome => {
     (position, rise) = (fields.get(outcome, 0), fields.get(outcome, 2))
     places.add(scratch, [fields.get(outcome, 1), position])
     place_followers(scratch, fields, window, slots, position + 1, rise, edit places)
@@ -192,16 +186,16 @@ fn fill_array(
 ) {
   (bins, start, width) = (places.close(), layout.array_start(), layout.position_bytes())
   crew.share(scratch.plan.workers, bins.size, worker => {
-    var file = copy index, memory = new_slots(scratch.plan)
+    var file = copy index, memory = scratch.plan.new_window()
     while Jobs.next() is some(job) {
-      piles = [Pile { records: bins[job], field_count: place_fields }]
+      lots = [Lot { records: bins[job], field_count: place_fields }]
       range = places.ranges.part(job, windows.shift)
       each_window(
         scratch,
         worker,
         fields,
         range,
-        piles,
+        lots,
         edit memory,
         (window, parts, edit slots) => {
           size = (window.end - window.start) * width

@@ -45,7 +45,7 @@ pub fn Bins.close(self) -> List<Chain> { @buckets.close() }
 pub type Binner { bins: Bins, dealer: Dealer }
 
 pub fn Bins.binner(self, scratch: Scratch, worker: Size) -> Binner {
-  Binner { bins: self, dealer: @buckets.dealer(scratch, worker) }
+  Binner { bins: self, dealer: @buckets.dealer(scratch, worker, scratch.plan.new_pages()) }
 }
 
 pub inline fn Binner.add<n>(edit self, scratch: Scratch, values: [Int; n]) {
@@ -53,9 +53,6 @@ pub inline fn Binner.add<n>(edit self, scratch: Scratch, values: [Int; n]) {
 }
 
 pub fn Binner.finish(edit self, scratch: Scratch) { @dealer.finish(scratch) }
-
-// Makes the memory for a window's slots.
-pub fn new_slots(plan: Plan) -> List<u8> { List.filled(plan.window_bytes + 8, 0) }
 
 // Slots are little-endian, like the suffix array. Each needs 8 bytes from its start.
 pub inline fn get_slot(slots: [u8], width: Width, slot: Int) -> Size {
@@ -71,34 +68,34 @@ pub inline fn set_slot(edit slots: [u8], width: Width, slot: Int, value: Size) {
 inline fn slot_mask(width: Width) -> u64 { (u64(1) << (8 * width)) - 1 }
 
 // Records that have this many fields, of which the first says where they belong.
-pub data Pile { records: Chain, field_count: Size }
+pub data Lot { records: Chain, field_count: Size }
 
-// Calls `visit` with each of `windows` in order, its part of each pile, and `slots`, which serves
+// Calls `visit` with each of `windows` in order, its part of each lot, and `slots`, which serves
 // for pages between the calls. `visit` has to consume the parts.
 pub fn each_window<E>(
   scratch: Scratch,
   worker: Size,
   fields: Fields,
   windows: Ranges,
-  piles: [Pile],
+  lots: [Lot],
   edit slots: List<u8>,
-  visit: fn(Ranges, [Pile], edit [u8]) fails E,
+  visit: fn(Ranges, [Lot], edit [u8]) fails E,
 ) {
-  if windows.count() == 1 { return visit(windows, piles, edit slots) }
+  if windows.count() == 1 { return visit(windows, lots, edit slots) }
 
   ranges = windows.at_most(max(slots.size / scratch.plan.page_bytes, 4))
-  var parts = List.filled(ranges.count(), List<Pile>())
-  for pile in piles {
-    stride = pile.field_count * fields.width
+  var parts = List.filled(ranges.count(), List<Lot>())
+  for lot in lots {
+    stride = lot.field_count * fields.width
     buckets = Buckets.open(ranges.count(), stride)
     var dealer = buckets.dealer(scratch, worker, slots.take())
-    drain(scratch, pile.records, stride, record => {
+    drain(scratch, lot.records, stride, record => {
       dealer.add_copy(scratch, ranges.find(fields.get(record, 0)), record)
     })
 
     dealer.finish(scratch)
     slots = dealer.into_spare()
-    for number, records in buckets.close() { parts[number].push(Pile { ..pile, records }) }
+    for number, records in buckets.close() { parts[number].push(Lot { ..lot, records }) }
   }
 
   for number, part in parts {

@@ -15,14 +15,14 @@ test "the windows' slots make up the array that the records describe" (
   values = List.filled_by(count, _ => rng.below(1 << (8 * width)))
   (scratch, fields) = (Scratch.new(".", tiny), Fields { width })
   windows = Ranges.windows(count, width, tiny)
-  pile = Bins.open(windows.at_most(1), fields, 2)
-  var binner = pile.binner(scratch, 0)
+  lot = Bins.open(windows.at_most(1), fields, 2)
+  var binner = lot.binner(scratch, 0)
   for slot in slot_numbers { binner.add(scratch, [slot, values[slot]]) }
   binner.finish(scratch)
 
-  var memory = new_slots(tiny), found = List<Int>()
-  piles = [Pile { records: pile.close()[0], field_count: 2 }]
-  each_window(scratch, 0, fields, windows, piles, edit memory, (window, parts, edit slots) => {
+  var memory = tiny.new_window(), found = List<Int>()
+  lots = [Lot { records: lot.close()[0], field_count: 2 }]
+  each_window(scratch, 0, fields, windows, lots, edit memory, (window, parts, edit slots) => {
     drain(scratch, parts[0].records, 2 * width, record => {
       set_slot(edit slots, width, fields.get(record, 0) - window.start, fields.get(record, 1))
     })
