@@ -3,11 +3,11 @@
 // The records stay where they are. What's sorted is a *handle* for each: a number that has six
 // bytes of the record's key, and below them its place in the batch. Handles that come out tied get
 // the next six bytes in which their records differ, and are sorted again.
+import masks
 import sorted/numbers
 import ./pages { Chain, Scratch }
 import ./plan { Plan, max_batch_records, max_record_bytes }
 
-const place_bits = 16
 const place_mask: u64 = max_batch_records - 1
 
 pub type RecordBytes = Int where 1 <= it <= max_record_bytes
@@ -40,8 +40,10 @@ pub fn Batch.load(edit self, scratch: Scratch, chain: Chain) {
     _ = scratch.pop(edit rest, edit @records.bytes[chain.bytes - rest.bytes..])
   }
 
-  @handles.clear()
-  for place in 0..chain.bytes / @records.stride { @handles.push(u64(place)) }
+  count = chain.bytes / @records.stride
+  @handles.truncate(count)
+  @handles.grow_to(count, 0)
+  for place in 0..count { @handles[place] = u64(place) }
 }
 
 // Returns up to 8 bytes of a record, from `start` to `end`, as a number that has the same order.
@@ -70,7 +72,7 @@ pub inline fn Differences.shared_bytes(self) -> Int {
 
 // Sorts handles by the first `key_bytes` of their records. Calls `on_tie`, in order, with each
 // group of two or more whose keys are equal, and with `rank` plus the number of handles before it.
-pub fn sort<E>(
+pub inline fn sort<E>(
   records: Records,
   edit handles: [u64],
   key_bytes: RecordBytes,
@@ -82,23 +84,60 @@ pub fn sort<E>(
   first = records.at(handles[0])
   for handle in handles[1..] { differences.add(first, records.at(handle)) }
   shared = differences.shared_bytes()
-  if shared >= key_bytes { return on_tie(edit handles, rank) }
+  if shared >= key_bytes {
+    on_tie(edit handles, rank)
+  } else {
+    sort_from(records, edit handles, shared, key_bytes, rank, on_tie)
+  }
+}
 
+// Does that for records that first differ after `shared` bytes.
+simd fn sort_from<E>(
+  records: Records,
+  edit handles: [u64],
+  shared: Size,
+  key_bytes: RecordBytes,
+  rank: Int,
+  on_tie: fn(edit [u64], Int) fails E,
+) {
   end = min(shared + 6, key_bytes)
   for edit handle in handles {
     handle = key_word(records.at(handle), shared, end) | (handle & place_mask)
   }
 
+  if handles.size == 2 {
+    if handles[0] > handles[1] { handles.swap(0, 1) }
+    return
+  }
+
   numbers.sort_u64s(edit handles)
-  var start = 0
-  while start + 1 < handles.size {
-    key = handles[start] >> place_bits
-    var stop = start + 1
-    while stop < handles.size and handles[stop] >> place_bits == key { stop += 1 }
-    if stop - start > 1 {
-      sort(records, edit handles[start..stop], key_bytes, rank + start, on_tie)
+  each_run(edit handles, (edit run, start) => {
+    sort(records, edit run, key_bytes, rank + start, on_tie)
+  })
+}
+
+// Calls `visit` with each run of two or more handles that have the same bytes, and where it starts.
+// It marks the ties among 64 handles at a time, since a branch for each would be hard to predict.
+inline fn each_run<E>(edit handles: [u64], visit: fn(edit [u64], Int) fails E) {
+  var start = 0, is_in_run = false
+  for block in 0..handles.size by 64 {
+    // A handle's bit is set if it's tied with the next.
+    var ties: u64 = 0
+    for i in reverse block..min(block + 64, handles.size - 1) {
+      ties = (ties <<% 1) | u64(Int((handles[i] ^ handles[i + 1]) <= place_mask))
     }
 
-    start = stop
+    var edges = ties ^ ((ties <<% 1) | u64(Int(is_in_run)))
+    while edges != 0 {
+      if not is_in_run {
+        start = block + masks.first_set_bit(edges)
+        edges = masks.clear_first_set_bit(edges)
+      }
+
+      is_in_run = edges == 0
+      if is_in_run { break }
+      visit(edit handles[start..block + masks.first_set_bit(edges) + 1], start)
+      edges = masks.clear_first_set_bit(edges)
+    }
   }
 }

@@ -30,9 +30,12 @@ pub fn build(
     total = layout.total_bytes()
     index.write(total - trailer_bytes, layout.trailer())
 
-    scratch = Scratch.new(scratch_folder, plan.for_positions(layout.documents_end))
-    suffix_array.write(scratch, edit index, layout, Fields.up_to(layout.documents_end), on_round)
+    // The text goes to the disk while it's sorted, and the array while the scratch files are freed.
+    var scratch = Scratch.new(scratch_folder, plan.for_positions(layout.documents_end))
+    fields = Fields.up_to(layout.documents_end)
+    blank.sync_during(() => suffix_array.write(scratch, edit index, layout, fields, on_round))
     index.seal(total - 1, total)
+    blank.sync_during(() => scratch.close())
   })
 
   layout

@@ -3,7 +3,10 @@
 import file_changes { SaveOptions }
 import io
 import system { FileId }
+import tasks
 import ./blocks { block_bytes, checksum, checksum_bytes, content_bytes }
+
+const min_early_sync_bytes = 1 << 20  // For less, one more sync would cost more than it saves.
 
 // A file that's being written. Each core uses a copy of its own, for the sake of the buffer.
 pub type Draft { file: FileId, path: Path, stored: List<u8> }
@@ -73,6 +76,22 @@ pub fn Draft.seal(edit self, offset: Size, total: Size) {
   size = min(total - number * content_bytes, content_bytes)
   @load(number * block_bytes, size)
   @store(number * block_bytes + size, checksum(number, @stored[..size]).le_bytes())
+}
+
+// Runs `work` while what's written so far goes to the disk, which leaves less for the save's own
+// sync.
+pub fn Draft.sync_during<E>(self, work: fn() fails E | io.Error) {
+  if (@file.size() catch reason { fail io.error(@path, reason) }) < min_early_sync_bytes {
+    return work()
+  }
+
+  _ = tasks.all(work, () => {
+    match Disk.sync_yielding(@file, false) {
+      :done => {}
+      :failed(reason) => fail io.error(@path, reason)
+      else => fail io.error(@path, :canceled)
+    }
+  })
 }
 
 fn Draft.store(self, at: Int, bytes: [u8]) {

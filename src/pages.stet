@@ -17,6 +17,8 @@ pub fn Scratch.new(folder: Path, plan: Plan) -> Scratch {
   Scratch { plan, files: List.filled_by(plan.workers, _ => file_changes.create_unnamed(folder)) }
 }
 
+pub fn Scratch.close(edit self) { @files.clear() }
+
 // `link` has the top page's number, and below that the size of its records. `bytes` is the size of
 // all the chain's records.
 pub type Chain { link: Size = 0, pub readonly bytes: Size = 0 }

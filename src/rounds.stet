@@ -90,12 +90,17 @@ fn Paired.counts(self, fields: Fields) -> (Size, Size) {
 // An entry whose key has become the next round's, with the one that it was sorted by.
 type Sorted { entry: Entry, old_key: Int }
 
+const nobody = Sorted {
+  entry: Entry { key: 0, rank: 0, position: 0, is_settled: true },
+  old_key: 0,
+}
+
 // The first and last entries of a bin, whose neighbors are in other bins.
 type Edges { first: Sorted, last: Sorted }
 
 // Pairs each tied entry with the next one, and carries that on if it's settled.
 fn pair_up(scratch: Scratch, fields: Fields, entries: Entries, depth: Int) -> Paired {
-  stride = entry_fields * fields.width
+  (stride, evens) = (entry_fields * fields.width, entries.count.ceil_div(2))
   stage = Stage {
     fields,
     depth,
@@ -108,20 +113,21 @@ fn pair_up(scratch: Scratch, fields: Fields, entries: Entries, depth: Int) -> Pa
     var batch = Batch.new(scratch.plan, stride), pairing = stage.pairing(scratch, worker)
     var edges = List<Edges>()
     while Jobs.next() is some(job) {
-      var place = record_count(entries.bins[..job], stride), seen: Edges? = none
+      first_place = record_count(entries.bins[..job], stride)
+      var place: Size = first_place, first = nobody, last = nobody
       sorting.each_record(scratch, worker, entries.bins[job], fields.width, edit batch, record => {
         entry = Entry.read(fields, record)
-        key = place % 2 * entries.count.ceil_div(2) + place / 2
-        next = Sorted { entry: Entry { ..entry, key }, old_key: entry.key }
-        place += 1
-        if edit seen is some(so_far) {
-          pairing.join(scratch, replace(edit so_far.last, next), next)
-        } else {
-          seen = Edges { first: next, last: next }
+        next = Sorted {
+          entry: Entry { ..entry, key: place % 2 * evens + place / 2 },
+          old_key: entry.key,
         }
+
+        if place == first_place { first = next } else { pairing.join(scratch, last, next) }
+        last = next
+        place += 1
       })
 
-      if seen is some(ends) { edges.push(ends) }
+      if place > first_place { edges.push(Edges { first, last }) }
     }
 
     pairing.finish(scratch)
