@@ -7,6 +7,7 @@ import masks
 import sorted/numbers
 import ./pages { Chain, Scratch }
 import ./plan { Plan, max_batch_records, max_record_bytes }
+import ./spares { Spares }
 
 const place_mask: u64 = max_batch_records - 1
 
@@ -25,9 +26,11 @@ pub data Batch { records: Records, handles: List<u64>, capacity: Size }
 pub fn Batch.new(plan: Plan, stride: RecordBytes) -> Batch {
   var handles = List<u64>()
   handles.reserve_exact(plan.batch_records)
-  bytes = plan.new_window()
+  bytes = Spares.borrow(plan.window_buffer_bytes())
   Batch { records: Records { bytes, stride }, handles, capacity: plan.batch_records }
 }
+
+pub fn Batch.finish(take self) { Spares.give_back(@records.bytes) }
 
 pub fn Batch.fits(self, chain: Chain) -> Bool { chain.bytes <= @capacity * @records.stride }
 

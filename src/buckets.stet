@@ -4,6 +4,7 @@ import hint
 import ./fields { Fields }
 import ./pages { Chain, Pages, Scratch, link_bytes }
 import ./plan { Plan, max_piles }
+import ./spares { Spares }
 
 // A set of buckets that are being filled with records of `stride` bytes.
 pub type Buckets { set: Size, count: Size, stride: Size }
@@ -27,18 +28,22 @@ pub type Dealer {
   cursors: List<Size>,
 }
 
-// `spare` is memory to use for the pages.
-pub fn Buckets.dealer(self, scratch: Scratch, worker: Size, take spare: List<u8> = []) -> Dealer {
+// Borrows the worker's full set of pages, of which it may have only one at a time.
+pub fn Buckets.dealer(self, scratch: Scratch, worker: Size) -> Dealer {
+  @dealer_with(scratch, worker, Spares.borrow(scratch.plan.fan_out * scratch.plan.page_bytes))
+}
+
+pub fn Buckets.dealer_with(self, scratch: Scratch, worker: Size, take pages: List<u8>) -> Dealer {
+  require pages.size >= @count * scratch.plan.page_bytes
   require u64(scratch.plan.page_bytes).is_power_of_two()
 
   page_bytes = scratch.plan.page_bytes
-  size = @count * page_bytes
   Dealer {
     buckets: self,
     worker,
     page_bytes,
     last_start: page_bytes - link_bytes - @stride,
-    pages: if spare.size >= size { spare } else { List.filled(size, 0) },
+    pages,
     cursors: List.filled_by(@count, bucket => Size(bucket * page_bytes)),
   }
 }
@@ -83,12 +88,13 @@ fn Dealer.flush(edit self, scratch: Scratch, bucket: Size) -> Size {
   start
 }
 
-// Writes out what's left.
-pub fn Dealer.finish(edit self, scratch: Scratch) {
-  for bucket in 0..@buckets.count { @cursors[bucket] = @flush(scratch, bucket) }
+// Writes out what's left, and returns the pages' memory.
+pub fn Dealer.into_pages(take self, scratch: Scratch) -> List<u8> {
+  for bucket in 0..@buckets.count { _ = @flush(scratch, bucket) }
+  @pages
 }
 
-pub fn Dealer.into_spare(take self) -> List<u8> { @pages }
+pub fn Dealer.finish(take self, scratch: Scratch) { Spares.give_back(@into_pages(scratch)) }
 
 // A few buckets for records that are only being set aside. They take few pages, and there are
 // enough of them for several workers to read them back.
@@ -104,14 +110,19 @@ pub fn Piles.close(self) -> List<Chain> { @buckets.close() }
 pub type Piler { fields: Fields, pile: Size, dealer: Dealer }
 
 pub fn Piles.piler(self, scratch: Scratch, worker: Size) -> Piler {
-  Piler { fields: @fields, pile: worker % @buckets.count, dealer: @buckets.dealer(scratch, worker) }
+  pages = Spares.borrow(@buckets.count * scratch.plan.page_bytes)
+  Piler {
+    fields: @fields,
+    pile: worker % @buckets.count,
+    dealer: @buckets.dealer_with(scratch, worker, pages),
+  }
 }
 
 pub inline fn Piler.add<n>(edit self, scratch: Scratch, values: [Int; n]) {
   @dealer.add_fields(scratch, @pile, @fields, values)
 }
 
-pub fn Piler.finish(edit self, scratch: Scratch) { @dealer.finish(scratch) }
+pub fn Piler.finish(take self, scratch: Scratch) { @dealer.finish(scratch) }
 
 // Calls `visit` with each of a bucket's records, and frees its pages. The slice goes on for at
 // least 8 bytes past the record.

@@ -49,6 +49,7 @@ fn write_documents(
   scratch_folder: Path,
   plan: Plan,
 ) {
+  var piece = List.filled(plan.piece_bytes, u8(0))
   file_changes.spool_with(scratch_folder, plan.piece_bytes, (edit table) => {
     index.write_start(write => {
       write(magic)
@@ -57,7 +58,7 @@ fn write_documents(
         dump.each_document(source, (name, file) => {
           write(name)
           start = position_after(layout.documents_end, name)
-          end = copy_text(file, start, write)
+          end = copy_text(file, start, edit piece, write)
           for position in [start, end] { table.add(u64(position).le_bytes()) }
           layout.documents_end = end
           layout.document_count += 1
@@ -76,12 +77,21 @@ fn position_after(start: Position, bytes: [u8]) -> Position {
 }
 
 // Copies a document's text into the index, and returns the position of its end.
-fn copy_text(file: io.File, start: Position, write: fn([u8]) fails io.Error) -> Position {
+fn copy_text(
+  file: io.File,
+  start: Position,
+  edit piece: [u8],
+  write: fn([u8]) fails io.Error,
+) -> Position {
   var end = start
-  file.fail_if_changed(() => file.read_with(text => {
-    end = position_after(end, text)
-    write(text)
-  }))
+  file.fail_if_changed(
+    () => loop {
+      size = file.read_at(end - start, edit piece)
+      end = position_after(end, piece[..size])
+      write(piece[..size])
+      if size < piece.size { break }
+    }
+  )
 
   end
 }

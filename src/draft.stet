@@ -106,6 +106,7 @@ fn Draft.load(edit self, at: Int, size: Int) {
 // Writes the start of the file, from the pieces that `fill` adds. Only its last block needs a seal.
 pub fn Draft.write_start<E>(edit self, fill: fn(fn([u8]) fails io.Error) fails E | io.Error) {
   var held = List<u8>(), written = 0
+  held.reserve_exact(@stored.size)
   fill(bytes => {
     start = written + held.size
     each_part(start, start + bytes.size, @bytes_at_once(), (from, to) => {

@@ -56,6 +56,7 @@ pub fn rank_all(
         )
       }
 
+      batch.finish()
       ranker.stops.finish(scratch)
       ranker.followers.finish(scratch)
     })

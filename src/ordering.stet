@@ -3,8 +3,8 @@ import masks
 import sorted/numbers
 import ./batch { Batch }
 import ./blocks { Damaged }
-import ./buckets { Buckets }
-import ./fields { Fields, Position }
+import ./buckets { Piles }
+import ./fields { Fields }
 import ./index { Index, Ranks }
 import ./pages { Ledger, Pages, Scratch }
 import ./plan { Plan }
@@ -66,10 +66,10 @@ fn sort_on_disk<E>(
   fields = Fields.up_to(index.layout.documents_end)
   scratch = Scratch.new(room.folder, room.plan)
   with Pages = Ledger.new(room.plan) {
-    pile = Buckets.open(1, fields.width)
-    var dealer = pile.dealer(scratch, 0)
-    index.each_position(ranks, position => dealer.add_fields(scratch, 0, fields, [position]))
-    dealer.finish(scratch)
+    pile = Piles.open(Plan { ..room.plan, workers: 1 }, fields, 1)
+    var piler = pile.piler(scratch, 0)
+    index.each_position(ranks, position => piler.add(scratch, [position]))
+    piler.finish(scratch)
 
     var batch = Batch.new(room.plan, fields.width), positions = List<Int>()
     sorting.each_record(scratch, 0, pile.close()[0], fields.width, edit batch, record => {

@@ -7,6 +7,7 @@ pub const lookahead = 24
 const slack_bytes = 80  // so that a vector can be loaded at any position of a passage
 const pieces_per_job = 8
 const rows_at_once = 64
+const rows_bytes = rows_at_once * table_row_bytes
 
 // The positions from `start` to `end`, which are all in one document. `text` begins a byte before
 // them, and has `lookahead` bytes after them, with zeros for any that are past the document's end.
@@ -16,7 +17,13 @@ pub fn job_count(layout: Layout, plan: Plan) -> Size {
   layout.documents_end.ceil_div(pieces_per_job * plan.piece_bytes)
 }
 
-pub type PassageReader { index: Draft, layout: Layout, piece_bytes: Size, piece: List<u8> }
+pub type PassageReader {
+  index: Draft,
+  layout: Layout,
+  piece_bytes: Size,
+  piece: List<u8>,
+  rows: [u8; rows_bytes] = [0; rows_bytes],
+}
 
 // The documents and their table have to be written already.
 pub fn PassageReader.new(index: Draft, layout: Layout, plan: Plan) -> PassageReader {
@@ -29,7 +36,8 @@ pub fn PassageReader.each_passage<E>(edit self, job: Size, visit: fn(Passage) fa
   job_end = min(job_start + pieces_per_job * @piece_bytes, @layout.documents_end)
   var piece_start = 0, piece_end = 0, number = @first_document_after(job_start)
   while number < @layout.document_count {
-    for (document_start, document_end) in @read_rows(number, rows_at_once) {
+    for row in 0..@load_rows(number, rows_at_once) {
+      (document_start, document_end) = @row(row)
       if document_start >= job_end { return }
       var start = max(document_start, job_start)
       while start < min(document_end, job_end) {
@@ -66,15 +74,25 @@ fn PassageReader.first_document_after(edit self, position: Size) -> Size {
   var low = 0, high = @layout.document_count
   while low < high {
     middle = (low + high) / 2
-    if @read_rows(middle, 1)[0].1 > position { high = middle } else { low = middle + 1 }
+    @load_rows(middle, 1)
+    if @row(0).1 > position { high = middle } else { low = middle + 1 }
   }
 
   low
 }
 
-// Returns where the texts of up to `most` documents start and end.
-fn PassageReader.read_rows(edit self, first: Size, most: Size) -> List<(Size, Size)> {
-  var rows = List.filled(min(most, @layout.document_count - first) * table_row_bytes, u8(0))
-  @index.read(@layout.documents_end + 8 + first * table_row_bytes, edit rows)
-  rows.chunks(table_row_bytes).map(row => (Size(row.load_le64(0)), Size(row.load_le64(8))))
+// Reads up to `most` rows of the table, and returns how many.
+fn PassageReader.load_rows(edit self, first: Size, most: Size) -> ignorable Size {
+  count = min(most, @layout.document_count - first)
+  @index.read(
+    @layout.documents_end + 8 + first * table_row_bytes,
+    edit @rows[..count * table_row_bytes],
+  )
+  count
+}
+
+// Returns where the text of one of those documents starts and ends.
+fn PassageReader.row(self, row: Size) -> (Size, Size) {
+  bytes = @rows.chunk(row, table_row_bytes)
+  (Size(bytes.load_le64(0)), Size(bytes.load_le64(8)))
 }

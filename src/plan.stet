@@ -15,9 +15,6 @@ pub type MemoryBytes = Int where min_bytes <= it <= 1 << 56
 
 // What each of the `workers` may hold: a window or a batch's records, the batch's handles, a page
 // for each of `fan_out` buckets and a few more, and two pieces of the index.
-//
-// The allocator keeps a large buffer that's dropped, and reuses it only for one of about its size.
-// So each of these has one size for the whole build, however little of it a pass needs.
 pub data Plan {
   workers: Int where 1 <= it <= 256,
   window_bytes: Int where 16 <= it <= max_window_bytes,
@@ -81,12 +78,11 @@ pub fn Plan.for_positions(self, count: Size) -> Plan {
   Plan { ..self, workers: buckets.clamp(1, @workers), fan_out: useful.clamp(4, @fan_out) }
 }
 
-// Makes the memory for a window's slots or a batch's records, with room to read past the last.
-pub fn Plan.new_window(self) -> List<u8> {
-  List.filled(max(@window_bytes, @batch_records * max_record_bytes) + 2 * max_record_bytes, 0)
+// The size of the buffer for a window's slots or a batch's records, with room to read past the
+// last. It also serves for the pages of a bucket that has to be split.
+pub fn Plan.window_buffer_bytes(self) -> Size {
+  max(max(@window_bytes, @batch_records * max_record_bytes), 4 * @page_bytes) + 2 * max_record_bytes
 }
-
-pub fn Plan.new_pages(self) -> List<u8> { List.filled(@fan_out * @page_bytes, 0) }
 
 expect Plan.of(min_bytes, 4).workers == 1
 expect Plan.of(16 << 20, 16).workers == 4

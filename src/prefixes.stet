@@ -95,9 +95,9 @@ pub fn each_sweep<E>(scratch: Scratch, index: Draft, layout: Layout, visit: fn([
 // its part of the text, so that text with a period doesn't fool it.
 fn sample_keys(index: Draft, layout: Layout, plan: Plan, count: Size) -> List<u64> {
   var reader = PassageReader.new(index, layout, plan), sample = List<u64>()
-  room = plan.fan_out * plan.page_bytes / 8  // The pages aren't in use yet.
+  room = min(count, plan.fan_out * plan.page_bytes / 8)  // The pages aren't in use yet.
   sample.reserve_exact(room)
-  gap = layout.suffix_count.ceil_div(min(count, room - room / 8))
+  gap = layout.suffix_count.ceil_div(room - room / 8)
   for job in 0..job_count(layout, plan) {
     reader.each_passage(job, passage => {
       for part in passage.start / gap..passage.end.ceil_div(gap) {
@@ -128,7 +128,7 @@ type Chosen {
 fn Sweep.run(self, scratch: Scratch, index: Draft, layout: Layout) {
   crew.share(scratch.plan.workers, job_count(layout, scratch.plan), worker => {
     var reader = PassageReader.new(index, layout, scratch.plan)
-    var dealer = @buckets.dealer(scratch, worker, scratch.plan.new_pages()), chosen = Chosen {}
+    var dealer = @buckets.dealer(scratch, worker), chosen = Chosen {}
     while Jobs.next() is some(job) {
       reader.each_passage(job, passage => {
         for start in passage.start..passage.end by strip_size {

@@ -130,6 +130,7 @@ fn pair_up(scratch: Scratch, fields: Fields, entries: Entries, depth: Int) -> Pa
       if place > first_place { edges.push(Edges { first, last }) }
     }
 
+    batch.finish()
     pairing.finish(scratch)
     edges
   })
@@ -153,7 +154,7 @@ type Pairing { stage: read Stage, pairs: Dealer, carried: Piler }
 fn Stage.pairing(self, scratch: Scratch, worker: Size) -> Pairing {
   Pairing {
     stage: self,
-    pairs: @pairs.dealer(scratch, worker, scratch.plan.new_pages()),
+    pairs: @pairs.dealer(scratch, worker),
     carried: @carried.piler(scratch, worker),
   }
 }
@@ -167,7 +168,7 @@ inline fn Pairing.join(edit self, scratch: Scratch, earlier: Sorted, later: Sort
   if next.is_settled { @carried.add(scratch, next.values()) }
 }
 
-fn Pairing.finish(edit self, scratch: Scratch) {
+fn Pairing.finish(take self, scratch: Scratch) {
   @pairs.finish(scratch)
   @carried.finish(scratch)
 }
@@ -214,8 +215,8 @@ fn rank_pairs(scratch: Scratch, fields: Fields, paired: Paired, outcomes: Piles)
         }
       }
 
+      batch.finish()
       ranking.finish(scratch)
-      ranking.sample
     },
   )
 
@@ -275,8 +276,10 @@ inline fn Ranking.pass_on(edit self, scratch: Scratch, entry: Entry) {
   }
 }
 
-fn Ranking.finish(edit self, scratch: Scratch) {
+// Returns the sample.
+fn Ranking.finish(take self, scratch: Scratch) -> List<u64> {
   @release(scratch, false)
   @entries.finish(scratch)
   @outcomes.finish(scratch)
+  @sample
 }

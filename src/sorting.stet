@@ -22,7 +22,7 @@ pub fn each_part<E>(
 ) {
   if batch.fits(bucket) { return visit(bucket, edit batch) }
 
-  most = max(batch.records.bytes.size / scratch.plan.page_bytes, 4)
+  most = batch.records.bytes.size / scratch.plan.page_bytes
   count = min(scratch.plan.buckets_for(bucket.bytes / batch.records.stride) + 2, most)
   (shared, sample_size) = survey(scratch, bucket, count * samples_per_bucket, edit batch)
   if shared >= key_bytes { return visit(bucket, edit batch) }
@@ -91,12 +91,11 @@ fn split(
 ) -> List<Chain> {
   stride = batch.records.stride
   (parts, splitters) = (Buckets.open(bounds.size, stride), Splitters.new(bounds))
-  var dealer = parts.dealer(scratch, worker, batch.records.bytes.take())
+  var dealer = parts.dealer_with(scratch, worker, batch.records.bytes.take())
   drain(scratch, bucket, stride, record => {
     dealer.add_copy(scratch, splitters.bucket_of(key_word(record, key.0, key.1)), record)
   })
 
-  dealer.finish(scratch)
-  batch.records.bytes = dealer.into_spare()
+  batch.records.bytes = dealer.into_pages(scratch)
   parts.close()
 }

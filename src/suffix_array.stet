@@ -22,6 +22,7 @@ import ./first_ranks
 import ./layout { Layout }
 import ./pages { Chain, Ledger, Pages, Scratch }
 import ./rounds { Round, outcome_fields }
+import ./spares { Spares }
 import ./windows { Binner, Bins, Lot, Ranges, each_window, get_slot, set_slot }
 
 const follower_fields = 2  // position, first rank
@@ -69,7 +70,8 @@ fn place_tied(
   (outcome_bins, last_stops) = bin_outcomes(scratch, fields, followers.ranges, outcomes)
   follower_bins = followers.close()
   crew.share(scratch.plan.workers, follower_bins.size, worker => {
-    var binner = places.binner(scratch, worker), memory = scratch.plan.new_window()
+    var binner = places.binner(scratch, worker)
+    var memory = Spares.borrow(scratch.plan.window_buffer_bytes())
     while Jobs.next() is some(job) {
       var last = LastStop {}
       for stop in last_stops[..job] { last.note(stop) }
@@ -92,6 +94,7 @@ fn place_tied(
       )
     }
 
+    Spares.give_back(memory)
     binner.finish(scratch)
   })
 }
@@ -186,7 +189,8 @@ fn fill_array(
 ) {
   (bins, start, width) = (places.close(), layout.array_start(), layout.position_bytes())
   crew.share(scratch.plan.workers, bins.size, worker => {
-    var file = copy index, memory = scratch.plan.new_window()
+    var file = copy index
+    var memory = Spares.borrow(scratch.plan.window_buffer_bytes())
     while Jobs.next() is some(job) {
       lots = [Lot { records: bins[job], field_count: place_fields }]
       range = places.ranges.part(job, windows.shift)

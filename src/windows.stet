@@ -45,14 +45,14 @@ pub fn Bins.close(self) -> List<Chain> { @buckets.close() }
 pub type Binner { bins: Bins, dealer: Dealer }
 
 pub fn Bins.binner(self, scratch: Scratch, worker: Size) -> Binner {
-  Binner { bins: self, dealer: @buckets.dealer(scratch, worker, scratch.plan.new_pages()) }
+  Binner { bins: self, dealer: @buckets.dealer(scratch, worker) }
 }
 
 pub inline fn Binner.add<n>(edit self, scratch: Scratch, values: [Int; n]) {
   @dealer.add_fields(scratch, @bins.ranges.find(values[0]), @bins.fields, values)
 }
 
-pub fn Binner.finish(edit self, scratch: Scratch) { @dealer.finish(scratch) }
+pub fn Binner.finish(take self, scratch: Scratch) { @dealer.finish(scratch) }
 
 // Slots are little-endian, like the suffix array. Each needs 8 bytes from its start.
 pub inline fn get_slot(slots: [u8], width: Width, slot: Int) -> Size {
@@ -83,18 +83,17 @@ pub fn each_window<E>(
 ) {
   if windows.count() == 1 { return visit(windows, lots, edit slots) }
 
-  ranges = windows.at_most(max(slots.size / scratch.plan.page_bytes, 4))
+  ranges = windows.at_most(slots.size / scratch.plan.page_bytes)
   var parts = List.filled(ranges.count(), List<Lot>())
   for lot in lots {
     stride = lot.field_count * fields.width
     buckets = Buckets.open(ranges.count(), stride)
-    var dealer = buckets.dealer(scratch, worker, slots.take())
+    var dealer = buckets.dealer_with(scratch, worker, slots.take())
     drain(scratch, lot.records, stride, record => {
       dealer.add_copy(scratch, ranges.find(fields.get(record, 0)), record)
     })
 
-    dealer.finish(scratch)
-    slots = dealer.into_spare()
+    slots = dealer.into_pages(scratch)
     for number, records in buckets.close() { parts[number].push(Lot { ..lot, records }) }
   }
 

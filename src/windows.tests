@@ -20,7 +20,7 @@ test "the windows' slots make up the array that the records describe" (
   for slot in slot_numbers { binner.add(scratch, [slot, values[slot]]) }
   binner.finish(scratch)
 
-  var memory = tiny.new_window(), found = List<Int>()
+  var memory = List.filled(tiny.window_buffer_bytes(), u8(0)), found = List<Int>()
   lots = [Lot { records: lot.close()[0], field_count: 2 }]
   each_window(scratch, 0, fields, windows, lots, edit memory, (window, parts, edit slots) => {
     drain(scratch, parts[0].records, 2 * width, record => {
