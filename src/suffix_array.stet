@@ -42,7 +42,7 @@ pub fn write(
     windows = Ranges.windows(layout.documents_end, fields.width, plan)
     followers = Bins.open(windows.at_most(plan.fan_out), fields, follower_fields)
     stops = first_ranks.rank_all(scratch, index, layout, fields, followers)
-    outcomes = rounds.settle(scratch, fields, stops, layout.suffix_count, on_round)
+    outcomes = rounds.settle(scratch, fields, stops, layout.documents_end, on_round)
 
     ranks = Ranges.windows(layout.suffix_count, layout.position_bytes(), plan)
     places = Bins.open(ranks.at_most(plan.fan_out), fields, place_fields)

@@ -106,3 +106,10 @@ test "a long passage that's quoted three times" {
   plan = Plan { ..Plan.of(64 << 10, 1), workers: each(1, 3), window_bytes: each(256, 32 << 10) }
   expect_plain_answer([text, copy text[500..2000], text[1000..] + text[..700]], plan)
 }
+
+test "ties at positions that are far past the number of suffixes" {
+  twins = List.filled(2, copy "the minister denied it, and then resigned".bytes)
+  for plan in [tiny, roomy] {
+    expect_plain_answer(List.filled(200, List<u8>()) + twins, plan)
+  }
+}
