@@ -40,20 +40,7 @@ pub fn rank_all(
 
       while Jobs.next() is some(job) {
         array.rank = first_rank + record_count(buckets[..job], prefix_record_bytes)
-        sorting.each_part(
-          scratch,
-          worker,
-          buckets[job],
-          stem_bytes,
-          edit batch,
-          (part, edit room) => {
-            if room.fits(part) {
-              ranker.rank_batch(scratch, part, edit room, edit array)
-            } else {
-              ranker.rank_huge_cluster(scratch, part, edit room, edit array)
-            }
-          },
-        )
+        ranker.rank_bucket(scratch, buckets[job], edit batch, edit array)
       }
 
       batch.finish()
@@ -70,16 +57,22 @@ type Stop { tail: Tail, rank: Int, is_tied: Bool }
 
 type Ranker { worker: Size, stops: Piler, followers: Binner, held: Stop? = none }
 
-fn Ranker.rank_batch(
+fn Ranker.rank_bucket(
   edit self,
   scratch: Scratch,
-  part: Chain,
+  bucket: Chain,
   edit batch: Batch,
   edit array: ArrayWriter,
 ) {
-  batch.load(scratch, part)
-  @rank_records(scratch, batch.records, edit batch.handles, array.rank)
-  array.write_all(batch.records, batch.handles)
+  sorting.each_part(scratch, @worker, bucket, stem_bytes, edit batch, (part, edit room) => {
+    if not room.fits(part) {
+      return @rank_huge_cluster(scratch, part, edit room, edit array)
+    }
+
+    room.load(scratch, part)
+    @rank_records(scratch, room.records, edit room.handles, array.rank)
+    array.write_all(room.records, room.handles)
+  })
 }
 
 fn Ranker.rank_records(

@@ -182,43 +182,13 @@ fn rank_pairs(scratch: Scratch, fields: Fields, paired: Paired, outcomes: Piles)
   bins =
     Bins.open(Ranges { end: paired.key_end, shift: 0 }.at_most(most_bins), fields, entry_fields)
   gap = count / (most_bins * samples_per_bucket) + 1
-  samples = crew.share(
-    min(plan.workers, most_bins),
-    paired.carried.size + paired.pairs.size,
-    worker => {
-      var batch = Batch.new(plan, pair_fields * fields.width)
-      var ranking = Ranking {
-        fields,
-        entries: bins.binner(scratch, worker),
-        outcomes: outcomes.piler(scratch, worker),
-        gap,
-      }
-
-      while Jobs.next() is some(job) {
-        if paired.carried.get(job) is some(pile) {
-          drain(
-            scratch,
-            pile,
-            entry_fields * fields.width,
-            entry => ranking.pass_on(scratch, Entry.read(fields, entry)),
-          )
-        } else {
-          pairs = paired.pairs[job - paired.carried.size]
-          sorting.each_record(
-            scratch,
-            worker,
-            pairs,
-            2 * fields.width,
-            edit batch,
-            pair => ranking.add(scratch, pair),
-          )
-        }
-      }
-
-      batch.finish()
-      ranking.finish(scratch)
-    },
-  )
+  job_count = paired.carried.size + paired.pairs.size
+  samples = crew.share(min(plan.workers, most_bins), job_count, worker => {
+    (entries, settled) = (bins.binner(scratch, worker), outcomes.piler(scratch, worker))
+    var ranking = Ranking { fields, entries, outcomes: settled, gap }
+    ranking.do_jobs(scratch, worker, paired)
+    ranking.finish(scratch)
+  })
 
   sample = samples.flatten().sorted()
   bucket_count = (plan.buckets_for(sample.size * gap) + 1).clamp(2, plan.fan_out)
@@ -240,6 +210,26 @@ type Ranking {
   later_rank: Int = -1,
   lower: Int = 0,
   held: Entry? = none,
+}
+
+// There's a job for each pile of carried entries, and then one for each bucket of pairs.
+fn Ranking.do_jobs(edit self, scratch: Scratch, worker: Size, paired: Paired) {
+  width = copy @fields.width
+  var batch = Batch.new(scratch.plan, pair_fields * width)
+  while Jobs.next() is some(job) {
+    if paired.carried.get(job) is some(pile) {
+      drain(scratch, pile, entry_fields * width, entry => {
+        @pass_on(scratch, Entry.read(@fields, entry))
+      })
+    } else {
+      pairs = paired.pairs[job - paired.carried.size]
+      sorting.each_record(scratch, worker, pairs, 2 * width, edit batch, pair => {
+        @add(scratch, pair)
+      })
+    }
+  }
+
+  batch.finish()
 }
 
 inline fn Ranking.add(edit self, scratch: Scratch, pair: [u8]) {

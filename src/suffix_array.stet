@@ -80,18 +80,10 @@ fn place_tied(
         Lot { records: outcome_bins[job], field_count: outcome_fields },
       ]
 
-      range = followers.ranges.part(job, windows.shift)
-      each_window(
-        scratch,
-        worker,
-        fields,
-        range,
-        lots,
-        edit memory,
-        (window, parts, edit slots) => {
-          place_window(scratch, fields, window, parts, edit slots, edit last, edit binner)
-        },
-      )
+      bin = followers.ranges.part(job, windows.shift)
+      each_window(scratch, worker, fields, bin, lots, edit memory, (window, parts, edit slots) => {
+        place_window(scratch, fields, window, parts, edit slots, edit last, edit binner)
+      })
     }
 
     Spares.give_back(memory)
@@ -193,24 +185,16 @@ fn fill_array(
     var memory = Spares.borrow(scratch.plan.window_buffer_bytes())
     while Jobs.next() is some(job) {
       lots = [Lot { records: bins[job], field_count: place_fields }]
-      range = places.ranges.part(job, windows.shift)
-      each_window(
-        scratch,
-        worker,
-        fields,
-        range,
-        lots,
-        edit memory,
-        (window, parts, edit slots) => {
-          size = (window.end - window.start) * width
-          file.read(start + window.start * width, edit slots[..size])
-          drain(scratch, parts[0].records, place_fields * fields.width, place => {
-            set_slot(edit slots, width, fields.get(place, 0) - window.start, fields.get(place, 1))
-          })
+      bin = places.ranges.part(job, windows.shift)
+      each_window(scratch, worker, fields, bin, lots, edit memory, (window, parts, edit slots) => {
+        size = (window.end - window.start) * width
+        file.read(start + window.start * width, edit slots[..size])
+        drain(scratch, parts[0].records, place_fields * fields.width, place => {
+          set_slot(edit slots, width, fields.get(place, 0) - window.start, fields.get(place, 1))
+        })
 
-          file.write(start + window.start * width, slots[..size])
-        },
-      )
+        file.write(start + window.start * width, slots[..size])
+      })
     }
   })
 
