@@ -11,7 +11,7 @@ import io
 pub const block_bytes = 4096
 pub const checksum_bytes = 4
 pub const content_bytes = block_bytes - checksum_bytes
-const cache_slots = 64
+const cache_slots = 8  // Fresh memory for a block costs more than reading it again.
 
 // The file isn't as it was written.
 pub data Damaged {}

@@ -7,6 +7,10 @@ import ./fields { Position }
 
 const ranks_at_once = 1024
 
+// A search of the table starts by guessing that the documents are equally long, since that takes it
+// to fewer blocks than halving does.
+const max_guesses = 6
+
 // Where a document's name and text are. The name ends where the text starts.
 pub data Document { name_start: Position, start: Position, end: Position }
   where name_start <= start <= end
@@ -59,11 +63,22 @@ pub fn Index.document_at(edit self, position: Position) -> Document {
   claim if succeeds { result.start <= position < result.end }
 
   var low: Position = 0, high = @layout.document_count
+  var low_position: Position = 0, high_position = @layout.documents_end, guesses_left = max_guesses
   while low < high {
-    middle = (low + high) / 2
+    var middle = (low + high) / 2
+    if guesses_left > 0 {
+      share = F64(position - low_position) / F64(high_position - low_position)
+      middle = (F64(low) + share * F64(high - low)).to_int_clamped(low, high - 1)
+      guesses_left -= 1
+    }
+
     document = @document(middle)
     if document.has(position) { return document }
-    if position < document.start { high = middle } else { low = middle + 1 }
+    if position < document.start {
+      (high, high_position) = (middle, document.name_start)
+    } else {
+      (low, low_position) = (middle + 1, document.end)
+    }
   }
 
   fail Damaged {}

@@ -7,31 +7,34 @@ import ./fields { Position }
 import ./index { Document, Index, Ranks }
 import ./ordering { Room }
 
+// Makes two binary searches. The first also narrows the second, so a rare fragment needs few reads.
 pub fn find(edit index: Index, fragment: [u8]) -> Ranks {
-  start = first_rank_where(edit index, 0, fragment.size, prefix => not prefix.less(fragment))
-  end = first_rank_where(edit index, start, fragment.size, prefix => fragment.less(prefix))
-  Ranks { start, end }
-}
-
-// A binary search, from rank `from`, by the first `size` bytes of each suffix.
-fn first_rank_where(
-  edit index: Index,
-  from: Position,
-  size: Size,
-  is_reached: fn([u8]) -> Bool,
-) -> Position {
-  claim if succeeds { result >= from }
-
-  var low = from, high = index.layout.suffix_count
-  while low < high {
-    middle = (low + high) / 2
-    position = index.position_at(middle)
-    document = index.document_at(position)
-    prefix = index.text(document, position, min(position + size, document.end))
-    if is_reached(prefix) { high = middle } else { low = middle + 1 }
+  var start: Position = 0, high = index.layout.suffix_count, end = high
+  while start < high {
+    middle = (start + high) / 2
+    prefix = prefix_at(edit index, middle, fragment.size)
+    if prefix.less(fragment) { start = middle + 1 } else { high = middle }
+    if high == middle and prefix != fragment { end = middle }
   }
 
-  low
+  var low = start
+  while low < end {
+    middle = (low + end) / 2
+    if fragment.less(prefix_at(edit index, middle, fragment.size)) {
+      end = middle
+    } else {
+      low = middle + 1
+    }
+  }
+
+  Ranks { start, end: low }
+}
+
+// Returns up to `size` bytes of the suffix that has this rank.
+fn prefix_at(edit index: Index, rank: Position, size: Size) -> List<u8> {
+  position = index.position_at(rank)
+  document = index.document_at(position)
+  index.text(document, position, min(position + size, document.end))
 }
 
 // Matches that are close together in one document, and the text that has them and their context.
