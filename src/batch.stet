@@ -38,11 +38,7 @@ pub fn Batch.fits(self, chain: Chain) -> Bool { chain.bytes <= @capacity * @reco
 pub fn Batch.load(edit self, scratch: Scratch, chain: Chain) {
   require @fits(chain)
 
-  var rest = chain
-  while rest.bytes > 0 {
-    _ = scratch.pop(edit rest, edit @records.bytes[chain.bytes - rest.bytes..])
-  }
-
+  scratch.pop_all(chain, edit @records.bytes)
   count = chain.bytes / @records.stride
   @handles.truncate(count)
   @handles.grow_to(count, 0)

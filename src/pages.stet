@@ -55,6 +55,20 @@ pub fn Scratch.pop(self, edit chain: Chain, edit into: [u8]) -> Size {
   size
 }
 
+// Reads all of a chain into the start of `into`, and frees its pages. It overwrites `link_bytes`
+// more.
+pub fn Scratch.pop_all(self, chain: Chain, edit into: [u8]) {
+  var rest = chain, numbers = List<Size>()
+  while rest.bytes > 0 {
+    numbers.push(rest.link >> size_bits)
+    _ = @peek(edit rest, edit into[chain.bytes - rest.bytes..])
+  }
+
+  atomic Pages {
+    for number in numbers { Pages.free(self, number) }
+  }
+}
+
 // Pages are numbered across the files, which take turns.
 pub fn Scratch.write(self, number: Size, bytes: [u8]) {
   @files[number % @files.size].write_at(number / @files.size * @plan.page_bytes, bytes)

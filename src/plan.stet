@@ -10,6 +10,7 @@ const min_share_bytes = 256 << 10  // A core with less wouldn't pay for its thre
 const ample_share_bytes = 4 << 20  // With less, a dump has to make more trips to the disk.
 const max_window_bytes = 1 << 20   // Anything larger would fall out of a core's cache.
 const max_fan_out = 8192
+pub const usual_fan_out = 256  // Fewer buckets at once would be no quicker.
 
 pub type MemoryBytes = Int where min_bytes <= it <= 1 << 56
 
@@ -74,7 +75,7 @@ pub fn Plan.buckets_for(self, records: Size) -> Int { (5 * records).ceil_div(3 *
 // Leaves out the workers and the pages that so few positions wouldn't keep busy.
 pub fn Plan.for_positions(self, count: Size) -> Plan {
   buckets = @buckets_for(count)
-  useful = max(min(buckets + 2, 256), buckets / 8)
+  useful = max(min(buckets + 2, usual_fan_out), buckets / 8)
   Plan { ..self, workers: buckets.clamp(1, @workers), fan_out: useful.clamp(4, @fan_out) }
 }
 

@@ -19,7 +19,7 @@ import ./fields { Position, max_position, position_bits }
 import ./layout { Layout }
 import ./pages { Chain, Scratch }
 import ./passages { Passage, PassageReader, job_count, lookahead }
-import ./plan { Plan }
+import ./plan { Plan, usual_fan_out }
 import ./sorting { samples_per_bucket }
 import ./splitters { Splitters, choose_bounds }
 
@@ -75,9 +75,8 @@ pub fn each_sweep<E>(scratch: Scratch, index: Draft, layout: Layout, visit: fn([
   }
 
   var lowest: u64 = 0
-  for bounds in all_bounds.chunks(
-    max(all_bounds.size.ceil_div(max_sweeps), min(plan.fan_out, 64))
-  ) {
+  per_sweep = max(all_bounds.size.ceil_div(max_sweeps), min(plan.fan_out, usual_fan_out))
+  for bounds in all_bounds.chunks(per_sweep) {
     sweep = Sweep {
       lowest,
       highest: bounds[bounds.size - 1],
