@@ -20,3 +20,15 @@ test "pieces can be written in any order, and read back before and after they're
   var reader = blocks.Reader.open("file")
   expect reader.read(0, reader.size) == content
 }
+
+test "an early sync that fails stops the save" {
+  io.save("file", "old")
+  expect save(".", "file", 16, blank => {
+    var file = copy blank
+    file.write(min_early_sync_bytes, "new")
+    Disk.sync_yielding.answer_next(:failed(:full))
+    blank.sync_during(() => file.write(0, "new"))
+  }) fails io.Error { reason: :full, .. }
+
+  expect io.read_text("file") == "old"
+}

@@ -25,20 +25,27 @@ pub inline fn Fields.put(self, edit record: [u8], field: u8, value: Int) {
   require value >> (8 * @width) == 0
   claim @get(record, field) == value
 
-  record.store_be64(Int(field) * @width, u64.wrap(value) <<% (64 - 8 * @width))
+  if @width == usual_width {
+    return record.store_be32(usual_width * Int(field), u32(value))
+  }
+
+  record.store_be64(Int(field) * @width, u64(value) << (64 - 8 * @width))
 }
 
+// Sets the first fields in order, so that each overwrites only what's still to be set.
 pub inline fn Fields.put_all<n>(self, edit record: [u8], values: [Int; n]) {
   if @width == usual_width {
-    edit room = record[..4 * n]
-    for field in 0..n { room.store_be32(4 * field, u32(values[field])) }
+    // With a constant width, this copy of the loop has nothing else to test.
+    for field in 0..n {
+      Fields { width: usual_width }.put(edit record, u8(field), values[field])
+    }
   } else {
     for field in 0..n { @put(edit record, u8(field), values[field]) }
   }
 }
 
 pub inline fn Fields.get(self, record: [u8], field: u8) -> Size {
-  if @width == usual_width { return record.load_be32(4 * Int(field)) }
+  if @width == usual_width { return record.load_be32(usual_width * Int(field)) }
   Int(record.load_be64(Int(field) * @width) >> (64 - 8 * @width))
 }
 

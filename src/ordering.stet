@@ -1,4 +1,6 @@
 // Puts a search's matches in the order of their positions. There may be more than fit in memory.
+must only panic explicitly
+
 import masks
 import sorted/numbers
 import ./batch { Batch }
@@ -23,7 +25,8 @@ pub fn each_batch<E>(
   room: Room,
   visit: fn([Int], edit Index) fails E,
 ) {
-  (list_bytes, bitmap_bytes) = (8 * ranks.count(), index.layout.documents_end / 8)
+  // On some processors, sorting a list takes a second one.
+  (list_bytes, bitmap_bytes) = (16 * ranks.count(), index.layout.documents_end / 8)
   if min(list_bytes, bitmap_bytes) > room.memory {
     sort_on_disk(edit index, ranks, room, visit)
   } else if list_bytes < bitmap_bytes {
@@ -71,8 +74,9 @@ fn sort_on_disk<E>(
     index.each_position(ranks, position => piler.add(scratch, [position]))
     piler.finish(scratch)
 
+    [records] = pile.close() else panic("one worker has one pile")
     var batch = Batch.new(room.plan, fields.width), positions = List<Int>()
-    sorting.each_record(scratch, 0, pile.close()[0], fields.width, edit batch, record => {
+    sorting.each_record(scratch, 0, records, fields.width, edit batch, record => {
       positions.push(fields.get(record, 0))
       pass_on_if_full(edit positions, edit index, visit)
     })

@@ -48,6 +48,7 @@ table window_bytes_for(share: Size) -> Int {
 pub fn Plan.of(memory: MemoryBytes, cores: Int) -> Plan {
   require 1 <= cores <= 256
   claim result.workers * result.share_bytes() <= memory
+  claim result.workers * result.share_bytes() > memory / 2 or result.fan_out == max_fan_out
   claim result.batch_records * max_record_bytes <= result.window_bytes
 
   workers = min(cores, max((memory / min_share_bytes).clamp(1, 4), memory / ample_share_bytes))

@@ -107,8 +107,8 @@ test "a search of long documents, whose matches are rare or common" {
 test "matches that fit in memory never reach the disk" {
   build_index([List.filled(200, u8('a')) + "b".bytes])
   Fs.free_bytes = 0
-  expect search("a", 0, 100).size == 200 and search("b", 0, 8).size == 1
-  expect search("a", 0, 8) fails io.Error { reason: :full, .. }
+  expect search("a", 0, 100).size == 200 and search("b", 0, 16).size == 1
+  expect search("a", 0, 16) fails io.Error { reason: :full, .. }
 }
 
 test "a match doesn't cross documents, with or without the name between them" {
