@@ -1,6 +1,7 @@
 // Writes a file of checksummed blocks (blocks.stet) in any order, and from several cores. Offsets
 // count only the content.
 import file_changes { SaveOptions }
+import file_details
 import io
 import system { FileId }
 import tasks
@@ -16,8 +17,16 @@ pub type Draft { file: FileId, path: Path, stored: List<u8> }
 pub fn save<E>(folder: Path, name: Str, blocks_at_once: Size, fill: fn(Draft) fails E | io.Error) {
   require blocks_at_once >= 1
 
-  options = SaveOptions { mode: 0o666 }
-  file_changes.with_uncommitted_file_in(io.Folder.open_to_edit(folder), name, options, pending => {
+  // A folder's calls follow no links. If this can't either, the save meets the cause and reports
+  // it.
+  target = file_details.resolve_inside_text(
+    folder, name, :follow,
+  ) catch io.Error { reason: :denied, .. } {
+    name
+  }
+
+  (opened, options) = (io.Folder.open_to_edit(folder), SaveOptions { mode: 0o666 })
+  file_changes.with_uncommitted_file_in(opened, target, options, pending => {
     stored = List.filled(blocks_at_once * block_bytes, u8(0))
     fill(Draft { file: pending.file, path: "{folder}/{name}", stored })
     pending.commit()

@@ -37,6 +37,15 @@ expect_exit 2 build -i other dump/pipe
 expect_exit 2 build -i shortcut/index dump
 test "$(ls -A index)" = suffixes.idx
 
+# If the index is a link within its folder, a build replaces the file that it leads to.
+mv other/suffixes.idx other/kept
+for target in kept "$PWD/other/kept"; do
+  ln -sf "$target" other/suffixes.idx
+  expect_exit 0 build -i other outside
+  test -L other/suffixes.idx
+  expect_exit 0 search -i other private
+done
+
 # A search needs only the index, and shows odd names safely.
 rm -r dump
 expect_exit 0 search -i index B-104
