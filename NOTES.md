@@ -5,11 +5,11 @@
   that's anywhere below a named folder.
 - "Alphabetical order" and "exact fragment" are taken to be about bytes. Case, accents and encodings
   aren't folded, so `Report` doesn't find `report`.
-- The spec has each round double the compared length, but doesn't say that every tied position has to
-  be sorted in every round. Here all positions are ranked by their first 25 bytes. Tied ones that
-  just follow the byte before them through a repeated passage then sit the rounds out, and take their
-  order from it. The rounds double a length that's counted in *steps* between the other positions,
-  each of a byte or more. The index is the same either way.
+- The spec has each round double the compared length, but doesn't say that every tied position has
+  to be sorted in every round. Here all positions are ranked by their first 25 bytes. Tied ones that
+  just follow the byte before them through a repeated passage then sit the rounds out, and take
+  their order from it. The rounds double a length that's counted in *steps* between the other
+  positions, each of a byte or more. The index is the same either way.
 
 ## Rules that must always hold
 1. A search finds every occurrence of my fragment, once each, even where they overlap.
@@ -40,7 +40,9 @@
 - A build always makes temporary files, one for each core that it uses.
 - `--verbose` prints a line for each round, with the steps compared so far and the positions that
   take part. Those counts can differ between budgets, though the index doesn't.
-- If the index file is a link, a build follows it only to an existing file within the index's folder.
+- If the index file is a link, a build follows it only to an existing file within the index's
+  folder.
 - A killed build may leave a hidden, unfinished index, which the next build there removes.
 - Positions have 42 bits, so the names and the text together have to be under 4 TiB.
-- A budget is a ceiling. A build uses only what its dump can gain from, and at most about 130M a core.
+- A budget is a ceiling. A build uses only what its dump can gain from, and at most about 130M a
+  core.

@@ -1,6 +1,5 @@
 // Deals records into buckets on disk. Any number of workers can add to the same buckets, and the
 // records of a bucket come back in no particular order.
-import hint
 import ./fields { Fields }
 import ./pages { Chain, Pages, Scratch, link_bytes }
 import ./plan { Plan, max_piles }
@@ -78,7 +77,6 @@ pub inline fn Dealer.add_copy(edit self, scratch: Scratch, bucket: Int, record: 
 
 // Writes out a bucket's page, and returns where that page starts.
 fn Dealer.flush(edit self, scratch: Scratch, bucket: Size) -> Size {
-  hint.no_inline()
   start = bucket * @page_bytes
   size = @cursors[bucket] - start
   if size > 0 {

@@ -1,7 +1,7 @@
 // Writes a file of checksummed blocks (blocks.stet) in any order, and from several cores. Offsets
 // count only the content.
 import file_changes { SaveOptions }
-import file_details
+import file_details { resolve_inside_text }
 import io
 import system { FileId }
 import tasks
@@ -17,20 +17,18 @@ pub type Draft { file: FileId, path: Path, stored: List<u8> }
 pub fn save<E>(folder: Path, name: Str, blocks_at_once: Size, fill: fn(Draft) fails E | io.Error) {
   require blocks_at_once >= 1
 
-  // A folder's calls follow no links. If this can't either, the save meets the cause and reports
-  // it.
-  target = file_details.resolve_inside_text(
-    folder, name, :follow,
-  ) catch io.Error { reason: :denied, .. } {
-    name
-  }
-
+  target = follow_link(folder, name)
   (opened, options) = (io.Folder.open_to_edit(folder), SaveOptions { mode: 0o666 })
   file_changes.with_uncommitted_file_in(opened, target, options, pending => {
     stored = List.filled(blocks_at_once * block_bytes, u8(0))
     fill(Draft { file: pending.file, path: "{folder}/{name}", stored })
     pending.commit()
   })
+}
+
+// An open folder's calls follow no links. If this is denied too, the save will say why.
+fn follow_link(folder: Path, name: Str) -> Text {
+  resolve_inside_text(folder, name, :follow) catch io.Error { reason: :denied, .. } { name }
 }
 
 fn stored_offset(offset: Size) -> Int { offset + offset / content_bytes * checksum_bytes }

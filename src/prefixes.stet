@@ -9,7 +9,6 @@
 //   next      the byte after the stem
 //   position
 //   previous  the byte before the suffix, or 256 at the start of a document
-import hint
 import masks
 import sorted/numbers
 import ./buckets { Buckets, Dealer }
@@ -196,7 +195,6 @@ inline fn starts_between(text: [u8], low: [u8; 8], high: [u8; 8]) -> u32 {
 
 // Makes their records, and deals them.
 fn Chosen.deal(self, scratch: Scratch, strip: Passage, edit dealer: Dealer) {
-  hint.no_inline()
   for i in 0..@count {
     offset = Int(@offsets[i])
     bytes = strip.text[offset..offset + stem_bytes + 2]

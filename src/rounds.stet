@@ -3,8 +3,8 @@
 //
 // suffix_array.stet explains stops and ranks. Here a suffix is read in *steps*, from each stop to
 // the next, and the *depth* is how many steps its rank covers. Each round doubles the depth:
-//   1. `pair_up` gives each tied stop the rank of the one that's `depth` steps further on. That's in
-//      the same document, since a tied stop is never a document's last.
+//   1. `pair_up` gives each tied stop the rank of the one that's `depth` steps further on. That's
+//      in the same document, since a tied stop is never a document's last.
 //   2. `rank_pairs` goes through those pairs of ranks in order, and gives each stop its new rank.
 //
 // The entries are sorted by a key that puts each tied stop just before the one that it needs. At

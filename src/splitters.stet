@@ -1,7 +1,5 @@
 // Divides keys among buckets of about the same size, going by a sample of them.
 
-import hint
-
 // Returns the highest key of each of up to `count` buckets, in order. A key that's common in the
 // sample gets a bucket to itself. So does the first that's chosen, so that with a `count` of three
 // or more, different keys can't all fall in one bucket.
@@ -50,7 +48,6 @@ pub inline fn Splitters.bucket_of(self, key: u64) -> Int {
 pub fn Splitters.find_all(self, keys: [u64], edit buckets: [u16]) {
   require buckets.size == keys.size
 
-  hint.no_inline()
   var at = 0
   while at + 6 <= keys.size {
     row = keys[at..at + 6]
