@@ -7,7 +7,7 @@ pub const max_batch_records = 1 << 16
 pub const max_piles = 4
 
 const min_share_bytes = 256 << 10  // A core with less wouldn't pay for its thread.
-const ample_share_bytes = 4 << 20  // With less, a dump has to make more trips to the disk.
+const ample_share_bytes = 8 << 20  // An eighth of this covers what a thread itself takes.
 const max_window_bytes = 1 << 20   // Anything larger would fall out of a core's cache.
 const max_fan_out = 8192
 pub const usual_fan_out = 256  // Fewer buckets at once would be no quicker.
@@ -89,4 +89,5 @@ pub fn Plan.window_buffer_bytes(self) -> Size {
 expect Plan.of(min_bytes, 4).workers == 1
 expect Plan.of(16 << 20, 16).workers == 4
 expect Plan.of(16 << 20, 4).share_bytes() == 3584 << 10
+expect Plan.of(64 << 20, 16).workers == 8
 expect Plan.of(512 << 20, 16).workers == 16
