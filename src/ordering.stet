@@ -18,8 +18,30 @@ const positions_at_once = 1024
 // they're sorted by `plan`, in a file in `folder`.
 pub data Room { memory: Size, plan: Plan, folder: Path }
 
-// Calls `visit` with the positions that have these ranks, in order, some at a time.
+// Calls `visit` with the positions that have these ranks, in order, some at a time. However they
+// were ordered, it checks that none is there twice and that none was lost.
 pub fn each_batch<E>(
+  edit index: Index,
+  ranks: Ranks,
+  room: Room,
+  visit: fn([Int], edit Index) fails E,
+) {
+  var last = -1, count = 0
+  sort_positions(edit index, ranks, room, (positions, edit source) => {
+    for position in positions {
+      if position == last { fail Damaged {} }
+      if position < last { panic("the matches weren't put in order") }
+      last = position
+    }
+
+    count += positions.size
+    visit(positions, edit source)
+  })
+
+  if count != ranks.count() { panic("a match was lost as they were put in order") }
+}
+
+fn sort_positions<E>(
   edit index: Index,
   ranks: Ranks,
   room: Room,
@@ -44,7 +66,7 @@ fn sort_by_bitmap<E>(edit index: Index, ranks: Ranks, visit: fn([Int], edit Inde
   var bitmap = List.filled(index.layout.documents_end.ceil_div(64), u64(0))
   index.each_position(ranks, position => { bitmap[position / 64] |= u64(1) << (position % 64) })
 
-  // A suffix array has no position twice.
+  // A position that's there twice has only one bit.
   if bitmap.sum(word => word.count_ones()) != ranks.count() { fail Damaged {} }
   var positions = List<Int>()
   for number, word in bitmap {

@@ -8,6 +8,8 @@ import ./plan { Plan }
 
 with Fs, Disk, FileInfo, FileControl = FakeDisk.new()
 
+const roomy = Plan.of(1 << 20, 1)
+
 // The documents are named a, b and so on, so a search that strayed into a name would find it.
 fn name_of(number: Int) -> Text { "{Char(u8('a' + number))}" }
 
@@ -94,7 +96,7 @@ test "a search finds what a scan of each document does" (
 test "a search of long documents, whose matches are rare or common" {
   var rng = random.new(1)
   documents = List.filled_by(2, _ => List.filled_by(5000, _ => u8('a' + rng.below(3))))
-  build_index(documents, Plan.of(1 << 20, 1))
+  build_index(documents, roomy)
   for fragment in ["a", "abc", "abcabc"] {
     for (context, memory) in [(0, 1 << 20), (3, 0), (50, 1 << 20)] {
       expect search(fragment, context, memory) == scan(documents, fragment, context)
@@ -127,4 +129,32 @@ test "a forged index fails or gives real matches" (at: u8, byte: u8) {
   for found in matches {
     expect content.contains(found.before + "ana".bytes + found.after)
   }
+}
+
+// Gives one rank the position of another, under good checksums.
+fn copy_position(from: Size, to: Size) {
+  layout = Index.open("index").layout
+  (start, width) = (layout.array_start(), layout.position_bytes())
+  var file = blocks.Reader.open("index/suffixes.idx")
+  var content = file.read(0, file.size)
+  content.copy_items(start + from * width, start + to * width, width)
+  save_blocks("index", "suffixes.idx", content, 10_000)
+}
+
+test "a position that's there twice is refused, however the matches are ordered" {
+  build_index([List.filled(2000, u8('z')) + "b".repeat(60).bytes + "aaa".bytes], roomy)
+
+  // The few matches of "a" are ordered as a list, and those of "b" by the bitmap.
+  (fragment, rank) = each(("a", 0), ("b", 3))
+  copy_position(rank, rank + each(1, 2))
+  expect search(fragment, 0, each(0, 1000)) fails Damaged {}
+}
+
+test "so is one whose copies are in different batches" {
+  build_index([List.filled(1100, u8('a'))], roomy)
+
+  // The shortest suffix comes first, so this is the rank of the 1,024th position.
+  rank = 1100 - 1024
+  copy_position(rank, rank - 1)
+  expect search("a", 0) fails Damaged {}
 }
