@@ -55,6 +55,20 @@ const tool: Literal = "suffix-index"
 const nothing_found: u8 = 1
 const trouble: u8 = 2
 
+// The budget is the one that was typed. Every sort on disk is planned within it, and a search
+// orders its matches in memory only within it.
+claim before parse_budget(size) {
+  last cli.read<Options> returned options and size == options.memory
+}
+
+claim before Scratch.new(_, plan) {
+  last parse_budget returned some(memory) and plan.is_within(memory)
+}
+
+claim before ordering.choose_way(_, _, room) {
+  last parse_budget returned some(memory) and room <= memory
+}
+
 fn parse_budget(size: Str) -> MemoryBytes? {
   MemoryBytes.of(try settings.SizeBase.binary.parse_size(size))
 }

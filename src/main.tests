@@ -109,12 +109,12 @@ test "a search that finds nothing exits with 1" with scenarios {
   })
 }
 
-test "a search with more matches than its memory holds" with scenarios {
+test "a search with more matches than a list in its memory holds" with scenarios {
   with_tool(() => {
-    write_file("run", "a".repeat(2000))
+    write_file("run", "a".repeat(4000))
     _ = run_command("build -i index run")
-    expect run_command("search -i index -m 64K -C 0 aa")
-      == printing(List.filled_by(1999, offset => "run:{offset}: [aa]\n").join(""))
+    expect run_command("search -i index -m 64K -C 0 --scratch nowhere aa")
+      == printing(List.filled_by(3999, offset => "run:{offset}: [aa]\n").join(""))
   })
 }
 

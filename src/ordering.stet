@@ -6,7 +6,7 @@ import sorted/numbers
 import ./batch { Batch }
 import ./blocks { Damaged }
 import ./buckets { Piles }
-import ./fields { Fields }
+import ./fields { Fields, Position }
 import ./index { Index, Ranks }
 import ./pages { Ledger, Pages, Scratch }
 import ./plan { Plan }
@@ -26,7 +26,7 @@ pub fn each_batch<E>(
   room: Room,
   visit: fn([Int], edit Index) fails E,
 ) {
-  var last = -1, count = 0
+  var last = -1, left: Size = ranks.count()
   sort_positions(edit index, ranks, room, (positions, edit source) => {
     for position in positions {
       if position == last { fail Damaged {} }
@@ -34,11 +34,24 @@ pub fn each_batch<E>(
       last = position
     }
 
-    count += positions.size
+    left = Size.of(left - positions.size) else panic("a match was made up as they were ordered")
     visit(positions, edit source)
   })
 
-  if count != ranks.count() { panic("a match was lost as they were put in order") }
+  if left > 0 { panic("a match was lost as they were ordered") }
+}
+
+type Way = list | bitmap | disk
+
+// Chooses how to order `count` positions that are below `end`.
+fn choose_way(count: Position, end: Position, memory: Size) -> Way {
+  claim result != :list or 2 * 8 * count <= memory
+  claim result != :bitmap or end < 8 * (memory + 1)
+
+  // On some processors, sorting a list takes a second one.
+  (list_bytes, bitmap_bytes) = (16 * count, end / 8)
+  if min(list_bytes, bitmap_bytes) > memory { return :disk }
+  if list_bytes < bitmap_bytes { :list } else { :bitmap }
 }
 
 fn sort_positions<E>(
@@ -47,19 +60,19 @@ fn sort_positions<E>(
   room: Room,
   visit: fn([Int], edit Index) fails E,
 ) {
-  // On some processors, sorting a list takes a second one.
-  (list_bytes, bitmap_bytes) = (16 * ranks.count(), index.layout.documents_end / 8)
-  if min(list_bytes, bitmap_bytes) > room.memory {
-    sort_on_disk(edit index, ranks, room, visit)
-  } else if list_bytes < bitmap_bytes {
-    var positions = List<Int>()
-    positions.reserve_exact(ranks.count())
-    index.each_position(ranks, position => positions.push(position))
-    numbers.sort_ints(edit positions)
-    visit(positions, edit index)
-  } else {
-    sort_by_bitmap(edit index, ranks, visit)
+  match choose_way(ranks.count(), index.layout.documents_end, room.memory) {
+    :list => sort_as_list(edit index, ranks, visit)
+    :bitmap => sort_by_bitmap(edit index, ranks, visit)
+    :disk => sort_on_disk(edit index, ranks, room, visit)
   }
+}
+
+fn sort_as_list<E>(edit index: Index, ranks: Ranks, visit: fn([Int], edit Index) fails E) {
+  var positions = List<Int>()
+  positions.reserve_exact(ranks.count())
+  index.each_position(ranks, position => positions.push(position))
+  numbers.sort_ints(edit positions)
+  visit(positions, edit index)
 }
 
 fn sort_by_bitmap<E>(edit index: Index, ranks: Ranks, visit: fn([Int], edit Index) fails E) {

@@ -47,7 +47,7 @@ table window_bytes_for(share: Size) -> Int {
 // An eighth of the memory is left for the program itself.
 pub fn Plan.of(memory: MemoryBytes, cores: Int) -> Plan {
   require 1 <= cores <= 256
-  claim result.workers * result.share_bytes() <= memory
+  claim result.is_within(memory)
   claim result.workers * result.share_bytes() > memory / 2 or result.fan_out == max_fan_out
   claim result.batch_records * max_record_bytes <= result.window_bytes
 
@@ -70,11 +70,20 @@ pub fn Plan.share_bytes(self) -> Int {
   @window_bytes + 8 * @batch_records + (@fan_out + max_piles + 2) * @page_bytes + 2 * @piece_bytes
 }
 
+// All the workers' buffers together fit in `memory`, at the size that the largest really has.
+pub spec fn Plan.is_within(self, memory: Int) -> Bool {
+  @workers * (@share_bytes() - @window_bytes + @window_buffer_bytes()) <= memory
+}
+
 // How many buckets to deal records into, so that nearly all fit in a batch despite being uneven.
 pub fn Plan.buckets_for(self, records: Size) -> Int { (5 * records).ceil_div(3 * @batch_records) }
 
 // Leaves out the workers and the pages that so few positions wouldn't keep busy.
 pub fn Plan.for_positions(self, count: Size) -> Plan {
+  claim every memory: Int {
+    if @is_within(memory) { result.is_within(memory) }
+  }
+
   buckets = @buckets_for(count)
   useful = max(min(buckets + 2, usual_fan_out), buckets / 8)
   Plan { ..self, workers: buckets.clamp(1, @workers), fan_out: useful.clamp(4, @fan_out) }

@@ -1,0 +1,77 @@
+// These tests run the real main with a cap on its heap, which a scenario can't have. The cap counts
+// only one core, so they keep to budgets that use no more.
+import io
+import random
+import system { FakeDisk, FakeEnv, FakeLog, FakeStdout }
+import tasks
+import ./main
+
+with Fs, Disk, FileInfo, FileControl = FakeDisk.new(), Env = FakeEnv { trusts_arguments: true }
+with Stdout, Console = FakeStdout.new(), Log = FakeLog.new()
+
+// What each command takes beyond its budget, whatever the text. A search gathers its output.
+const build_extra_bytes = 128 << 10
+const search_extra_bytes = 448 << 10
+
+// Returns the exit code. The test fails if the heap outgrows the cap.
+fn run_within(cap: Size, arguments: Str) -> u8 {
+  Env.arguments = arguments.words().map(word => copy word)
+  Stdout.out = []
+  tasks.isolated(limits: tasks.Limits { memory: cap }, () => main.main())
+}
+
+fn build_within(budget: Size) {
+  expect run_within(budget + build_extra_bytes, "build -i index -m {budget} dump") == 0
+}
+
+fn search_within(budget: Size, arguments: Str) -> u8 {
+  run_within(budget + search_extra_bytes, "search -i index -m {budget} -C 0 {arguments}")
+}
+
+fn random_letters(size: Size, letter_count: Size) -> List<u8> {
+  var rng = random.new(1)
+  List.filled_by(size, _ => u8('a' + rng.below(letter_count)))
+}
+
+table Hardship {
+  long_copies    // most positions are followers
+  short_phrases  // most are stops
+  one_byte       // one cluster has them all
+  many_documents
+}
+
+fn Hardship.documents(self) -> List<List<u8>> {
+  match self {
+    :long_copies => List.filled(2, random_letters(75_000, 20))
+    :short_phrases => [random_letters(5000, 2).flat_map(byte => List.filled(12, byte))]
+    :one_byte => [List.filled(30_000, u8(0))]
+    :many_documents => random_letters(40_000, 20).chunks(100).map(text => copy text)
+  }
+}
+
+test "a build keeps to its budget" {
+  set_time_limit(120s)
+  for number, text in each(Hardship.all).documents() {
+    Fs.write_file("dump/{number / 20}/{number}", text)
+  }
+
+  build_within(each(64 << 10, 384 << 10))
+}
+
+test "a search with more matches than its memory holds sorts them on disk" {
+  set_time_limit(120s)
+
+  // At 64K, neither a list of the matches nor a bitmap of the text fits.
+  text = random_letters(400_000, 5)
+  io.save("dump", text)
+  build_within(64 << 10)
+  var expected = List<u8>()
+  for offset, byte in text {
+    if byte == 'a' { expected.extend("dump:{offset}: [a]\n") }
+  }
+
+  expect search_within(64 << 10, "a") == 0 and Stdout.out == expected
+  expect search_within(64 << 10, "--scratch nowhere a") == 2 and Stdout.out == []
+  expect Log.lines.join("").contains("nowhere")
+  expect search_within(128 << 10, "--scratch nowhere a") == 0 and Stdout.out == expected
+}
