@@ -1,8 +1,10 @@
 #!/usr/bin/env python3
 """Runs the built program, $PROGRAM, on far more text than its budget, and checks what it makes.
 
-The optional argument is the size of the dump in MB.
+The optional arguments are the size of the dump in MB, and the other builds to compare, each as
+BUDGET:CORES.
 """
+import array
 import filecmp
 import os
 import random
@@ -13,6 +15,7 @@ import sys
 PROGRAM = os.environ["PROGRAM"]
 MB = 1 << 20
 dump_bytes = int(sys.argv[1] if len(sys.argv) > 1 else 3) * MB
+other_builds = sys.argv[2:] or ["64K:4", "24M:1", "24M:3", "1T:8"]
 rng = random.Random(1)
 
 
@@ -34,8 +37,14 @@ def make_dump():
     return documents
 
 
-def run(*arguments):
-    return subprocess.run([PROGRAM, *arguments], stdout=subprocess.PIPE)
+def run(*arguments, cores="4"):
+    environment = dict(os.environ, STET_CORES=cores)
+    return subprocess.run([PROGRAM, *arguments], capture_output=True, env=environment)
+
+
+def build(index, memory, cores):
+    result = run("build", "-i", index, "-m", memory, "dump", cores=cores)
+    assert result.returncode == 0, result.stderr
 
 
 def check_suffix_array(documents):
@@ -46,14 +55,15 @@ def check_suffix_array(documents):
     assert (document_count, count) == (len(documents), sum(map(len, documents.values())))
     table = struct.unpack_from(f"<{2 * document_count}Q", content, end + 8)
     width, array_start = (end.bit_length() + 7) // 8, end + 8 + 16 * document_count
+    assert width == (4 if dump_bytes > 16 * MB else 3)
 
-    def positions():
-        for at in range(array_start, array_start + count * width, width):
-            yield int.from_bytes(content[at : at + width], "little")
+    positions = array.array("Q", bytes(8 * count))
+    for byte in range(width):
+        memoryview(positions).cast("B")[byte::8] = content[array_start + byte : -24 : width]
 
     # A document's end comes before every suffix, and before the ends of later documents.
     ranks = memoryview(bytearray(8 * (end + 1))).cast("q")
-    for rank, position in enumerate(positions(), 1):
+    for rank, position in enumerate(positions, 1):
         ranks[position] = rank
     for number, text in enumerate(documents.values()):
         start, stop = table[2 * number : 2 * number + 2]
@@ -61,13 +71,13 @@ def check_suffix_array(documents):
         ranks[stop] = number - document_count
 
     previous = (-1, 0)
-    for position in positions():
+    for position in positions:
         key = (content[position], ranks[position + 1])
         assert previous < key, position
         previous = key
 
 
-def check_search(documents, fragment):
+def check_search(documents, fragment, memories=("1M",)):
     expected = []
     for name, text in documents.items():
         at = text.find(fragment)
@@ -75,18 +85,26 @@ def check_search(documents, fragment):
             expected.append([name.encode(), b"%d" % at])
             at = text.find(fragment, at + 1)
 
-    result = run("search", "-i", "tight", "-m", "1M", "-C", "2", "--", fragment)
-    assert result.returncode == (0 if expected else 1), fragment
-    assert [line.split(b":")[:2] for line in result.stdout.splitlines()] == expected, fragment
+    for memory in memories:
+        result = run("search", "-i", "tight", "-m", memory, "-C", "2", "--", fragment)
+        assert result.returncode == (0 if expected else 1), fragment
+        assert [line.split(b":")[:2] for line in result.stdout.splitlines()] == expected, fragment
+
+
+def sorts_on_disk(fragment, memory):
+    result = run("search", "-i", "tight", "-m", memory, "--scratch", "nowhere", "-C", "0", fragment)
+    return result.returncode == 2 and b"nowhere" in result.stderr
 
 
 documents = make_dump()
-assert run("build", "-i", "tight", "-m", "1M", "dump").returncode == 0
-for memory in ["24M", "1T"]:
-    assert run("build", "-i", "roomy", "-m", memory, "dump").returncode == 0
-    assert filecmp.cmp("tight/suffixes.idx", "roomy/suffixes.idx", shallow=False), memory
+build("tight", "1M", "4")
+for other in other_builds:
+    build("other", *other.split(":"))
+    assert filecmp.cmp("tight/suffixes.idx", "other/suffixes.idx", shallow=False), other
 
 check_suffix_array(documents)
+assert sorts_on_disk(b"e ", "64K") and not sorts_on_disk(b"e ", "24M")
+check_search(documents, b"e ", ["64K", "24M"])
 fragments = [b"e", b"REF-0", b"abab", b"absent", b"dump/"]
 texts = [text for text in documents.values() if len(text) > 200]
 for _ in range(20):
