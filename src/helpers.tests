@@ -61,7 +61,7 @@ pub fn texts_of(dump: Dump) -> List<List<u8>> {
   dump.map(pieces => concat(pieces.map(piece => piece.bytes)))
 }
 
-const document_name = "aaa"  // A sort that strayed into it would be misled.
+pub const document_name = "aaa"  // A sort that strayed into it would be misled.
 
 // Calls `scene` with a draft that has the documents and their table.
 pub fn with_documents<E>(documents: [List<u8>], scene: fn(Draft, Layout) fails E | io.Error) {
