@@ -2,7 +2,7 @@
 import file_changes
 import io
 import ./blocks { block_bytes }
-import ./draft { Draft }
+import ./draft { Appender }
 import ./dump { Source }
 import ./fields { Fields, Position }
 import ./layout { Layout, index_name, magic, trailer_bytes }
@@ -24,9 +24,10 @@ pub fn build(
 ) -> Layout {
   var layout = Layout { documents_end: magic.size, document_count: 0, suffix_count: 0 }
   io.make_folders(folder)
-  draft.save(folder, index_name, plan.piece_bytes.ceil_div(block_bytes), blank => {
-    var index = copy blank
-    write_documents(sources, edit index, edit layout, scratch_folder, plan)
+  draft.save(folder, index_name, u16(plan.piece_bytes.ceil_div(block_bytes)), blank => {
+    var head = Appender.new(blank)
+    write_documents(sources, edit head, edit layout, scratch_folder, plan)
+    var index = head.finish()
     total = layout.total_bytes()
     index.write(total - trailer_bytes, layout.trailer())
 
@@ -44,31 +45,29 @@ pub fn build(
 // Writes all that comes before the suffix array, and counts it in `layout`.
 fn write_documents(
   sources: [Source],
-  edit index: Draft,
+  edit head: Appender,
   edit layout: Layout,
   scratch_folder: Path,
   plan: Plan,
 ) {
   var piece = List.filled(plan.piece_bytes, u8(0))
   file_changes.spool_with(scratch_folder, plan.piece_bytes, (edit table) => {
-    index.write_start(write => {
-      write(magic)
-      table.add(u64(magic.size).le_bytes())
-      for source in sources {
-        dump.each_document(source, (name, file) => {
-          write(name)
-          start = position_after(layout.documents_end, name)
-          end = copy_text(file, start, edit piece, write)
-          for position in [start, end] { table.add(u64(position).le_bytes()) }
-          layout.documents_end = end
-          layout.document_count += 1
-          layout.suffix_count += end - start
-        })
-      }
+    head.add(magic)
+    table.add(u64(magic.size).le_bytes())
+    for source in sources {
+      dump.each_document(source, (name, file) => {
+        head.add(name)
+        start = position_after(layout.documents_end, name)
+        end = copy_text(file, start, edit piece, edit head)
+        for position in [start, end] { table.add(u64(position).le_bytes()) }
+        layout.documents_end = end
+        layout.document_count += 1
+        layout.suffix_count += end - start
+      })
+    }
 
-      var at: Size = 0
-      while table.next(edit at) is some(rows) { write(rows) }
-    })
+    var at: Size = 0
+    while table.next(edit at) is some(rows) { head.add(rows) }
   })
 }
 
@@ -77,18 +76,13 @@ fn position_after(start: Position, bytes: [u8]) -> Position {
 }
 
 // Copies a document's text into the index, and returns the position of its end.
-fn copy_text(
-  file: io.File,
-  start: Position,
-  edit piece: [u8],
-  write: fn([u8]) fails io.Error,
-) -> Position {
+fn copy_text(file: io.File, start: Position, edit piece: [u8], edit head: Appender) -> Position {
   var end = start
   file.fail_if_changed(
     () => loop {
       size = file.read_at(end - start, edit piece)
       end = position_after(end, piece[..size])
-      write(piece[..size])
+      head.add(piece[..size])
       if size < piece.size { break }
     }
   )

@@ -1,5 +1,7 @@
 // Writes a file of checksummed blocks (blocks.stet) in any order, and from several cores. Offsets
 // count only the content.
+must only panic explicitly
+
 import file_changes { SaveOptions }
 import file_details { resolve_inside_text }
 import io
@@ -7,20 +9,21 @@ import system { FileId }
 import tasks
 import ./blocks { block_bytes, checksum, checksum_bytes, content_bytes }
 
+const max_content_bytes = 1 << 55
 const min_early_sync_bytes = 1 << 20  // For less, one more sync would cost more than it saves.
 
 // A file that's being written. Each core uses a copy of its own, for the sake of the buffer.
-pub type Draft { file: FileId, path: Path, stored: List<u8> }
+pub type Draft { file: FileId, path: Path, stored: List<u8> } where stored.size >= block_bytes
 
 // Saves what `fill` writes, up to `blocks_at_once` in a call. Whatever fails, the file is the old
 // one or the whole new one.
-pub fn save<E>(folder: Path, name: Str, blocks_at_once: Size, fill: fn(Draft) fails E | io.Error) {
+pub fn save<E>(folder: Path, name: Str, blocks_at_once: u16, fill: fn(Draft) fails E | io.Error) {
   require blocks_at_once >= 1
 
   target = follow_link(folder, name)
   (opened, options) = (io.Folder.open_to_edit(folder), SaveOptions { mode: 0o666 })
   file_changes.with_uncommitted_file_in(opened, target, options, pending => {
-    stored = List.filled(blocks_at_once * block_bytes, u8(0))
+    stored = List.filled(Int(blocks_at_once) * block_bytes, u8(0))
     fill(Draft { file: pending.file, path: "{folder}/{name}", stored })
     pending.commit()
   })
@@ -35,6 +38,8 @@ fn stored_offset(offset: Size) -> Int { offset + offset / content_bytes * checks
 
 // Cuts a range at each multiple of `step`.
 inline fn each_part<E>(start: Size, end: Size, step: Size, visit: fn(Int, Int) fails E) {
+  require step >= 1
+
   var at = start
   while at < end {
     part_end = min(at - at % step + step, end)
@@ -47,9 +52,19 @@ fn Draft.bytes_at_once(self) -> Size { @stored.size / block_bytes * content_byte
 
 // Only the blocks that this covers whole get their checksums. Any other needs a `seal`.
 pub fn Draft.write(edit self, start: Size, content: [u8]) {
+  require start + content.size <= max_content_bytes
+
+  // It keeps to its own part of the file, so cores that write other parts can't be disturbed.
+  claim before Draft.store(_, at, bytes) {
+    stored_offset(start) <= at and at + bytes.size <= stored_offset(start + content.size)
+  }
+
   each_part(start, start + content.size, @bytes_at_once(), (from, to) => {
     var size = 0
+    prove stored_offset(to) - stored_offset(from) <= @stored.size
     each_part(from, to, content_bytes, (block_from, block_to) => {
+      invariant size == stored_offset(block_from) - stored_offset(from)
+
       part = content[block_from - start..block_to - start]
       @stored[size..size + part.size].copy_from(part)
       size += part.size
@@ -65,6 +80,8 @@ pub fn Draft.write(edit self, start: Size, content: [u8]) {
 
 // Reads back what was written, whether or not it's sealed.
 pub fn Draft.read(edit self, start: Size, edit content: [u8]) {
+  require start + content.size <= max_content_bytes
+
   each_part(start, start + content.size, @bytes_at_once(), (from, to) => {
     @load(stored_offset(from), stored_offset(to) - stored_offset(from))
     each_part(from, to, content_bytes, (block_from, block_to) => {
@@ -102,29 +119,63 @@ pub fn Draft.sync_during<E>(self, work: fn() fails E | io.Error) {
 }
 
 fn Draft.store(self, at: Int, bytes: [u8]) {
+  require 0 <= at <= 1 << 62
+
   @file.write_at(at, bytes) catch reason { fail io.error(@path, reason) }
 }
 
 fn Draft.load(edit self, at: Int, size: Int) {
+  require 0 <= size <= @stored.size
+
   count = @file.read(at, edit @stored[..size]) catch reason { fail io.error(@path, reason) }
   if count < size { fail io.error(@path, :changed) }
 }
 
-// Writes the start of the file, from the pieces that `fill` adds. Only its last block needs a seal.
-pub fn Draft.write_start<E>(edit self, fill: fn(fn([u8]) fails io.Error) fails E | io.Error) {
-  var held = List<u8>(), written = 0
-  held.reserve_exact(@stored.size)
-  fill(bytes => {
-    start = written + held.size
-    each_part(start, start + bytes.size, @bytes_at_once(), (from, to) => {
-      held.extend(bytes[from - start..to - start])
-      if held.size == @bytes_at_once() {
-        @write(written, held)
-        written += held.size
-        held.clear()
-      }
-    })
-  })
+// Writes the start of a file from pieces of any size. Only its last block needs a seal.
+pub type Appender {
+  draft: Draft,
+  written: Size = 0,
+  held: List<u8>,
+  pub readonly content: ProofOnly<List<u8>> = proof_only([]),  // all that has been added
+} where written + held.size <= max_content_bytes and held.size <= draft.bytes_at_once()
+  claim @content.size == @written + @held.size and @content[@written..] == @held
 
-  @write(written, held)
+pub fn Appender.new(take draft: Draft) -> Appender {
+  claim result.content.is_empty()
+
+  var held = List<u8>()
+  held.reserve_exact(draft.stored.size)
+  Appender { draft, held }
+}
+
+pub fn Appender.add(edit self, bytes: [u8]) {
+  claim if succeeds { @content == old @content + bytes }
+  claim before Draft.write(_, at, part) { appears_at(old @content + bytes, part, at) }
+
+  if @written + @held.size + bytes.size > max_content_bytes {
+    fail io.error(@draft.path, :too_large)
+  }
+
+  var at: Size = 0
+  while at < bytes.size {
+    invariant at <= bytes.size and @content == old @content + bytes[..at]
+    invariant @written + @held.size == old @written + old @held.size + at
+    invariant @content[@written..] == @held and @held.size <= @draft.bytes_at_once()
+
+    part = bytes[at..].first_items(@draft.bytes_at_once() - @held.size)
+    @held.extend(part)
+    @content = proof_only(@content + part)
+    at += part.size
+    if @held.size == @draft.bytes_at_once() {
+      @draft.write(@written, @held)
+      @written += @held.size
+      @held.clear()
+    }
+  }
+}
+
+// Writes what's left, and gives the draft back.
+pub fn Appender.finish(take self) -> Draft {
+  @draft.write(@written, @held)
+  @draft
 }

@@ -1,14 +1,15 @@
 import io
 import random
-import ./draft { Draft }
+import ./draft { Appender, Draft }
 import ./layout { Layout }
 import ./plan { Plan }
 
 // Saves a file of checksummed blocks, a piece at a time.
 pub fn save_blocks(folder: Path, name: Str, content: [u8], piece_size: Int) {
   draft.save(folder, name, 2, blank => {
-    var file = copy blank
-    file.write_start(add => for piece in content.chunks(piece_size) { add(piece) })
+    var appender = Appender.new(blank)
+    for piece in content.chunks(piece_size) { appender.add(piece) }
+    var file = appender.finish()
     if not content.is_empty() { file.seal(content.size - 1, content.size) }
   })
 }
