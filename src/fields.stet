@@ -20,10 +20,19 @@ pub fn Fields.up_to(largest: Position) -> Fields {
   Fields { width: u64(largest).bit_width() / 8 + 1 }
 }
 
+// The number that a field's own bytes spell.
+pub spec fn Fields.stored(self, record: [u8], field: Int) -> Int {
+  require 0 <= field, @width * (field + 1) <= record.size
+
+  big_endian(record[@width * field..@width * (field + 1)])
+}
+
 // Sets a field, and overwrites up to 7 bytes after it.
 pub inline fn Fields.put(self, edit record: [u8], field: u8, value: Int) {
   require value >> (8 * @width) == 0
   claim @get(record, field) == value
+  claim @width * (Int(field) + 1) <= record.size and @stored(record, field) == value
+  claim record[..@width * field] == (old record)[..@width * field]
 
   if @width == usual_width {
     return record.store_be32(usual_width * Int(field), u32(value))
@@ -34,6 +43,9 @@ pub inline fn Fields.put(self, edit record: [u8], field: u8, value: Int) {
 
 // Sets the first fields in order, so that each overwrites only what's still to be set.
 pub inline fn Fields.put_all<n>(self, edit record: [u8], values: [Int; n]) {
+  claim @width * n <= record.size
+  claim every field in 0..n { @stored(record, field) == values[field] }
+
   if @width == usual_width {
     // With a constant width, this copy of the loop has nothing else to test.
     for field in 0..n {
@@ -45,6 +57,8 @@ pub inline fn Fields.put_all<n>(self, edit record: [u8], values: [Int; n]) {
 }
 
 pub inline fn Fields.get(self, record: [u8], field: u8) -> Size {
+  claim @width * (Int(field) + 1) <= record.size and result == @stored(record, field)
+
   if @width == usual_width { return record.load_be32(usual_width * Int(field)) }
   Int(record.load_be64(Int(field) * @width) >> (64 - 8 * @width))
 }

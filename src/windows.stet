@@ -56,11 +56,21 @@ pub fn Binner.finish(take self, scratch: Scratch) { @dealer.finish(scratch) }
 
 // Slots are little-endian, like the suffix array. Each needs 8 bytes from its start.
 pub inline fn get_slot(slots: [u8], width: Width, slot: Int) -> Size {
+  claim 0 <= slot and (slot + 1) * width <= slots.size
+  claim result == little_endian(slots[slot * width..(slot + 1) * width])
+
   if width == usual_width { return slots.load_le32(slot * 4) }
   Int(slots.load_le64(slot * width) & slot_mask(width))
 }
 
 pub inline fn set_slot(edit slots: [u8], width: Width, slot: Int, value: Size) {
+  claim 0 <= slot and (slot + 1) * width <= slots.size
+  claim if value < 1 << (8 * width) {
+    little_endian(slots[slot * width..(slot + 1) * width]) == value
+      and slots[..slot * width] == (old slots)[..slot * width]
+      and slots[(slot + 1) * width..] == (old slots)[(slot + 1) * width..]
+  }
+
   if width == usual_width { return slots.store_le32(slot * 4, u32(value)) }
   slots.store_le64(slot * width, (slots.load_le64(slot * width) & ~slot_mask(width)) | u64(value))
 }
