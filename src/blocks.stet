@@ -18,13 +18,38 @@ pub data Damaged {}
 
 pub fn checksum(number: Int, content: [u8]) -> u32 { crc.crc32c(u32.wrap(number), content) }
 
+// The bytes of a file without their checksums.
+pub spec fn content_of(stored: [u8]) -> [u8] {
+  opaque
+
+  claim result.size == max(stored.size - stored.size.ceil_div(block_bytes) * checksum_bytes, 0)
+
+  size = max(stored.size - stored.size.ceil_div(block_bytes) * checksum_bytes, 0)
+  range_list(0, size)
+    .map(at => stored.get(at / content_bytes * block_bytes + at % content_bytes) else 0)
+}
+
 data Block { number: Int, content: List<u8> }
 
 // `size` doesn't count the checksums. A block can be cached only in the slot that its number picks.
 pub type Reader { pub readonly size: Size, file: io.File, cache: List<Block> }
   where cache.size == cache_slots
 
+pub spec fn Reader.name(self) -> Str { @file.name }
+
+// Its size and its cache are right for a file that has these bytes.
+pub spec fn Reader.agrees_with(self, stored: [u8]) -> Bool {
+  @size == content_of(stored).size and every block in @cache {
+    block.number < 0 or appears_at(content_of(stored), block.content, block.number * content_bytes)
+  }
+}
+
 pub fn Reader.open(path: Path) -> Reader {
+  claim if succeeds { result.name() == path.display() }
+  claim every stored: List<u8> {
+    if succeeds and io.holds(path.display(), stored) { result.agrees_with(stored) }
+  }
+
   file = io.open(path)
   stored = file.size()
   size = Size.of(stored - stored.ceil_div(block_bytes) * checksum_bytes) else fail Damaged {}
@@ -35,10 +60,22 @@ pub fn Reader.open(path: Path) -> Reader {
 // checksum.
 pub fn Reader.read(edit self, start: Size, size: Size) -> List<u8> {
   claim if succeeds { result.size == size }
+  claim @name() == (old self).name()
+  claim every stored: List<u8> {
+    if succeeds and io.holds(@name(), stored) and (old self).agrees_with(stored) {
+      @agrees_with(stored) and appears_at(content_of(stored), result, start)
+    }
+  }
 
   if start + size > @size { fail Damaged {} }
   var bytes = List<u8>()
   while bytes.size < size {
+    invariant every stored: List<u8> {
+      if io.holds(@file.name, stored) and (old self).agrees_with(stored) {
+        @agrees_with(stored) and appears_at(content_of(stored), bytes, start)
+      }
+    }
+
     at = start + bytes.size
     number = at / content_bytes
     edit block = @cache[number % cache_slots]
@@ -52,6 +89,12 @@ pub fn Reader.read(edit self, start: Size, size: Size) -> List<u8> {
 
 fn read_block(file: io.File, number: Size, file_content_bytes: Size) -> Block {
   require number * content_bytes < file_content_bytes
+  claim if succeeds { result.number == number }
+  claim every stored: List<u8> {
+    if succeeds and io.holds(file.name, stored) and file_content_bytes == content_of(stored).size {
+      appears_at(content_of(stored), result.content, number * content_bytes)
+    }
+  }
 
   size = min(file_content_bytes - number * content_bytes, content_bytes)
   var content = file.read_exact(number * block_bytes, size + checksum_bytes) else fail Damaged {}

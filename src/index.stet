@@ -1,9 +1,11 @@
 // Reads the parts of an index. It trusts none of the numbers in the file.
 must only panic explicitly
 
-import ./blocks { Damaged }
+import io
+import ./blocks { Damaged, content_of }
 import ./layout { Layout, index_file, magic, read_position, table_row_bytes, trailer_bytes }
 import ./fields { Position }
+import ./meaning { Contents }
 
 const ranks_at_once = 1024
 
@@ -17,6 +19,12 @@ pub data Document { name_start: Position, start: Position, end: Position }
 
 pub fn Document.has(self, position: Int) -> Bool { @start <= position < @end }
 
+pub spec fn Document.is_row(self, contents: Contents, number: Int) -> Bool {
+  @name_start == contents.mark(2 * number)
+    and @start == contents.text_start(number)
+    and @end == contents.text_end(number)
+}
+
 // The suffixes that start with a fragment are next to each other in the suffix array.
 pub data Ranks { start: Position, end: Position } where start <= end
 
@@ -24,7 +32,30 @@ pub fn Ranks.count(self) -> Size { @end - @start }
 
 pub type Index { pub readonly layout: Layout, file: blocks.Reader }
 
+// What the index says, if its file has these bytes.
+pub spec fn Index.contents(self, stored: [u8]) -> Contents {
+  Contents { bytes: content_of(stored), layout: @layout }
+}
+
+// This call's reads agree with these bytes, and so does what was cached `before` it.
+pub spec fn Index.has_read(self, before: Index, stored: [u8]) -> Bool {
+  io.holds(@file.name(), stored) and before.file.agrees_with(stored)
+}
+
+pub spec fn Index.agrees_with(self, stored: [u8]) -> Bool { @file.agrees_with(stored) }
+
+pub spec fn Index.is_still(self, before: Index) -> Bool {
+  @layout == before.layout and @file.name() == before.file.name()
+}
+
 pub fn Index.open(folder: Path) -> Index {
+  claim if succeeds { result.file.name() == index_file(folder).display() }
+  claim every stored: List<u8> {
+    if succeeds and io.holds(index_file(folder).display(), stored) {
+      result.agrees_with(stored) and result.contents(stored) == Contents.of(stored)
+    }
+  }
+
   var file = blocks.Reader.open(index_file(folder))
   if file.read(0, magic.size) != magic.bytes { fail Damaged {} }
   trailer_start = Size.of(file.size - trailer_bytes) else fail Damaged {}
@@ -35,6 +66,13 @@ pub fn Index.open(folder: Path) -> Index {
 
 // Returns the position of the suffix that has this many before it.
 pub fn Index.position_at(edit self, rank: Position) -> Position {
+  claim @is_still(old self)
+  claim every stored: List<u8> {
+    if succeeds and @has_read(old self, stored) {
+      @agrees_with(stored) and result == @contents(stored).position(rank)
+    }
+  }
+
   size = @layout.position_bytes()
   bytes = @file.read(@layout.array_start() + rank * size, size)
   Position.of(bytes.load_le64_padded()) else fail Damaged {}
@@ -61,10 +99,22 @@ pub inline fn Index.each_position<E>(edit self, ranks: Ranks, visit: fn(Int) fai
 // Finds the document whose text has this position. Each position in the suffix array has one.
 pub fn Index.document_at(edit self, position: Position) -> Document {
   claim if succeeds { result.start <= position < result.end }
+  claim @is_still(old self)
+  claim every stored: List<u8> {
+    if succeeds and @has_read(old self, stored) {
+      @agrees_with(stored)
+        and any number in 0..@layout.document_count { result.is_row(@contents(stored), number) }
+    }
+  }
 
   var low: Position = 0, high = @layout.document_count
   var low_position: Position = 0, high_position = @layout.documents_end, guesses_left = max_guesses
   while low < high {
+    invariant high <= @layout.document_count and @is_still(old self)
+    invariant every stored: List<u8> {
+      if @has_read(old self, stored) { @agrees_with(stored) }
+    }
+
     var middle = (low + high) / 2
     if guesses_left > 0 {
       share = F64(position - low_position) / F64(high_position - low_position)
@@ -85,6 +135,13 @@ pub fn Index.document_at(edit self, position: Position) -> Document {
 }
 
 fn Index.document(edit self, number: Position) -> Document {
+  claim @is_still(old self)
+  claim every stored: List<u8> {
+    if succeeds and @has_read(old self, stored) {
+      @agrees_with(stored) and result.is_row(@contents(stored), number)
+    }
+  }
+
   row = @file.read(@layout.documents_end + number * table_row_bytes, 8 + table_row_bytes)
   name_start = read_position(row, 0) else fail Damaged {}
   start = read_position(row, 8) else fail Damaged {}
@@ -101,6 +158,12 @@ pub fn Index.name(edit self, document: Document) -> List<u8> {
 pub fn Index.text(edit self, document: Document, start: Int, end: Int) -> List<u8> {
   proved require document.start <= start <= end <= document.end
   claim if succeeds { result.size == end - start }
+  claim @is_still(old self)
+  claim every stored: List<u8> {
+    if succeeds and @has_read(old self, stored) {
+      @agrees_with(stored) and appears_at(content_of(stored), result, start)
+    }
+  }
 
   @file.read(start, end - start)
 }

@@ -24,6 +24,7 @@ pub data Layout { documents_end: Position, document_count: Position, suffix_coun
 pub fn Layout.position_bytes(self) -> Int {
   claim 1 <= result <= 6
   claim @documents_end < 1 << (8 * result)  // No position is cut short.
+  claim result == 1 or @documents_end >= 1 << (8 * (result - 1))
 
   max(u64(@documents_end).bit_width().ceil_div(8), 1)
 }

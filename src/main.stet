@@ -12,6 +12,7 @@ import ./dump { Source }
 import ./excerpt { Lines }
 import ./index { Index }
 import ./layout { index_file }
+import ./meaning { Contents }
 import ./ordering { Room }
 import ./pages { Scratch }
 import ./plan { MemoryBytes, Plan }
@@ -101,6 +102,21 @@ fn run_build(
 fn run_search(typed: Str, options: SearchOptions, folder: Path, room: Room) -> Int {
   // A search changes no file but its own scratch file.
   claim never uses files except [files.read, file_changes.create_unnamed, Scratch.write]
+
+  // What it counts and lists is every occurrence, if the index is sound.
+  claim before search.each_stretch(_, _, fragment, ranks, _, _) {
+    last search.find(_, wanted) returned found and found == ranks and wanted == fragment
+  }
+
+  claim every stored: List<u8> {
+    contents = Contents.of(stored)
+    if succeeds and io.holds(index_file(folder).display(), stored) and contents.is_sound() {
+      last search.find(_, fragment) returned ranks
+        and fragment == system.raw_name_bytes(typed)
+        and contents.lists_matches(fragment, ranks.start, ranks.end)
+        and result == ranks.count()
+    }
+  }
 
   fragment = system.raw_name_bytes(typed)
   var index = Index.open(folder)

@@ -5,12 +5,33 @@ import io
 import ./blocks { Damaged, content_bytes }
 import ./fields { Position }
 import ./index { Document, Index, Ranks }
+import ./meaning { edges_decide }
 import ./ordering { Room }
 
 // Makes two binary searches. The first also narrows the second, so a rare fragment needs few reads.
 pub fn find(edit index: Index, fragment: [u8]) -> Ranks {
+  // In a sound index, it finds every occurrence, once each, and none that leaves its document.
+  claim every stored: List<u8> {
+    contents = index.contents(stored)
+    if succeeds and index.has_read(old index, stored) and contents.is_sound() {
+      contents.lists_matches(fragment, result.start, result.end)
+    }
+  }
+
+  spec (count, size) = (index.layout.suffix_count, fragment.size)
   var start: Position = 0, high = index.layout.suffix_count, end = high
   while start < high {
+    invariant start <= high <= end <= count and index.is_still(old index)
+    invariant every stored: List<u8> {
+      contents = index.contents(stored)
+      if index.has_read(old index, stored) and contents.is_sound() {
+        index.agrees_with(stored)
+          and (start == 0 or contents.prefix(start - 1, size).less(fragment))
+          and (high == count or not contents.prefix(high, size).less(fragment))
+          and (end == count or fragment.less(contents.prefix(end, size)))
+      }
+    }
+
     middle = (start + high) / 2
     prefix = prefix_at(edit index, middle, fragment.size)
     if prefix.less(fragment) { start = middle + 1 } else { high = middle }
@@ -19,6 +40,18 @@ pub fn find(edit index: Index, fragment: [u8]) -> Ranks {
 
   var low = start
   while low < end {
+    invariant start <= low <= end <= count and index.is_still(old index)
+    invariant every stored: List<u8> {
+      contents = index.contents(stored)
+      if index.has_read(old index, stored) and contents.is_sound() {
+        index.agrees_with(stored)
+          and (start == 0 or contents.prefix(start - 1, size).less(fragment))
+          and (start == count or not contents.prefix(start, size).less(fragment))
+          and (low == start or not fragment.less(contents.prefix(low - 1, size)))
+          and (end == count or fragment.less(contents.prefix(end, size)))
+      }
+    }
+
     middle = (low + end) / 2
     if fragment.less(prefix_at(edit index, middle, fragment.size)) {
       end = middle
@@ -27,11 +60,27 @@ pub fn find(edit index: Index, fragment: [u8]) -> Ranks {
     }
   }
 
+  prove every stored: List<u8> {
+    contents = index.contents(stored)
+    if index.has_read(old index, stored) and contents.is_sound() {
+      contents.lists_matches(fragment, start, low)
+    }
+  } by {
+    edges_decide(index.contents(stored), fragment, size, start, low)
+  }
+
   Ranks { start, end: low }
 }
 
 // Returns up to `size` bytes of the suffix that has this rank.
 fn prefix_at(edit index: Index, rank: Position, size: Size) -> List<u8> {
+  claim index.is_still(old index)
+  claim every stored: List<u8> {
+    if succeeds and index.has_read(old index, stored) and index.contents(stored).has_sound_table() {
+      index.agrees_with(stored) and result == index.contents(stored).prefix(rank, size)
+    }
+  }
+
   position = index.position_at(rank)
   document = index.document_at(position)
   index.text(document, position, min(position + size, document.end))

@@ -4,6 +4,7 @@ import system { FakeDisk }
 import ./build
 import ./dump { Source }
 import ./helpers { save_blocks, tiny }
+import ./meaning { Contents }
 import ./plan { Plan }
 
 with Fs, Disk, FileInfo, FileControl = FakeDisk.new()
@@ -22,6 +23,18 @@ fn build_index(documents: [List<u8>], plan: Plan = tiny) {
   }
 
   _ = build.build(sources, "index", ".", plan, _ => {})
+}
+
+// A search's proof is about sound indexes, so this tries that very condition on a real one.
+fn expect_sound(stored: [u8]) {
+  tested claim Contents.of(stored).is_sound()
+}
+
+type SmallDump = List<Pieces> where it.size <= 3
+
+test "a build makes what a search's proof assumes" (dump: SmallDump) {
+  build_index(dump.map(pieces => bytes_of(pieces.first_items(4))))
+  expect_sound(io.read("index/suffixes.idx"))
 }
 
 data Match { name: List<u8>, offset: Size, before: List<u8>, after: List<u8> }
