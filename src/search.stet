@@ -2,7 +2,7 @@
 must only panic explicitly
 
 import io
-import ./blocks { Damaged, content_bytes }
+import ./blocks { Damaged, content_bytes, content_of }
 import ./fields { Position }
 import ./index { Document, Index, Ranks }
 import ./meaning { edges_decide }
@@ -135,6 +135,22 @@ fn read_stretch(
     result.offset == max(positions[0] - document.start - context, 0)
       and document.start + result.offset + result.text.size
         == min(positions[positions.size - 1] + fragment.size + context, document.end)
+  }
+
+  // Each match is listed at its own offset, is the fragment, and ends within the document.
+  claim if succeeds {
+    result.starts.size == positions.size and every i in 0..positions.size {
+      document.start + result.offset + result.starts[i] == positions[i]
+        and appears_at(result.text, fragment, result.starts[i])
+        and positions[i] + fragment.size <= document.end
+    }
+  }
+
+  // The text is the index's own.
+  claim every stored: List<u8> {
+    if succeeds and index.has_read(old index, stored) {
+      appears_at(content_of(stored), result.text, document.start + result.offset)
+    }
   }
 
   (first, last) = (positions[0], positions[positions.size - 1])
