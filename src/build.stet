@@ -2,17 +2,15 @@
 import file_changes
 import io
 import ./blocks { block_bytes }
-import ./draft { Appender }
+import ./documents { Documents }
+import ./draft { Draft }
 import ./dump { Source }
-import ./fields { Fields, Position }
-import ./layout { Layout, index_name, magic, trailer_bytes }
+import ./fields { Fields }
+import ./layout { Layout, index_name, trailer_bytes }
 import ./pages { Scratch }
 import ./plan { Plan }
 import ./rounds { Round }
 import ./suffix_array
-
-// The names and the text come to more than positions can reach, which is 4 TiB.
-pub type TooMuchText {}
 
 // Makes or replaces the index in `folder`, and returns its layout.
 pub fn build(
@@ -22,12 +20,9 @@ pub fn build(
   plan: Plan,
   on_round: fn(Round),
 ) -> Layout {
-  var layout = Layout { documents_end: magic.size, document_count: 0, suffix_count: 0 }
   io.make_folders(folder)
   draft.save(folder, index_name, u16(plan.piece_bytes.ceil_div(block_bytes)), blank => {
-    var head = Appender.new(blank)
-    write_documents(sources, edit head, edit layout, scratch_folder, plan)
-    var index = head.finish()
+    var (index, layout) = write_documents(sources, blank, scratch_folder, plan)
     total = layout.total_bytes()
     index.write(total - trailer_bytes, layout.trailer())
 
@@ -37,55 +32,25 @@ pub fn build(
     blank.sync_during(() => suffix_array.write(scratch, edit index, layout, fields, on_round))
     index.seal(total - 1, total)
     blank.sync_during(() => scratch.close())
+    layout
   })
-
-  layout
 }
 
-// Writes all that comes before the suffix array, and counts it in `layout`.
+// Writes all that comes before the suffix array.
 fn write_documents(
   sources: [Source],
-  edit head: Appender,
-  edit layout: Layout,
+  blank: Draft,
   scratch_folder: Path,
   plan: Plan,
-) {
+) -> (Draft, Layout) {
   var piece = List.filled(plan.piece_bytes, u8(0))
   file_changes.spool_with(scratch_folder, plan.piece_bytes, (edit table) => {
-    head.add(magic)
-    table.add(u64(magic.size).le_bytes())
+    var documents = Documents.new(blank, edit table)
     for source in sources {
-      dump.each_document(source, (name, file) => {
-        head.add(name)
-        start = position_after(layout.documents_end, name)
-        end = copy_text(file, start, edit piece, edit head)
-        for position in [start, end] { table.add(u64(position).le_bytes()) }
-        layout.documents_end = end
-        layout.document_count += 1
-        layout.suffix_count += end - start
-      })
+      dump.each_document(source, (name, file) => documents.add(name, file, edit piece, edit table))
     }
 
-    var at: Size = 0
-    while table.next(edit at) is some(rows) { head.add(rows) }
+    layout = documents.layout
+    (documents.finish(edit table), layout)
   })
-}
-
-fn position_after(start: Position, bytes: [u8]) -> Position {
-  Position.of(start + bytes.size) else fail TooMuchText {}
-}
-
-// Copies a document's text into the index, and returns the position of its end.
-fn copy_text(file: io.File, start: Position, edit piece: [u8], edit head: Appender) -> Position {
-  var end = start
-  file.fail_if_changed(
-    () => loop {
-      size = file.read_at(end - start, edit piece)
-      end = position_after(end, piece[..size])
-      head.add(piece[..size])
-      if size < piece.size { break }
-    }
-  )
-
-  end
 }

@@ -17,15 +17,21 @@ pub type Draft { file: FileId, path: Path, stored: List<u8> } where stored.size 
 
 // Saves what `fill` writes, up to `blocks_at_once` in a call. Whatever fails, the file is the old
 // one or the whole new one.
-pub fn save<E>(folder: Path, name: Str, blocks_at_once: u16, fill: fn(Draft) fails E | io.Error) {
+pub fn save<R: Owned, E>(
+  folder: Path,
+  name: Str,
+  blocks_at_once: u16,
+  fill: fn(Draft) -> R fails E | io.Error,
+) -> R {
   require blocks_at_once >= 1
 
   target = follow_link(folder, name)
   (opened, options) = (io.Folder.open_to_edit(folder), SaveOptions { mode: 0o666 })
   file_changes.with_uncommitted_file_in(opened, target, options, pending => {
     stored = List.filled(Int(blocks_at_once) * block_bytes, u8(0))
-    fill(Draft { file: pending.file, path: "{folder}/{name}", stored })
+    filled = fill(Draft { file: pending.file, path: "{folder}/{name}", stored })
     pending.commit()
+    filled
   })
 }
 
@@ -148,13 +154,18 @@ pub fn Appender.new(take draft: Draft) -> Appender {
   Appender { draft, held }
 }
 
+pub fn Appender.size(self) -> Size {
+  claim result == @content.size
+
+  @written + @held.size
+}
+
 pub fn Appender.add(edit self, bytes: [u8]) {
+  claim (old @content).is_prefix_of(@content)
   claim if succeeds { @content == old @content + bytes }
   claim before Draft.write(_, at, part) { appears_at(old @content + bytes, part, at) }
 
-  if @written + @held.size + bytes.size > max_content_bytes {
-    fail io.error(@draft.path, :too_large)
-  }
+  if @size() + bytes.size > max_content_bytes { fail io.error(@draft.path, :too_large) }
 
   var at: Size = 0
   while at < bytes.size {

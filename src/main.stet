@@ -7,7 +7,8 @@ import io
 import settings
 import system
 import ./blocks { Damaged }
-import ./build { TooMuchText }
+import ./build
+import ./documents { TooMuchText }
 import ./dump { Source }
 import ./excerpt { Lines }
 import ./index { Index }
