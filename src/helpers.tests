@@ -24,6 +24,27 @@ pub const tiny = Plan {
   piece_bytes: 16,
 }
 
+// A plan whose sizes are all small, and needn't suit each other.
+pub data SmallPlan {
+  workers: Int where 1 <= it <= 6,
+  window_bytes: Int where 16 <= it <= 300,
+  batch_records: Int where 4 <= it <= 80,
+  page_bits: Int where 6 <= it <= 8,
+  fan_out: Int where 4 <= it <= 12,
+  piece_bytes: Int where 8 <= it <= 100,
+}
+
+pub fn SmallPlan.plan(self) -> Plan {
+  Plan {
+    workers: @workers,
+    window_bytes: @window_bytes,
+    batch_records: @batch_records,
+    page_bytes: 1 << @page_bits,
+    fan_out: @fan_out,
+    piece_bytes: @piece_bytes,
+  }
+}
+
 // How often a byte of a record isn't the usual one.
 pub table Spread | one_in: Int {
   even           | 1

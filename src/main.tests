@@ -97,6 +97,17 @@ test "a search prints each match with its document and context" with scenarios {
   })
 }
 
+test "documents are in the order that they're named, and then of their names' bytes"
+    with scenarios {
+  with_tool(() => {
+    for name in ["z", "é", ".hidden", "Z", "10", "9"] { write_file("odd/{name}", "x") }
+    _ = run_command("build -i index odd/z odd")
+    names = ["z", ".hidden", "10", "9", "Z", "z", "é"]
+    expect run_command("search -i index x")
+      == printing(names.map(name => "odd/{name}:0: [x]\n").join(""))
+  })
+}
+
 test "a search that finds nothing exits with 1" with scenarios {
   with_tool(() => {
     _ = run_command("build -i index dump c")

@@ -1,0 +1,123 @@
+import random
+import sim
+import system { FakeDisk }
+import tasks
+import ./helpers { Dump, Piece, SmallPlan, texts_of, tiny }
+
+with Fs, Disk, FileInfo, FileControl = FakeDisk.new()
+
+data Named { name: Text, text: List<u8> }
+
+// Returns the index without its checksums, which it checks.
+fn saved_index() -> List<u8> {
+  var file = blocks.Reader.open("index/suffixes.idx")
+  file.read(0, file.size)
+}
+
+fn build_index(dump: [Named], plan: Plan) -> List<u8> {
+  var sources = List<Source>()
+  for number, document in dump {
+    Fs.write_file("{number}", document.text)
+    sources.push(Source { path: "./{number}", name: document.name })
+  }
+
+  _ = build(sources, "index", ".", plan, _ => {})
+  saved_index()
+}
+
+// The plain version, from the format that layout.stet gives.
+fn plain_index(dump: [Named]) -> List<u8> {
+  var bytes = copy "suffix-index 1\n".bytes, suffixes = List<([u8], Int)>()
+  var marks: List<Int> = [bytes.size]
+  for document in dump {
+    bytes.extend(document.name)
+    marks.extend([bytes.size, bytes.size + document.text.size])
+    for at in 0..document.text.size { suffixes.push((document.text[at..], bytes.size + at)) }
+    bytes.extend(document.text)
+  }
+
+  end = bytes.size
+  width = if end < 0x100 { 1 } else if end < 0x1_0000 { 2 } else { 3 }
+  for mark in marks { bytes.put_le64(u64(mark)) }
+  for (_, position) in suffixes.sorted() { bytes.extend(u64(position).le_bytes()[..width]) }
+  for number in [end, dump.size, suffixes.size] { bytes.put_le64(u64(number)) }
+  bytes
+}
+
+// Names can be far longer than their text, and their letter is common in it.
+fn with_names(texts: [List<u8>], seed: u64) -> List<Named> {
+  var rng = random.new(seed)
+  texts.map(text => Named { name: "a".repeat(1 + rng.below([1, 30, 700][rng.below(3)])), text })
+}
+
+test "the index is the plain version's, whatever the plan and the names" (
+  dump: Dump,
+  small: SmallPlan,
+  seed: u64,
+) {
+  named = with_names(texts_of(dump), seed)
+  expect build_index(named, small.plan()) == plain_index(named)
+}
+
+// Each document is made of fresh bytes, runs, and quotations of what came before.
+fn quoting_texts(seed: u64) -> List<List<u8>> {
+  var rng = random.new(seed), texts = List<List<u8>>(), all = List<u8>()
+  for _ in 0..1 + rng.below(5) {
+    start = all.size
+    for _ in 0..rng.below(6) {
+      (size, from) = (rng.below(120), rng.below(all.size + 1))
+      all.append(match rng.below(4) {
+        0 => List.filled_by(size / 4, _ => [u8(0), 1, 'a', 255][rng.below(4)])
+        1 => all.last_items(1 + rng.below(3)).repeat(size / 3)
+        else => copy all[from..].first_items(size)
+      })
+    }
+
+    texts.push(all[start..])
+  }
+
+  texts
+}
+
+test "so it is for documents that quote each other" (small: SmallPlan, seed: u64) {
+  named = with_names(quoting_texts(seed), seed)
+  expect build_index(named, small.plan()) == plain_index(named)
+}
+
+test "so it is where positions gain a byte, and where a part of the index ends with a block" {
+  text = Piece.sentence.bytes
+  documents_end = each(128, 256, 4092 - 40, 4092, 32_768, 65_536) + each(-1..=1)
+  name = "a".repeat(documents_end - "suffix-index 1\n".size - 2 * text.size - 1)
+  named = [Named { name, text }, Named { name: "b", text }]
+  expect build_index(named, Plan { ..tiny, window_bytes: 256 }) == plain_index(named)
+}
+
+test "so it is whichever order the workers act in" {
+  named =
+    with_names([Piece.sentence.bytes + Piece.letters.bytes, Piece.sentence.bytes + "a".bytes], 1)
+  expected = plain_index(named)
+  simulate(only: [], () => expect build_index(named, tiny) == expected)
+}
+
+test "a document that changes while it's read is never indexed as a mixture" {
+  (before, after) = (List.filled(40, u8('a')), List.filled(41, u8('b')))
+  allowed = [before, after].map(text => plain_index([Named { name: "dump", text }]))
+  (source, plan) = (Source { path: "dump", name: "dump" }, Plan { ..tiny, workers: 1 })
+  Fs.write_file("dump", before)
+  _ = simulate(
+    only: [],
+    () => tasks.all(
+      () => {
+        _ = build([source], "index", ".", plan, _ => {}) catch io.Error { reason: :changed, .. } {
+          return
+        }
+
+        expect allowed.has(saved_index())
+      },
+      () => {
+        for _ in 0..Sim.below(12) { _ = tasks.yield_now() }
+        io.open_to_write("dump").write_at(0, after)
+      },
+    ),
+  )
+}
