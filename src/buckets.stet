@@ -6,7 +6,7 @@ import ./plan { Plan, max_piles }
 import ./spares { Spares }
 
 // A set of buckets that are being filled with records of `stride` bytes.
-pub type Buckets { set: Size, count: Size, stride: Size }
+pub type Buckets { set: Size, pub readonly count: Size, stride: Size }
 
 pub fn Buckets.open(count: Size, stride: Size) -> Buckets {
   require count >= 1
@@ -29,6 +29,8 @@ pub type Dealer {
 
 // Borrows the worker's full set of pages, of which it may have only one at a time.
 pub fn Buckets.dealer(self, scratch: Scratch, worker: Size) -> Dealer {
+  proved require @count <= scratch.plan.fan_out
+
   @dealer_with(scratch, worker, Spares.borrow(scratch.plan.fan_out * scratch.plan.page_bytes))
 }
 

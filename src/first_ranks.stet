@@ -24,6 +24,8 @@ pub fn rank_all(
   fields: Fields,
   followers: Bins,
 ) -> List<Chain> {
+  proved require followers.ranges.count() <= scratch.plan.fan_out
+
   stops = Piles.open(scratch.plan, fields, entry_fields)
   var ranked = 0
   prefixes.each_sweep(scratch, index, layout, buckets => {

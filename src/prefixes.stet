@@ -124,6 +124,8 @@ type Chosen {
 }
 
 fn Sweep.run(self, scratch: Scratch, index: Draft, layout: Layout) {
+  proved require @buckets.count <= scratch.plan.fan_out
+
   crew.share(scratch.plan.workers, job_count(layout, scratch.plan), worker => {
     var reader = PassageReader.new(index, layout, scratch.plan)
     var dealer = @buckets.dealer(scratch, worker), chosen = Chosen {}

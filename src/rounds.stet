@@ -100,6 +100,8 @@ type Edges { first: Sorted, last: Sorted }
 
 // Pairs each tied entry with the next one, and carries that on if it's settled.
 fn pair_up(scratch: Scratch, fields: Fields, entries: Entries, depth: Int) -> Paired {
+  proved require entries.rank_bounds.size <= scratch.plan.fan_out
+
   (stride, evens) = (entry_fields * fields.width, entries.count.ceil_div(2))
   stage = Stage {
     fields,
@@ -152,6 +154,8 @@ type Stage { fields: Fields, depth: Int, splitters: Splitters, pairs: Buckets, c
 type Pairing { stage: read Stage, pairs: Dealer, carried: Piler }
 
 fn Stage.pairing(self, scratch: Scratch, worker: Size) -> Pairing {
+  proved require @pairs.count <= scratch.plan.fan_out
+
   Pairing {
     stage: self,
     pairs: @pairs.dealer(scratch, worker),
@@ -175,6 +179,8 @@ fn Pairing.finish(take self, scratch: Scratch) {
 
 // Makes the next round's entries: a new one for each pair, and those that were carried.
 fn rank_pairs(scratch: Scratch, fields: Fields, paired: Paired, outcomes: Piles) -> Entries {
+  claim if succeeds { result.rank_bounds.size <= scratch.plan.fan_out }
+
   plan = scratch.plan
   (pair_count, carried_count) = paired.counts(fields)
   count = pair_count + carried_count

@@ -5,12 +5,17 @@
 // or more, different keys can't all fall in one bucket.
 pub fn choose_bounds(sorted_sample: [u64], count: Size) -> List<u64> {
   require count >= 2
+  claim 1 <= result.size <= count
+  claim result[result.size - 1] == u64.max_value()
 
   if sorted_sample.is_empty() { return [u64.max_value()] }
   quantiles =
     List.filled_by(count - 2, i => sorted_sample[(i + 1) * sorted_sample.size / (count - 1)])
   var bounds = List<u64>()
-  for copies in quantiles.chunks_by(key => key) {
+  runs = quantiles.chunks_by(key => key)
+  for done, copies in runs {
+    invariant bounds.size <= runs[..done].sum(run => run.size) + 1
+
     if (copies.size > 1 or bounds.is_empty()) and copies[0] > 0 { bounds.push(copies[0] - 1) }
     bounds.push(copies[0])
   }
@@ -23,6 +28,29 @@ pub fn choose_bounds(sorted_sample: [u64], count: Size) -> List<u64> {
 // A complete search tree of the bounds, so that every search takes the same steps. The root is node
 // 1, and a node's children are at twice its number and just after.
 pub type Splitters { tree: List<u64>, levels: Size }
+  claim @tree.size == 1 << @levels
+
+// The node that a key's search has reached after some steps.
+spec fn Splitters.node_after(self, key: u64, steps: Int) -> Int {
+  decreases steps
+  claim if steps >= 0 { 1 << steps <= result < 2 << steps }
+
+  if steps <= 0 { return 1 }
+  node = @node_after(key, steps - 1)
+  2 * node + if @tree.get(node) is some(bound) and bound < key { 1 } else { 0 }
+}
+
+pub spec fn Splitters.bucket(self, key: u64) -> Int { @node_after(key, @levels) - @tree.size }
+
+// Whatever the bounds are, dealing keys into buckets never puts two of them out of order.
+pub proof fn buckets_keep_order(splitters: Splitters, low: u64, high: u64) {
+  require low <= high
+  claim splitters.bucket(low) <= splitters.bucket(high)
+
+  prove every steps in 0..splitters.levels + 1 {
+    splitters.node_after(low, steps) <= splitters.node_after(high, steps)
+  }
+}
 
 pub fn Splitters.new(bounds: [u64]) -> Splitters {
   require bounds.size >= 1
@@ -38,8 +66,15 @@ pub fn Splitters.new(bounds: [u64]) -> Splitters {
 
 // Returns the first bucket whose bound isn't below the key.
 pub inline fn Splitters.bucket_of(self, key: u64) -> Int {
+  claim result == @bucket(key)
+
   var node = 1
-  for _ in 0..@levels { node = @child(node, key) }
+  for steps in 0..@levels {
+    invariant node == @node_after(key, steps)
+
+    node = @child(node, key)
+  }
+
   node - @tree.size
 }
 
@@ -47,12 +82,19 @@ pub inline fn Splitters.bucket_of(self, key: u64) -> Int {
 // They aren't an array, which the compiler would make into vectors and then fill a lane at a time.
 pub fn Splitters.find_all(self, keys: [u64], edit buckets: [u16]) {
   require buckets.size == keys.size
+  claim every i in 0..keys.size { buckets[i] == @bucket(keys[i]) }
 
   var at = 0
   while at + 6 <= keys.size {
+    invariant at <= keys.size and every i in 0..at { buckets[i] == @bucket(keys[i]) }
+
     row = keys[at..at + 6]
     var a = 1, b = 1, c = 1, d = 1, e = 1, f = 1
-    for _ in 0..@levels {
+    for steps in 0..@levels {
+      invariant a == @node_after(row[0], steps) and b == @node_after(row[1], steps)
+      invariant c == @node_after(row[2], steps) and d == @node_after(row[3], steps)
+      invariant e == @node_after(row[4], steps) and f == @node_after(row[5], steps)
+
       (a, b, c) = (@child(a, row[0]), @child(b, row[1]), @child(c, row[2]))
       (d, e, f) = (@child(d, row[3]), @child(e, row[4]), @child(f, row[5]))
     }

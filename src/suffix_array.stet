@@ -67,6 +67,9 @@ fn place_tied(
   outcomes: [Chain],
   places: Bins,
 ) {
+  proved require followers.ranges.count() <= scratch.plan.fan_out
+  proved require places.ranges.count() <= scratch.plan.fan_out
+
   (outcome_bins, last_stops) = bin_outcomes(scratch, fields, followers.ranges, outcomes)
   follower_bins = followers.close()
   crew.share(scratch.plan.workers, follower_bins.size, worker => {
@@ -98,6 +101,8 @@ fn bin_outcomes(
   ranges: Ranges,
   outcomes: [Chain],
 ) -> (List<Chain>, List<LastStop>) {
+  proved require ranges.count() <= scratch.plan.fan_out
+
   bins = Bins.open(ranges, fields, outcome_fields)
   found = crew.share(scratch.plan.workers, outcomes.size, worker => {
     var binner = bins.binner(scratch, worker), last = List.filled(ranges.count(), LastStop {})

@@ -13,16 +13,28 @@ pub data Ranges { start: Size = 0, end: Size, shift: Shift }
 
 // Makes the shortest ranges that are no more than `most` in number.
 pub fn Ranges.at_most(self, most: Size) -> Ranges {
+  claim result.start == @start and result.end == @end and result.shift >= @shift
+  claim result.count() <= most
+
   needed = u64(max(@end - @start - 1, 0) / most).bit_width()
   Ranges { ..self, shift: max(needed, @shift) }
 }
 
 // Cuts the numbers below `end` into windows, for slots of this width.
 pub fn Ranges.windows(end: Size, width: Width, plan: Plan) -> Ranges {
+  claim result.start == 0 and result.end == end
+
+  // A window's slots fit in their buffer, with the 8 bytes that the last needs.
+  claim (1 << result.shift) * width + 8 <= plan.window_buffer_bytes()
+
   Ranges { end, shift: u64(plan.window_bytes / width).bit_width() - 1 }
 }
 
-pub fn Ranges.count(self) -> Size { max((@end - @start).ceil_div(1 << @shift), 1) }
+pub fn Ranges.count(self) -> Size {
+  claim result >= 1 and @end - @start <= result << @shift
+
+  max((@end - @start).ceil_div(1 << @shift), 1)
+}
 
 pub inline fn Ranges.find(self, number: Size) -> Int { (number - @start) >> @shift }
 
@@ -32,8 +44,17 @@ pub fn Ranges.part(self, number: Size, shift: Shift) -> Ranges {
   Ranges { start, end: min(start + (1 << @shift), @end), shift }
 }
 
+// Each number is in exactly one of the ranges, and that's the one that `find` gives.
+pub proof fn ranges_cover_each_number_once(ranges: Ranges, number: Size, part: Size, shift: Shift) {
+  require ranges.start <= number < ranges.end, part < ranges.count()
+  claim 0 <= ranges.find(number) < ranges.count()
+  claim (ranges.part(part, shift).start <= number < ranges.part(part, shift).end)
+    == (part == ranges.find(number))
+}
+
 // A bucket for each range.
 pub type Bins { pub readonly ranges: Ranges, fields: Fields, buckets: Buckets }
+  claim @buckets.count == @ranges.count()
 
 pub fn Bins.open(ranges: Ranges, fields: Fields, field_count: Size) -> Bins {
   Bins { ranges, fields, buckets: Buckets.open(ranges.count(), field_count * fields.width) }
@@ -45,6 +66,8 @@ pub fn Bins.close(self) -> List<Chain> { @buckets.close() }
 pub type Binner { bins: Bins, dealer: Dealer }
 
 pub fn Bins.binner(self, scratch: Scratch, worker: Size) -> Binner {
+  proved require @ranges.count() <= scratch.plan.fan_out
+
   Binner { bins: self, dealer: @buckets.dealer(scratch, worker) }
 }
 
