@@ -60,6 +60,9 @@ pub fn settle(
   end: Size,
   on_round: fn(Round),
 ) -> List<Chain> {
+  // After the first, a round gets nothing but what the latest pairing passed on.
+  claim before rank_pairs(_, _, paired, _) { not pair_up called or last pair_up returned paired }
+
   outcomes = Piles.open(scratch.plan, fields, outcome_fields)
   var entries =
     rank_pairs(scratch, fields, Paired { pairs: [], carried: stops, key_end: end }, outcomes)
@@ -98,11 +101,23 @@ const nobody = Sorted {
 // The first and last entries of a bin, whose neighbors are in other bins.
 type Edges { first: Sorted, last: Sorted }
 
+// The next round's key for the entry that has `place` of the `count` entries before it.
+inline fn next_key(place: Size, count: Size) -> Int { place % 2 * count.ceil_div(2) + place / 2 }
+
+// Each entry gets a key of its own, and the one that was two further on gets the next key.
+pub proof fn keys_skip_one(place: Size, other: Size, count: Size) {
+  require place < count, other < count
+  claim 0 <= next_key(place, count) < count
+  claim (next_key(place, count) == next_key(other, count)) == (place == other)
+  claim if other == place + 2 { next_key(other, count) == next_key(place, count) + 1 }
+}
+
 // Pairs each tied entry with the next one, and carries that on if it's settled.
 fn pair_up(scratch: Scratch, fields: Fields, entries: Entries, depth: Int) -> Paired {
   proved require entries.rank_bounds.size <= scratch.plan.fan_out
+  claim never uses Piler.add except [Pairing.join]
 
-  (stride, evens) = (entry_fields * fields.width, entries.count.ceil_div(2))
+  stride = entry_fields * fields.width
   stage = Stage {
     fields,
     depth,
@@ -120,7 +135,7 @@ fn pair_up(scratch: Scratch, fields: Fields, entries: Entries, depth: Int) -> Pa
       sorting.each_record(scratch, worker, entries.bins[job], fields.width, edit batch, record => {
         entry = Entry.read(fields, record)
         next = Sorted {
-          entry: Entry { ..entry, key: place % 2 * evens + place / 2 },
+          entry: Entry { ..entry, key: next_key(place, entries.count) },
           old_key: entry.key,
         }
 
@@ -164,12 +179,40 @@ fn Stage.pairing(self, scratch: Scratch, worker: Size) -> Pairing {
 }
 
 inline fn Pairing.join(edit self, scratch: Scratch, earlier: Sorted, later: Sorted) {
-  (entry, next) = (earlier.entry, later.entry)
-  if entry.is_settled { return }
+  // A settled entry is carried on, once, if and only if a tied one needs its rank.
+  claim before Pairing.carry(_, _, entry) {
+    not earlier.entry.is_settled and later.entry.is_settled and entry == later.entry
+  }
+
+  claim if succeeds {
+    Pairing.carry.calls.size
+      == if not earlier.entry.is_settled and later.entry.is_settled { 1 } else { 0 }
+  }
+
+  claim never uses Piler.add except [Pairing.carry]
+
+  // A tied entry is paired with that rank, and a settled one with none.
+  claim before Pairing.pair(_, _, entry, later_rank) {
+    entry == earlier.entry and later_rank == later.entry.rank
+  }
+
+  claim if succeeds {
+    Pairing.pair.calls.size == if earlier.entry.is_settled { 0 } else { 1 }
+  }
+
+  if earlier.entry.is_settled { return }
   if @stage.depth > 1 and later.old_key != earlier.old_key + 1 { panic(rank_was_dropped) }
-  pair = [entry.rank, next.rank, entry.key, entry.position, entry.rise]
+  @pair(scratch, earlier.entry, later.entry.rank)
+  if later.entry.is_settled { @carry(scratch, later.entry) }
+}
+
+inline fn Pairing.pair(edit self, scratch: Scratch, entry: Entry, later_rank: Int) {
+  pair = [entry.rank, later_rank, entry.key, entry.position, entry.rise]
   @pairs.add_fields(scratch, @stage.splitters.bucket_of(u64(entry.rank)), @stage.fields, pair)
-  if next.is_settled { @carried.add(scratch, next.values()) }
+}
+
+inline fn Pairing.carry(edit self, scratch: Scratch, entry: Entry) {
+  @carried.add(scratch, entry.values())
 }
 
 fn Pairing.finish(take self, scratch: Scratch) {
