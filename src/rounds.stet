@@ -25,6 +25,7 @@ import ./fields { Fields }
 import ./pages { Chain, Scratch, record_count }
 import ./sorting { samples_per_bucket }
 import ./splitters { Splitters, choose_bounds }
+import ./tally { Pair, Tally, lower_in_group }
 import ./windows { Binner, Bins, Ranges }
 
 pub const entry_fields = 4
@@ -244,9 +245,8 @@ fn rank_pairs(scratch: Scratch, fields: Fields, paired: Paired, outcomes: Piles)
   Entries { bins: bins.close(), count, rank_bounds: choose_bounds(sample, bucket_count) }
 }
 
-// Turns sorted pairs into ranks. A *group* is the stops that had one rank before this round, and a
-// new rank is the group's plus the number of its pairs that are lower. Each entry is held back
-// until the next pair shows whether it's tied.
+// Turns sorted pairs into ranks. Each entry is held back until the next pair shows whether it's
+// tied.
 type Ranking {
   fields: Fields,
   entries: Binner,
@@ -254,10 +254,7 @@ type Ranking {
   sample: List<u64> = [],  // of the ranks of one in `gap` of the entries that are tied
   gap: Size,
   until_sample: Int = 0,
-  group: Int = -1,
-  group_size: Int = 0,  // so far
-  later_rank: Int = -1,
-  lower: Int = 0,
+  tally: Tally = Tally.new(),
   held: Entry? = none,
 }
 
@@ -282,17 +279,25 @@ fn Ranking.do_jobs(edit self, scratch: Scratch, worker: Size, paired: Paired) {
 }
 
 inline fn Ranking.add(edit self, scratch: Scratch, pair: [u8]) {
-  (group, later_rank) = (@fields.get(pair, 0), @fields.get(pair, 1))
-  is_tied = group == @group and later_rank == @later_rank
+  // The stop's rank rises by the number of its group's pairs that are lower.
+  claim if succeeds {
+    ranks = Pair { group: @fields.get(pair, 0), later_rank: @fields.get(pair, 1) }
+    lower = lower_in_group(@tally.pairs, ranks)
+    @tally.pairs == old @tally.pairs + [ranks]
+      and @held is some(entry)
+      and entry.rank == ranks.group + lower
+      and entry.rise == @fields.get(pair, 4) + lower
+      and entry.is_settled == not (old @tally.pairs).has(ranks)
+  }
+
+  group = @fields.get(pair, 0)
+  is_tied = @tally.add(group, @fields.get(pair, 1))
   @release(scratch, is_tied)
-  if group != @group { @group_size = 0 }
-  if not is_tied { @lower = @group_size }
-  (@group, @later_rank, @group_size) = (group, later_rank, @group_size + 1)
   @held = Entry {
     key: @fields.get(pair, 2),
-    rank: group + @lower,
+    rank: group + @tally.lower,
     position: @fields.get(pair, 3),
-    rise: @fields.get(pair, 4) + @lower,
+    rise: @fields.get(pair, 4) + @tally.lower,
     is_settled: not is_tied,
   }
 }
