@@ -1,4 +1,6 @@
 // What the bytes of an index mean, in the plainest terms. Only claims use this.
+part uniqueness
+
 import ./blocks { content_of }
 import ./layout { Layout, trailer_bytes }
 
@@ -55,7 +57,7 @@ pub spec fn Contents.suffix(self, position: Int) -> [u8] {
 // The documents follow one another, and none overlaps the next.
 pub spec fn Contents.has_sound_table(self) -> Bool {
   (every later in 0..@layout.document_count {
-    @text_end(later) <= @bytes.size
+    @text_end(later) <= @layout.documents_end <= @bytes.size
       and every earlier in 0..later { @text_end(earlier) <= @text_start(later) }
   })
 }
