@@ -12,6 +12,10 @@ import ./plan { Plan }
 import ./rounds { Round }
 import ./suffix_array
 
+// The suffix array came out with the wrong positions. Scratch files have no checksums, so the cause
+// could be the disk as well as a bug.
+pub type Garbled {}
+
 // Makes or replaces the index in `folder`, and returns its layout.
 pub fn build(
   sources: [Source],
@@ -22,27 +26,31 @@ pub fn build(
 ) -> Layout {
   io.make_folders(folder)
   draft.save(folder, index_name, u16(plan.piece_bytes.ceil_div(block_bytes)), blank => {
-    var (index, layout) = write_documents(sources, blank, scratch_folder, plan)
+    var (index, layout, position_sum) = write_documents(sources, blank, scratch_folder, plan)
     total = layout.total_bytes()
     index.write(total - trailer_bytes, layout.trailer())
 
     // The text goes to the disk while it's sorted, and the array while the scratch files are freed.
     var scratch = Scratch.new(scratch_folder, plan.for_positions(layout.documents_end))
     fields = Fields.up_to(layout.documents_end)
-    blank.sync_during(() => suffix_array.write(scratch, edit index, layout, fields, on_round))
+    blank.sync_during(() => {
+      sum = suffix_array.write(scratch, edit index, layout, fields, on_round)
+      if sum != position_sum { fail Garbled {} }
+    })
+
     index.seal(total - 1, total)
     blank.sync_during(() => scratch.close())
     layout
   })
 }
 
-// Writes all that comes before the suffix array.
+// Writes all that comes before the suffix array. Also returns what its positions should add up to.
 fn write_documents(
   sources: [Source],
   blank: Draft,
   scratch_folder: Path,
   plan: Plan,
-) -> (Draft, Layout) {
+) -> (Draft, Layout, u64) {
   var piece = List.filled(plan.piece_bytes, u8(0))
   file_changes.spool_with(scratch_folder, plan.piece_bytes, (edit table) => {
     var documents = Documents.new(blank, edit table)
@@ -50,7 +58,7 @@ fn write_documents(
       dump.each_document(source, (name, file) => documents.add(name, file, edit piece, edit table))
     }
 
-    layout = documents.layout
-    (documents.finish(edit table), layout)
+    (layout, position_sum) = (documents.layout, documents.position_sum)
+    (documents.finish(edit table), layout, position_sum)
   })
 }

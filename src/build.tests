@@ -3,6 +3,7 @@ import sim
 import system { FakeDisk }
 import tasks
 import ./helpers { Dump, Piece, SmallPlan, texts_of, tiny }
+import ./index { Index }
 
 with Fs, Disk, FileInfo, FileControl = FakeDisk.new()
 
@@ -120,4 +121,20 @@ test "a document that changes while it's read is never indexed as a mixture" {
       },
     ),
   )
+}
+
+test "an array that comes out with a position twice isn't saved" {
+  text = Piece.sentence.bytes
+  before = build_index([Named { name: "a", text }, Named { name: "b", text }], tiny)
+  start = Index.open("index").layout.array_start()
+  sources = [Source { path: "0", name: "c" }, Source { path: "1", name: "d" }]
+
+  // The first two ranks are settled before the rounds start, so nothing writes them again.
+  expect build(sources, "index", ".", tiny, _ => {
+    unfinished = Fs.files.keys().first_where(name => name.starts_with("index/."))
+      else panic("there's no unfinished index")
+    Fs.files[unfinished].copy_items(start, start + 1, 1)
+  }) fails Garbled {}
+
+  expect saved_index() == before and io.list_names("index") == ["suffixes.idx"]
 }

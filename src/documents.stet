@@ -17,6 +17,7 @@ data Span { start: Position, end: Position }
 pub type Documents {
   head: Appender,
   pub readonly layout: Layout,
+  pub readonly position_sum: u64 = 0,  // of all the positions of text, and it wraps
   spans: ProofOnly<List<Span>> = proof_only([]),
 }
   // The texts follow one another without overlapping, and the layout counts them exactly.
@@ -79,6 +80,7 @@ pub fn Documents.add(edit self, name: [u8], file: io.File, edit piece: [u8], edi
     suffix_count: @layout.suffix_count + (end - start),
   }
 
+  @position_sum +%= u64.wrap(i128(start + end - 1) * (end - start) / 2)
   @spans = proof_only(@spans + [Span { start, end }])
 }
 

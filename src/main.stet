@@ -7,7 +7,7 @@ import io
 import settings
 import system
 import ./blocks { Damaged }
-import ./build
+import ./build { Garbled }
 import ./documents { TooMuchText }
 import ./dump { Source }
 import ./excerpt { Lines }
@@ -161,6 +161,7 @@ fn main() -> u8 {
       cli.Error(e) => cli.report(e)
       io.Error(e) => io.report(trouble, "{tool}: {e}")
       Damaged(_) => io.report(trouble, "{tool}: the index is damaged, so build it again")
+      Garbled(_) => io.report(trouble, "{tool}: the new index came out wrong, so it wasn't saved")
       TooMuchText(_) => io.report(trouble, "{tool}: an index can't hold more than 4 TiB of text")
     }
   }

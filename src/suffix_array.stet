@@ -23,20 +23,21 @@ import ./layout { Layout }
 import ./pages { Chain, Ledger, Pages, Scratch }
 import ./rounds { Round, outcome_fields }
 import ./spares { Spares }
-import ./windows { Binner, Bins, Lot, Ranges, each_window, get_slot, set_slot }
+import ./windows { Binner, Bins, Lot, Ranges, each_window, get_slot, set_slot, sum_slots }
 
 const follower_fields = 2  // position, first rank
 const place_fields = 2     // rank, position
 
 // Writes the suffix array into an index that has all of its other parts, and seals each block that
-// has some of the array. Calls `on_round` as each round starts its ranking.
+// has some of the array. Calls `on_round` as each round starts its ranking. Returns the sum of the
+// positions that it left in the array, which wraps.
 pub fn write(
   scratch: Scratch,
   edit index: Draft,
   layout: Layout,
   fields: Fields,
   on_round: fn(Round),
-) {
+) -> u64 {
   plan = scratch.plan
   with Pages = Ledger.new(plan) {
     windows = Ranges.windows(layout.documents_end, fields.width, plan)
@@ -183,10 +184,10 @@ fn fill_array(
   places: Bins,
   edit index: Draft,
   layout: Layout,
-) {
+) -> u64 {
   (bins, start, width) = (places.close(), layout.array_start(), layout.position_bytes())
-  crew.share(scratch.plan.workers, bins.size, worker => {
-    var file = copy index
+  sums = crew.share(scratch.plan.workers, bins.size, worker => {
+    var file = copy index, sum: u64 = 0
     var memory = Spares.borrow(scratch.plan.window_buffer_bytes())
     while Jobs.next() is some(job) {
       lots = [Lot { records: bins[job], field_count: place_fields }]
@@ -199,12 +200,19 @@ fn fill_array(
         })
 
         file.write(start + window.start * width, slots[..size])
+        sum +%= sum_slots(slots, width, window.end - window.start)
       })
     }
+
+    sum
   })
 
   for number in 0..=windows.count() {
     seam = min(number << windows.shift, windows.end)
     index.seal(start + seam * width, layout.total_bytes())
   }
+
+  var total: u64 = 0
+  for sum in sums { total +%= sum }
+  total
 }

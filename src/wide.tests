@@ -113,7 +113,9 @@ test "a build and a search on both sides of 2 GB and of 4 GB" {
   with Disk = Hole.before(start) {
     save_index(start, (edit index, layout) => {
       scratch = Scratch.new(".", Plan.of(16 << 20, 2))
-      suffix_array.write(scratch, edit index, layout, Fields.up_to(layout.documents_end), _ => {})
+      fields = Fields.up_to(layout.documents_end)
+      sum = suffix_array.write(scratch, edit index, layout, fields, _ => {})
+      expect sum == plain_array(start).sum()
     })
 
     expect_plain_searches(start)

@@ -98,6 +98,18 @@ pub inline fn set_slot(edit slots: [u8], width: Width, slot: Int, value: Size) {
   slots.store_le64(slot * width, (slots.load_le64(slot * width) & ~slot_mask(width)) | u64(value))
 }
 
+// Adds up the first `count` slots. The sum wraps.
+pub simd fn sum_slots(slots: [u8], width: Width, count: Size) -> u64 {
+  var sum: u64 = 0
+  if width == usual_width {
+    for slot in slots[..count * 4].chunks(4) { sum +%= slot.load_le32(0) }
+  } else {
+    for slot in 0..count { sum +%= u64(get_slot(slots, width, slot)) }
+  }
+
+  sum
+}
+
 inline fn slot_mask(width: Width) -> u64 { (u64(1) << (8 * width)) - 1 }
 
 // Records that have this many fields, of which the first says where they belong.
