@@ -6,10 +6,11 @@ import ./plan { Plan, max_piles }
 import ./spares { Spares }
 
 // A set of buckets that are being filled with records of `stride` bytes.
-pub type Buckets { set: Size, pub readonly count: Size, stride: Size }
+pub type Buckets { set: Size, pub readonly count: Size, pub readonly stride: Size }
 
 pub fn Buckets.open(count: Size, stride: Size) -> Buckets {
   require count >= 1
+  claim result.count == count and result.stride == stride
 
   Buckets { set: Pages.open(count), count, stride }
 }
@@ -19,13 +20,20 @@ pub fn Buckets.close(self) -> List<Chain> { Pages.close(@set) }
 
 // One worker's page for each bucket. `cursors` says where in `pages` each one's next record goes.
 pub type Dealer {
-  buckets: Buckets,
+  pub readonly buckets: Buckets,
   worker: Size,
   page_bytes: Size,
   last_start: Size,  // the furthest into its page that a record can start
   pages: List<u8>,
   cursors: List<Size>,
 }
+  // Each cursor stays in its own bucket's page, and leaves room for the link.
+  claim @cursors.size == @buckets.count and @buckets.count * @page_bytes <= @pages.size
+  claim u64(@page_bytes).is_power_of_two()
+  claim @last_start + @buckets.stride + link_bytes == @page_bytes
+  claim every bucket, at in @cursors {
+    bucket * @page_bytes <= at <= (bucket + 1) * @page_bytes - link_bytes
+  }
 
 // Borrows the worker's full set of pages, of which it may have only one at a time.
 pub fn Buckets.dealer(self, scratch: Scratch, worker: Size) -> Dealer {
@@ -51,12 +59,20 @@ pub fn Buckets.dealer_with(self, scratch: Scratch, worker: Size, take pages: Lis
 
 // Adds the record that `fill` writes at the start of its slice. It may overwrite 8 bytes more.
 pub inline fn Dealer.add(edit self, scratch: Scratch, bucket: Int, fill: fn(edit [u8])) {
+  claim @buckets == old @buckets
+
   var at = @cursors[bucket]
+  proof mask_gives_offset(@page_bytes, bucket, at)
   if (at & (@page_bytes - 1)) > @last_start { at = @flush(scratch, bucket) }
 
   @cursors[bucket] = at + @buckets.stride
   @pages.prefetch(at + 96)
   fill(edit @pages[at..])
+}
+
+proof fn mask_gives_offset(page_bytes: Size, bucket: Size, at: Size) {
+  require u64(page_bytes).is_power_of_two(), bucket * page_bytes <= at < (bucket + 1) * page_bytes
+  claim (at & (page_bytes - 1)) == at - bucket * page_bytes
 }
 
 pub inline fn Dealer.add_fields<n>(
@@ -79,6 +95,8 @@ pub inline fn Dealer.add_copy(edit self, scratch: Scratch, bucket: Int, record: 
 
 // Writes out a bucket's page, and returns where that page starts.
 fn Dealer.flush(edit self, scratch: Scratch, bucket: Size) -> Size {
+  claim if succeeds { result == bucket * @page_bytes }
+
   start = bucket * @page_bytes
   size = @cursors[bucket] - start
   if size > 0 {

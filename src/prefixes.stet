@@ -9,6 +9,8 @@
 //   next      the byte after the stem
 //   position
 //   previous  the byte before the suffix, or 256 at the start of a document
+must only panic explicitly
+
 import masks
 import sorted/numbers
 import ./buckets { Buckets, Dealer }
@@ -48,7 +50,11 @@ inline fn Tail.of(size: PrefixSize, next: u8, position: Position, previous: Prev
   Tail { bits: ending | (u64(position) << previous_bits) | u64(previous) }
 }
 
-pub inline fn Tail.read(record: [u8]) -> Tail { Tail { bits: record.load_be64(stem_bytes) } }
+pub inline fn Tail.read(record: [u8]) -> Tail {
+  require record.size >= prefix_record_bytes
+
+  Tail { bits: record.load_be64(stem_bytes) }
+}
 
 pub inline fn Tail.size(self) -> Int { Int(@bits >> size_shift) }
 
@@ -66,16 +72,12 @@ pub inline fn Tail.surroundings(self) -> u64 { @bits & ~(u64(max_position) << pr
 // and equal stems are in the same one.
 pub fn each_sweep<E>(scratch: Scratch, index: Draft, layout: Layout, visit: fn([Chain]) fails E) {
   plan = scratch.plan
-  bucket_count = min(plan.buckets_for(layout.suffix_count), max_sweeps * plan.fan_out)
-  all_bounds = if bucket_count <= 1 {
-    [u64.max_value()].list()
-  } else {
-    choose_bounds(sample_keys(index, layout, plan, bucket_count * samples_per_bucket), bucket_count)
-  }
-
+  all_bounds = choose_all_bounds(index, layout, plan)
   var lowest: u64 = 0
   per_sweep = max(all_bounds.size.ceil_div(max_sweeps), min(plan.fan_out, usual_fan_out))
+  prove per_sweep <= plan.fan_out
   for bounds in all_bounds.chunks(per_sweep) {
+    prove bounds.size <= plan.fan_out
     sweep = Sweep {
       lowest,
       highest: bounds[bounds.size - 1],
@@ -89,9 +91,21 @@ pub fn each_sweep<E>(scratch: Scratch, index: Draft, layout: Layout, visit: fn([
   }
 }
 
+// Returns the highest key of each bucket, of all the sweeps.
+fn choose_all_bounds(index: Draft, layout: Layout, plan: Plan) -> List<u64> {
+  claim if succeeds { result.size <= max_sweeps * plan.fan_out }
+
+  bucket_count = min(plan.buckets_for(layout.suffix_count), max_sweeps * plan.fan_out)
+  if bucket_count <= 1 { return [u64.max_value()] }
+  choose_bounds(sample_keys(index, layout, plan, bucket_count * samples_per_bucket), bucket_count)
+}
+
 // Returns the first 8 bytes of about `count` suffixes, in order. Each is from an arbitrary place in
 // its part of the text, so that text with a period doesn't fool it.
 fn sample_keys(index: Draft, layout: Layout, plan: Plan, count: Size) -> List<u64> {
+  require count >= 1, layout.suffix_count >= 1
+  claim if succeeds { result.size <= count }
+
   var reader = PassageReader.new(index, layout, plan), sample = List<u64>()
   room = min(count, plan.fan_out * plan.page_bytes / 8)  // The pages aren't in use yet.
   sample.reserve_exact(room)
@@ -125,6 +139,8 @@ type Chosen {
 
 fn Sweep.run(self, scratch: Scratch, index: Draft, layout: Layout) {
   proved require @buckets.count <= scratch.plan.fan_out
+  proved require @splitters.levels <= 16
+  proved require @buckets.stride == prefix_record_bytes
 
   crew.share(scratch.plan.workers, job_count(layout, scratch.plan), worker => {
     var reader = PassageReader.new(index, layout, scratch.plan)
@@ -150,9 +166,19 @@ fn Sweep.run(self, scratch: Scratch, index: Draft, layout: Layout) {
 simd fn Sweep.sift(self, text: [u8], size: Size, edit chosen: Chosen) {
   require size <= strip_size, size + 72 <= text.size
 
+  // Each suffix that's chosen is in the strip and in the sweep, and has its own key.
+  claim every i in 0..chosen.count {
+    chosen.offsets[i] < size
+      and chosen.keys[i] == text.load_be64(chosen.offsets[i])
+      and @lowest <= chosen.keys[i] <= @highest
+  }
+
   (low, high) = (@lowest.be_bytes(), @highest.be_bytes())
   var candidate_count = 0
   for block in 0..size by 64 {
+    invariant 0 <= candidate_count <= min(block, size)
+    invariant every i in 0..candidate_count { chosen.candidates[i] < size }
+
     var passed = u64(starts_between(text[block..], low, high))
       | (u64(starts_between(text[block + 32..], low, high)) << 32)
     if size - block < 64 { passed &= (u64(1) << (size - block)) - 1 }
@@ -161,8 +187,16 @@ simd fn Sweep.sift(self, text: [u8], size: Size, edit chosen: Chosen) {
     var at = candidate_count
     candidate_count += passed.count_ones()
     while at < candidate_count {
+      invariant passed.count_ones() == max(candidate_count - at, 0)
+      invariant size - block >= 64 or passed < 1 << (size - block)
+      invariant every i in 0..min(at, candidate_count) { chosen.candidates[i] < size }
+
       edit row = chosen.candidates[at..at + lanes]
       for k in 0..lanes {
+        invariant passed.count_ones() == max(candidate_count - at - k, 0)
+        invariant size - block >= 64 or passed < 1 << (size - block)
+        invariant every i in 0..min(k, candidate_count - at) { row[i] < size }
+
         row[k] = u16(block + masks.first_set_bit(passed))
         passed = masks.clear_first_set_bit(passed)
       }
@@ -173,6 +207,12 @@ simd fn Sweep.sift(self, text: [u8], size: Size, edit chosen: Chosen) {
 
   var count = 0
   for offset in chosen.candidates[..candidate_count] {
+    invariant every i in 0..count {
+      chosen.offsets[i] < size
+        and chosen.keys[i] == text.load_be64(chosen.offsets[i])
+        and @lowest <= chosen.keys[i] <= @highest
+    }
+
     key = text.load_be64(offset)
     (chosen.offsets[count], chosen.keys[count]) = (offset, key)
     count += Int((@lowest <= key) & (key <= @highest))
@@ -197,6 +237,9 @@ inline fn starts_between(text: [u8], low: [u8; 8], high: [u8; 8]) -> u32 {
 
 // Makes their records, and deals them.
 fn Chosen.deal(self, scratch: Scratch, strip: Passage, edit dealer: Dealer) {
+  proved require every i in 0..@count { @offsets[i] < strip.end - strip.start }
+  proved require dealer.buckets.stride == prefix_record_bytes
+
   for i in 0..@count {
     offset = Int(@offsets[i])
     bytes = strip.text[offset..offset + stem_bytes + 2]

@@ -1,10 +1,11 @@
 // Divides keys among buckets of about the same size, going by a sample of them.
+must only panic explicitly
 
 // Returns the highest key of each of up to `count` buckets, in order. A key that's common in the
 // sample gets a bucket to itself. So does the first that's chosen, so that with a `count` of three
 // or more, different keys can't all fall in one bucket.
 pub fn choose_bounds(sorted_sample: [u64], count: Size) -> List<u64> {
-  require count >= 2
+  require 2 <= count <= 1 << 20, sorted_sample.size <= 1 << 40
   claim 1 <= result.size <= count
   claim result[result.size - 1] == u64.max_value()
 
@@ -27,7 +28,7 @@ pub fn choose_bounds(sorted_sample: [u64], count: Size) -> List<u64> {
 
 // A complete search tree of the bounds, so that every search takes the same steps. The root is node
 // 1, and a node's children are at twice its number and just after.
-pub type Splitters { tree: List<u64>, levels: Size }
+pub type Splitters { tree: List<u64>, pub readonly levels: Size }
   claim @tree.size == 1 << @levels
 
 // The node that a key's search has reached after some steps.
@@ -54,6 +55,7 @@ pub proof fn buckets_keep_order(splitters: Splitters, low: u64, high: u64) {
 
 pub fn Splitters.new(bounds: [u64]) -> Splitters {
   require bounds.size >= 1
+  claim 1 << result.levels < 2 * bounds.size
 
   levels = u64(bounds.size - 1).bit_width()
   var tree = List.filled(1 << levels, u64.max_value())
@@ -81,7 +83,7 @@ pub inline fn Splitters.bucket_of(self, key: u64) -> Int {
 // Does that for each key. Six searches run side by side, so that none waits for its own loads.
 // They aren't an array, which the compiler would make into vectors and then fill a lane at a time.
 pub fn Splitters.find_all(self, keys: [u64], edit buckets: [u16]) {
-  require buckets.size == keys.size
+  require buckets.size == keys.size, @levels <= 16
   claim every i in 0..keys.size { buckets[i] == @bucket(keys[i]) }
 
   var at = 0
@@ -106,7 +108,11 @@ pub fn Splitters.find_all(self, keys: [u64], edit buckets: [u16]) {
   for i in at..keys.size { buckets[i] = u16(@bucket_of(keys[i])) }
 }
 
-inline fn Splitters.child(self, node: Int, key: u64) -> Int { Int(@tree[node] < key) + 2 * node }
+inline fn Splitters.child(self, node: Int, key: u64) -> Int {
+  proved require 0 <= node < @tree.size
+
+  Int(@tree[node] < key) + 2 * node
+}
 
 expect choose_bounds([1, 2, 3, 9, 9, 9, 9, 12], 5) == [2, 3, 8, 9, u64.max_value()]
 
