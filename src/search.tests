@@ -171,3 +171,26 @@ test "so is one whose copies are in different batches" {
   copy_position(rank, rank - 1)
   expect search("a", 0) fails Damaged {}
 }
+
+test "damage to any block gives an error or the right answer" {
+  var rng = random.new(1)
+  documents = List.filled_by(3, _ => List.filled_by(3000, _ => u8('a' + rng.below(3))))
+  build_index(documents, roomy)
+  whole = io.read("index/suffixes.idx")
+  var errors = 0, answers = 0
+  for at in 0..whole.size by 1009 {
+    var damaged = copy whole
+    damaged[at] ^= 1
+    Fs.write_file("index/suffixes.idx", damaged)
+    matches = search("abcabca", 3, 1000) catch Damaged(_) {
+      errors += 1
+      continue
+    }
+
+    expect matches == scan(documents, "abcabca", 3)
+    answers += 1
+  }
+
+  // A search reads only some of the blocks.
+  expect errors > 0 and answers > 0
+}
