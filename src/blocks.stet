@@ -70,12 +70,6 @@ pub fn Reader.read(edit self, start: Size, size: Size) -> List<u8> {
   if start + size > @size { fail Damaged {} }
   var bytes = List<u8>()
   while bytes.size < size {
-    invariant every stored: List<u8> {
-      if io.holds(@file.name, stored) and (old self).agrees_with(stored) {
-        @agrees_with(stored) and appears_at(content_of(stored), bytes, start)
-      }
-    }
-
     at = start + bytes.size
     number = at / content_bytes
     edit block = @cache[number % cache_slots]

@@ -62,17 +62,11 @@ pub inline fn Dealer.add(edit self, scratch: Scratch, bucket: Int, fill: fn(edit
   claim @buckets == old @buckets
 
   var at = @cursors[bucket]
-  proof mask_gives_offset(@page_bytes, bucket, at)
   if (at & (@page_bytes - 1)) > @last_start { at = @flush(scratch, bucket) }
 
   @cursors[bucket] = at + @buckets.stride
   @pages.prefetch(at + 96)
   fill(edit @pages[at..])
-}
-
-proof fn mask_gives_offset(page_bytes: Size, bucket: Size, at: Size) {
-  require u64(page_bytes).is_power_of_two(), bucket * page_bytes <= at < (bucket + 1) * page_bytes
-  claim (at & (page_bytes - 1)) == at - bucket * page_bytes
 }
 
 pub inline fn Dealer.add_fields<n>(

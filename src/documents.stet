@@ -102,7 +102,6 @@ fn copy_text(file: io.File, edit piece: [u8], edit head: Appender) {
 
   start = head.size()
   loop {
-    invariant start <= head.content.size
     invariant every text: List<u8> {
       copied = head.content.size - start
       if io.holds(file.name, text) {

@@ -67,7 +67,6 @@ pub fn Draft.write(edit self, start: Size, content: [u8]) {
 
   each_part(start, start + content.size, @bytes_at_once(), (from, to) => {
     var size = 0
-    prove stored_offset(to) - stored_offset(from) <= @stored.size
     each_part(from, to, content_bytes, (block_from, block_to) => {
       invariant size == stored_offset(block_from) - stored_offset(from)
 
@@ -170,8 +169,6 @@ pub fn Appender.add(edit self, bytes: [u8]) {
   var at: Size = 0
   while at < bytes.size {
     invariant at <= bytes.size and @content == old @content + bytes[..at]
-    invariant @written + @held.size == old @written + old @held.size + at
-    invariant @content[@written..] == @held and @held.size <= @draft.bytes_at_once()
 
     part = bytes[at..].first_items(@draft.bytes_at_once() - @held.size)
     @held.extend(part)

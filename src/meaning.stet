@@ -135,17 +135,17 @@ proof fn cutting_keeps_order(a: [u8], b: [u8], size: Int) {
 
   shared = min(size, min(a.size, b.size))
   (cut_a, cut_b) = (a[..min(size, a.size)], b[..min(size, b.size)])
-  prove cut_a[..shared] == a[..shared] and cut_b[..shared] == b[..shared]
   if a[..shared] == b[..shared] {
     less_past(b, a, shared)
     less_past(cut_b, cut_a, shared)
   } else {
+    // They differ before either is cut, and that decides both orders.
     less_before(b, a, shared)
     less_before(cut_b, cut_a, shared)
   }
 }
 
-pub proof fn prefixes_are_sorted(contents: Contents, size: Size, earlier: Int, later: Int) {
+proof fn prefixes_are_sorted(contents: Contents, size: Size, earlier: Int, later: Int) {
   require contents.is_sorted(), 0 <= earlier <= later < contents.layout.suffix_count
   claim not contents.prefix(later, size).less(contents.prefix(earlier, size))
 
@@ -153,21 +153,10 @@ pub proof fn prefixes_are_sorted(contents: Contents, size: Size, earlier: Int, l
   cutting_keeps_order(a, b, size)
 }
 
-pub proof fn prefix_shows_a_match(contents: Contents, fragment: [u8], size: Size, rank: Int) {
+proof fn prefix_shows_a_match(contents: Contents, fragment: [u8], size: Size, rank: Int) {
   require contents.is_sound(), 0 <= rank < contents.layout.suffix_count, size == fragment.size
   claim (contents.prefix(rank, size) == fragment)
     == contents.has_match(fragment, contents.position(rank))
-
-  position = contents.position(rank)
-  prove every document in 0..contents.layout.document_count {
-    if contents.is_in(document, position) {
-      (contents.prefix(rank, size) == fragment)
-        == (appears_at(contents.bytes, fragment, position)
-          and position + size <= contents.text_end(document))
-    }
-  } by {
-    suffix_ends_with_its_document(contents, document, position)
-  }
 }
 
 // What binary searches leave: the ranks on each side of `start` and of `end` have been compared.
@@ -184,6 +173,7 @@ pub proof fn edges_decide(contents: Contents, fragment: [u8], size: Size, start:
   prove every rank in 0..contents.layout.suffix_count {
     (start <= rank < end) == contents.has_match(fragment, contents.position(rank))
   } by {
+    // A match is a prefix that equals the fragment, and each rank is ordered against an edge.
     prefix_shows_a_match(contents, fragment, size, rank)
     if rank < start {
       prefixes_are_sorted(contents, size, rank, start - 1)

@@ -75,6 +75,8 @@ pub fn each_sweep<E>(scratch: Scratch, index: Draft, layout: Layout, visit: fn([
   all_bounds = choose_all_bounds(index, layout, plan)
   var lowest: u64 = 0
   per_sweep = max(all_bounds.size.ceil_div(max_sweeps), min(plan.fan_out, usual_fan_out))
+
+  // `Sweep.run` needs a page for each of its buckets.
   prove per_sweep <= plan.fan_out
   for bounds in all_bounds.chunks(per_sweep) {
     prove bounds.size <= plan.fan_out

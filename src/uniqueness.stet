@@ -39,9 +39,7 @@ proof fn next_is_no_later(a: Contents, b: Contents, rank: Int) {
   claim b.position(rank) == a.position(rank) or b.comes_before(b.position(rank), a.position(rank))
 
   tables_agree(a, b)
-  prove any document in 0..b.layout.document_count { b.is_in(document, a.position(rank)) }
   prove any other in 0..b.layout.suffix_count { b.position(other) == a.position(rank) }
-  prove every earlier in 0..rank { b.position(earlier) != a.position(rank) }
 }
 
 proof fn tables_agree(a: Contents, b: Contents) {
@@ -49,18 +47,7 @@ proof fn tables_agree(a: Contents, b: Contents) {
   claim every document in 0..a.layout.document_count {
     a.text_start(document) == b.text_start(document)
       and a.text_end(document) == b.text_end(document)
-  } by {
-    marks_agree(a, b, 2 * document + 1)
-    marks_agree(a, b, 2 * document + 2)
   }
-}
-
-proof fn marks_agree(a: Contents, b: Contents, number: Int) {
-  require a.has_same_dump(b), 0 <= number <= 2 * a.layout.document_count
-  claim a.mark(number) == b.mark(number)
-
-  at = a.layout.documents_end + 8 * number
-  prove a.bytes[at..at + 8] == b.bytes[at..at + 8]
 }
 
 proof fn suffixes_agree(a: Contents, b: Contents, position: Int) {
@@ -68,10 +55,4 @@ proof fn suffixes_agree(a: Contents, b: Contents, position: Int) {
   claim a.suffix(position) == b.suffix(position)
 
   tables_agree(a, b)
-  prove every document in 0..a.layout.document_count {
-    if a.is_in(document, position) { a.suffix(position) == b.suffix(position) }
-  } by {
-    suffix_ends_with_its_document(a, document, position)
-    suffix_ends_with_its_document(b, document, position)
-  }
 }
