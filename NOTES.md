@@ -10,6 +10,10 @@
   just follow the byte before them through a repeated passage then sit the rounds out, and take
   their order from it. The rounds double a length that's counted in *steps* between the other
   positions, each of a byte or more. The index is the same either way.
+- Rule 7 takes damage to mean what a checksum shows. An index that was changed and then given good
+  checksums never makes a search list a false match, or one twice. But it can hide a match or change
+  a count, which a search could notice only by reading the whole index. Should there be a command
+  that checks a whole index?
 
 ## Rules that must always hold
 1. A search finds every occurrence of my fragment, once each, even where they overlap.
@@ -30,6 +34,8 @@
 - Hidden and binary files are documents too. A link that's named is followed. A link, a pipe or a
   device inside a folder is left out, with a line on standard error.
 - A build fails if a file or folder can't be read, or a file changes while it's read.
+- A build whose suffix array comes out with the wrong positions, as after a fault in a scratch file,
+  saves nothing and exits with 2. Other such faults may stop it with a panic, and exit code 101.
 - A build replaces the whole index. It's refused if the index would be among its own documents.
 - A search shows the text as it was when the index was built. An empty fragment is refused.
 - In a match's line, tabs and line breaks in the text are shown as spaces. Other control characters,

@@ -9,7 +9,7 @@ import system { FileId }
 import tasks
 import ./blocks { block_bytes, checksum, checksum_bytes, content_bytes }
 
-const max_content_bytes = 1 << 55
+const max_content_bytes = 1 << 55  // No index is as large, and its stored offsets still fit a Size.
 const min_early_sync_bytes = 1 << 20  // For less, one more sync would cost more than it saves.
 
 // A file that's being written. Each core uses a copy of its own, for the sake of the buffer.

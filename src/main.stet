@@ -104,7 +104,7 @@ fn run_search(typed: Str, options: SearchOptions, folder: Path, room: Room) -> I
   // A search changes no file but its own scratch file.
   claim never uses files except [files.read, file_changes.create_unnamed, Scratch.write]
 
-  // What it counts and lists is every occurrence, if the index is sound.
+  // The ranks that it counts, and passes on to be listed, are every occurrence in a sound index.
   claim before search.each_stretch(_, _, fragment, ranks, _, _) {
     last search.find(_, wanted) returned found and found == ranks and wanted == fragment
   }
