@@ -41,8 +41,8 @@
 - In a match's line, tabs and line breaks in the text are shown as spaces. Other control characters,
   and bytes that aren't UTF-8, are shown as `\xhh`. A character that the context cuts is left out.
 - A search that meets damage partway has printed its earlier matches, and exits with 2.
-- A search needs the temporary file only if its matches don't fit in memory. On a read-only disk, that
-  takes `--scratch`.
+- A search needs the temporary file only if its matches don't fit in memory. On a read-only disk,
+  that takes `--scratch`.
 - A build always makes temporary files, one for each core that it uses.
 - `--verbose` prints a line for each round, with the steps compared so far and the positions that
   take part. Those counts can differ between budgets, though the index doesn't.

@@ -40,7 +40,12 @@ fn follow_link(folder: Path, name: Str) -> Text {
   resolve_inside_text(folder, name, :follow) catch io.Error { reason: :denied, .. } { name }
 }
 
-fn stored_offset(offset: Size) -> Int { offset + offset / content_bytes * checksum_bytes }
+fn stored_offset(offset: Size) -> Int {
+  // It's as far into its block as a reader expects.
+  claim result == offset / content_bytes * block_bytes + offset % content_bytes
+
+  offset + offset / content_bytes * checksum_bytes
+}
 
 // Cuts a range at each multiple of `step`.
 inline fn each_part<E>(start: Size, end: Size, step: Size, visit: fn(Int, Int) fails E) {
