@@ -1,9 +1,11 @@
 // These tests run the real main on a simulated machine.
+import io
 import random
 import server/scenarios {
   CommandResult, check_all_or_nothing, check_concurrent, main_host, read_file_bytes, run_command,
   write_file,
 }
+import sim
 
 fn with_tool(scene: fn()) {
   scenarios.run(
@@ -191,6 +193,45 @@ test "two commands at once act as if one ran after the other" with scenarios {
   with_tool(() => {
     _ = run_command("build -i index c")
     check_concurrent(first.arguments, second.arguments, reads: ["search -i index a"])
+  })
+}
+
+// The build reads `first` and then `second`.
+table Move          | from: Path  | to: Path {
+  rename_file       | "first/b"   | "first/z"
+  rename_folder     | "first/c"   | "first/z"
+  file_back         | "first/c/d" | "first/a/d"
+  file_on           | "first/a/a" | "first/c/a"
+  folder_back       | "first/c"   | "first/a/c"
+  to_earlier_source | "second/e"  | "first/e"
+  to_later_source   | "first/a"   | "second/a"
+}
+
+test "whatever is moved during a build, it fails or has each document once" with scenarios {
+  set_time_limit(120s)
+  (move, last_operation) = (each(Move.all), 160)
+  operation = each(1..=last_operation)
+  files: List<(Str, [u8])> = [
+    ("first/a/a", "<1"),
+    ("first/b", "<2"),
+    ("first/c/d", "<3"),
+    ("second/e", "<4"),
+  ]
+  scenarios.run(main, autostart: false, files: files, () => {
+    (built, moved) = sim.pause_at_file_operation(
+      operation,
+      1m,
+      () => run_command("build -i index -m 64K first second"),
+      _ => main_host().run_function(() => io.rename(move.from, move.to)),
+    )
+
+    if operation == last_operation { expect moved is none and built.exit_code == 0 }
+    if built.exit_code == 0 {
+      found = run_command("search -i index '<'").stdout.lines().map(line => copy line.last_bytes(1))
+      expect found.sorted() == ["1", "2", "3", "4"]
+    } else {
+      expect built.exit_code == 2 and read_file_bytes("index/suffixes.idx") is none
+    }
   })
 }
 
