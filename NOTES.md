@@ -33,7 +33,8 @@
   index. A file that's named twice is indexed twice.
 - Hidden and binary files are documents too. A link that's named is followed. A link, a pipe or a
   device inside a folder is left out, with a line on standard error.
-- A build fails if a file or folder can't be read, or a file changes while it's read.
+- A build fails if a file or folder can't be read, or a file changes while it's read. It also fails
+  if a file in a named folder is added, removed or moved before all the documents have been read.
 - A build whose suffix array comes out with the wrong positions, as after a fault in a scratch file,
   saves nothing and exits with 2. Other such faults may stop it with a panic, and exit code 101.
 - A build replaces the whole index. It's refused if the index would be among its own documents.

@@ -54,10 +54,7 @@ fn write_documents(
   var piece = List.filled(plan.piece_bytes, u8(0))
   file_changes.spool_with(scratch_folder, plan.piece_bytes, (edit table) => {
     var documents = Documents.new(blank, edit table)
-    for source in sources {
-      dump.each_document(source, (name, file) => documents.add(name, file, edit piece, edit table))
-    }
-
+    dump.each_document(sources, (name, file) => documents.add(name, file, edit piece, edit table))
     (layout, position_sum) = (documents.layout, documents.position_sum)
     (documents.finish(edit table), layout, position_sum)
   })
