@@ -150,6 +150,22 @@ test "a missing or damaged index, or an empty fragment, is an error" with scenar
   })
 }
 
+test "an index that's partly copied over an older one is damaged" with scenarios {
+  with_tool(() => {
+    write_file("long", repetitive_text(8000))
+    _ = run_command("build -i old long")
+    write_file("long", "REF-7 ".bytes + repetitive_text(8000))
+    _ = run_command("build -i new long")
+
+    var mixed = read_file_bytes("old/suffixes.idx") else panic("there's no index")
+    newer = read_file_bytes("new/suffixes.idx") else panic("there's no index")
+    mixed[..4096].copy_from(newer[..4096])
+    write_file("old/suffixes.idx", mixed)
+    expect run_command("search -i old REF-7")
+      == trouble_saying("the index is damaged, so build it again")
+  })
+}
+
 test "a search that meets damage has printed its earlier matches" with scenarios {
   with_tool(() => {
     // The binary search needs none of the block that's damaged.
