@@ -194,3 +194,30 @@ test "damage to any block gives an error or the right answer" {
   // A search reads only some of the blocks.
   expect errors > 0 and answers > 0
 }
+
+test "any mixture of two indexes' blocks gives an error, or the answer of one of them" {
+  var rng = random.new(1)
+  older = List.filled_by(5000, _ => u8('a' + rng.below(3)))
+  changed_at = each(0, 4900)
+  newer = older[..changed_at] + "cabbac".bytes + older[changed_at + each(0, 6)..]
+  [old_blocks, new_blocks] = [older, newer].map(text => {
+    build_index([text], roomy)
+    io.read("index/suffixes.idx").chunks(4096).map(block => copy block)
+  }) else panic("there are two")
+
+  for choice in 0..1 << old_blocks.size {
+    mixed = List.filled_by(old_blocks.size, number => {
+      if (choice >> number) % 2 == 0 { old_blocks[number] } else { new_blocks[number] }
+    })
+
+    Fs.write_file("index/suffixes.idx", mixed.flatten())
+    for fragment in ["a", "bca", "cabbac"] {
+      matches = search(fragment, 3, 1 << 20) catch Damaged(_) {
+        expect mixed != old_blocks and mixed != new_blocks
+        continue
+      }
+
+      expect [older, newer].any(text => matches == scan([text], fragment, 3))
+    }
+  }
+}
