@@ -3,6 +3,10 @@
 //
 // Each block is its content and then a CRC-32C, little-endian. The CRC starts from the block's
 // number, so a block that's in the wrong place is damaged too. Only the last block may be short.
+//
+// So is a block from another file, since each CRC is XORed with the file's *stamp*. That's any
+// number that tells files apart, and a reader works it out from the first block. A file of just one
+// block has the stamp 0, or nothing would check that block.
 must only panic explicitly
 
 import crc
@@ -16,7 +20,9 @@ const cache_slots = 8  // Fresh memory for a block costs more than reading it ag
 // The file isn't as it was written.
 pub data Damaged {}
 
-pub fn checksum(number: Int, content: [u8]) -> u32 { crc.crc32c(u32.wrap(number), content) }
+pub fn checksum(stamp: u32, number: Int, content: [u8]) -> u32 {
+  crc.crc32c(u32.wrap(number), content) ^ stamp
+}
 
 // The bytes of a file without their checksums.
 pub spec fn content_of(stored: [u8]) -> [u8] {
@@ -32,7 +38,7 @@ pub spec fn content_of(stored: [u8]) -> [u8] {
 data Block { number: Int, content: List<u8> }
 
 // `size` doesn't count the checksums. A block can be cached only in the slot that its number picks.
-pub type Reader { pub readonly size: Size, file: io.File, cache: List<Block> }
+pub type Reader { pub readonly size: Size, file: io.File, stamp: u32, cache: List<Block> }
   where cache.size == cache_slots
 
 pub spec fn Reader.name(self) -> Str { @file.name }
@@ -53,7 +59,17 @@ pub fn Reader.open(path: Path) -> Reader {
   file = io.open(path)
   stored = file.size()
   size = Size.of(stored - stored.ceil_div(block_bytes) * checksum_bytes) else fail Damaged {}
-  Reader { size, file, cache: List.filled(cache_slots, Block { number: -1, content: [] }) }
+  stamp = read_stamp(file, size)
+  Reader { size, file, stamp, cache: List.filled(cache_slots, Block { number: -1, content: [] }) }
+}
+
+// Damage to the first block would give another stamp, so the last block has to agree.
+fn read_stamp(file: io.File, file_content_bytes: Size) -> u32 {
+  if file_content_bytes <= content_bytes { return 0 }
+  first = file.read_exact(0, block_bytes) else fail Damaged {}
+  stamp = first.load_le32(content_bytes) ^ checksum(0, 0, first[..content_bytes])
+  _ = read_block(file, stamp, (file_content_bytes - 1) / content_bytes, file_content_bytes)
+  stamp
 }
 
 // Fails with `Damaged` if the bytes aren't all there, or any of their blocks has the wrong
@@ -73,7 +89,7 @@ pub fn Reader.read(edit self, start: Size, size: Size) -> List<u8> {
     at = start + bytes.size
     number = at / content_bytes
     edit block = @cache[number % cache_slots]
-    if block.number != number { block = read_block(@file, number, @size) }
+    if block.number != number { block = read_block(@file, @stamp, number, @size) }
     rest = block.content.slice(at % content_bytes, block.content.size) else fail Damaged {}
     bytes.extend(rest.first_items(size - bytes.size))
   }
@@ -81,7 +97,7 @@ pub fn Reader.read(edit self, start: Size, size: Size) -> List<u8> {
   bytes
 }
 
-fn read_block(file: io.File, number: Size, file_content_bytes: Size) -> Block {
+fn read_block(file: io.File, stamp: u32, number: Size, file_content_bytes: Size) -> Block {
   require number * content_bytes < file_content_bytes
   claim if succeeds { result.number == number }
   claim every stored: List<u8> {
@@ -92,7 +108,7 @@ fn read_block(file: io.File, number: Size, file_content_bytes: Size) -> Block {
 
   size = min(file_content_bytes - number * content_bytes, content_bytes)
   var content = file.read_exact(number * block_bytes, size + checksum_bytes) else fail Damaged {}
-  if content.load_le32(size) != checksum(number, content[..size]) { fail Damaged {} }
+  if content.load_le32(size) != checksum(stamp, number, content[..size]) { fail Damaged {} }
   content.truncate(size)
   Block { number, content }
 }

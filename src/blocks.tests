@@ -11,6 +11,11 @@ fn save_random(size: Size, piece_size: Int) -> List<u8> {
   bytes
 }
 
+fn read_start(size: Size) -> List<u8> {
+  var reader = Reader.open("file")
+  reader.read(0, size)
+}
+
 test "a file reads back as it was written, and no further" {
   bytes = save_random(each(0, 1, 4091, 4092, 4093, 8184, 9000), each(5, 4092, 10_000))
   var reader = Reader.open("file")
@@ -29,10 +34,29 @@ test "reads that compete for the cache get the right bytes" {
 }
 
 test "a changed byte is noticed" (at: u16, flipped: u8) {
-  _ = save_random(5000, 5000)
-  Fs.files["file"][Int(at) % 5008] ^= max(flipped, 1)
-  var reader = Reader.open("file")
-  expect reader.read(0, 5000) fails Damaged {}
+  size = each(4092, 5000, 9000)
+  _ = save_random(size, 5000)
+  edit stored = Fs.files["file"]
+  stored[Int(at) % stored.size] ^= max(flipped, 1)
+  expect read_start(size) fails Damaged {}
+}
+
+test "a changed first block is noticed, though no other is asked for" {
+  _ = save_random(9000, 9000)
+  at = each(0, 4091, 4092)
+  Fs.files["file"][at] ^= 1
+  expect read_start(1) fails Damaged {}
+}
+
+test "a file with plain CRCs, as older indexes have, can be read" {
+  var stored = List<u8>()
+  for number, content in List.filled(9000, u8('a')).chunks(4092) {
+    stored.extend(content)
+    stored.put_le32(crc.crc32c(u32(number), content))
+  }
+
+  Fs.write_file("file", stored)
+  expect read_start(9000) == List.filled(9000, u8('a'))
 }
 
 test "a block in the wrong place is noticed, and the others can still be read" {

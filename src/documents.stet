@@ -88,7 +88,7 @@ pub fn Documents.add(edit self, name: [u8], file: io.File, edit piece: [u8], edi
 pub fn Documents.finish(take self, edit table: Spool) -> Draft {
   var head = take @head, at: Size = 0
   while table.next(edit at) is some(rows) { head.add(rows) }
-  head.finish()
+  head.finish(@layout.total_bytes())
 }
 
 fn next_position(head: Appender) -> Position { Position.of(head.size()) else fail TooMuchText {} }

@@ -2,6 +2,7 @@
 // count only the content.
 must only panic explicitly
 
+import crc
 import file_changes { SaveOptions }
 import file_details { resolve_inside_text }
 import io
@@ -13,7 +14,8 @@ const max_content_bytes = 1 << 55  // No index is as large, and its stored offse
 const min_early_sync_bytes = 1 << 20  // For less, one more sync would cost more than it saves.
 
 // A file that's being written. Each core uses a copy of its own, for the sake of the buffer.
-pub type Draft { file: FileId, path: Path, stored: List<u8> } where stored.size >= block_bytes
+pub type Draft { file: FileId, path: Path, stamp: u32 = 0, stored: List<u8> }
+  where stored.size >= block_bytes
 
 // Saves what `fill` writes, up to `blocks_at_once` in a call. Whatever fails, the file is the old
 // one or the whole new one.
@@ -79,7 +81,7 @@ pub fn Draft.write(edit self, start: Size, content: [u8]) {
       @stored[size..size + part.size].copy_from(part)
       size += part.size
       if block_to % content_bytes == 0 {
-        @stored.store_le32(size, checksum(block_from / content_bytes, part))
+        @stored.store_le32(size, checksum(@stamp, block_from / content_bytes, part))
         size += checksum_bytes
       }
     })
@@ -109,7 +111,24 @@ pub fn Draft.seal(edit self, offset: Size, total: Size) {
   number = offset / content_bytes
   size = min(total - number * content_bytes, content_bytes)
   @load(number * block_bytes, size)
-  @store(number * block_bytes + size, checksum(number, @stored[..size]).le_bytes())
+  @store(number * block_bytes + size, checksum(@stamp, number, @stored[..size]).le_bytes())
+}
+
+// Gives the file a stamp. The first `block_count` blocks have to be the only ones with checksums.
+fn Draft.set_stamp(edit self, stamp: u32, block_count: Size) {
+  require block_count * content_bytes <= max_content_bytes
+
+  each_part(0, block_count, @stored.size / block_bytes, (from, to) => {
+    @load(from * block_bytes, (to - from) * block_bytes)
+    for block in 0..to - from {
+      at = block * block_bytes + content_bytes
+      @stored.store_le32(at, @stored.load_le32(at) ^ @stamp ^ stamp)
+    }
+
+    @store(from * block_bytes, @stored[..(to - from) * block_bytes])
+  })
+
+  @stamp = stamp
 }
 
 // Runs `work` while what's written so far goes to the disk, which leaves less for the save's own
@@ -145,6 +164,7 @@ fn Draft.load(edit self, at: Int, size: Int) {
 pub type Appender {
   draft: Draft,
   written: Size = 0,
+  digest: u32 = 0,  // of what's written
   held: List<u8>,
   pub readonly content: ProofOnly<List<u8>> = proof_only([]),  // all that has been added
 } where written + held.size <= max_content_bytes and held.size <= draft.bytes_at_once()
@@ -181,14 +201,20 @@ pub fn Appender.add(edit self, bytes: [u8]) {
     at += part.size
     if @held.size == @draft.bytes_at_once() {
       @draft.write(@written, @held)
+      @digest = crc.crc32c(@digest, @held)
       @written += @held.size
       @held.clear()
     }
   }
 }
 
-// Writes what's left, and gives the draft back.
-pub fn Appender.finish(take self) -> Draft {
+// Writes what's left, and gives the draft back, with the CRC of all that was added as its stamp.
+// `total` is the size that the file's content will have.
+pub fn Appender.finish(take self, total: Size) -> Draft {
   @draft.write(@written, @held)
+  if total > content_bytes {
+    @draft.set_stamp(crc.crc32c(@digest, @held), @size() / content_bytes)
+  }
+
   @draft
 }

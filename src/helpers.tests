@@ -9,7 +9,7 @@ pub fn save_blocks(folder: Path, name: Str, content: [u8], piece_size: Int) {
   draft.save(folder, name, 2, blank => {
     var appender = Appender.new(blank)
     for piece in content.chunks(piece_size) { appender.add(piece) }
-    var file = appender.finish()
+    var file = appender.finish(content.size)
     if not content.is_empty() { file.seal(content.size - 1, content.size) }
   })
 }

@@ -7,7 +7,8 @@
 //   trailer    where the documents end, their count, and the count of suffixes (8 bytes each)
 //
 // Numbers are little-endian. A position is an offset in all this, and in the array it takes as few
-// bytes as the largest needs. The text is kept here so that a search needs nothing else.
+// bytes as the largest needs. The text is kept here so that a search needs nothing else. The
+// blocks' stamp comes from all that's before the array, so the same dump always gets the same one.
 must only panic explicitly
 
 import ./fields { Position }
