@@ -52,6 +52,13 @@ test "pages are reused, and the files have no names" {
   expect io.list_names(".") == []
 }
 
+test "a record that changed on the disk isn't passed on" {
+  scratch = Scratch.new(".", tiny)
+  buckets = deal(scratch, [3])
+  scratch.write(0, [6])
+  expect drain(scratch, buckets[0], 4, _ => {}) fails io.Error { reason: :changed, .. }
+}
+
 test "a full disk is a failure" {
   scratch = Scratch.new(".", tiny)
   Fs.free_bytes = 0
