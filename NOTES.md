@@ -35,8 +35,9 @@
   device inside a folder is left out, with a line on standard error.
 - A build fails if a file or folder can't be read, or a file changes while it's read. It also fails
   if a file in a named folder is added, removed or moved before all the documents have been read.
-- A build whose suffix array comes out with the wrong positions, as after a fault in a scratch file,
-  saves nothing and exits with 2. Other such faults may stop it with a panic, and exit code 101.
+- If a page of a sort's temporary file doesn't read back as it was written, the command exits with
+  2. So does a build whose suffix array comes out with the wrong positions. Neither saves anything.
+  A disk that changes other data unnoticed may stop a build with a panic, and exit code 101.
 - A build replaces the whole index. It's refused if the index would be among its own documents.
 - A search shows the text as it was when the index was built. An empty fragment is refused.
 - In a match's line, tabs and line breaks in the text are shown as spaces. Other control characters,

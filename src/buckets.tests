@@ -44,7 +44,7 @@ test "workers can take turns in any order" {
 
 test "pages are reused, and the files have no names" {
   scratch = Scratch.new(".", tiny)
-  numbers = List.filled_by(14 * 90, i => u32(i))
+  numbers = List.filled_by(13 * 90, i => u32(i))
   for _ in 0..10 { expect_dealt(scratch, deal(scratch, numbers), numbers) }
 
   // Each worker may leave a page of each bucket partly empty.

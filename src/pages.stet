@@ -4,11 +4,15 @@
 // A chain is a stack: each page holds some records, and then a link to the page before. A page is
 // free for reuse as soon as it has been consumed, so the files grow only to the most that's stored
 // at one time. They have no names, so a kill can't leave them behind.
+//
+// Whatever leads to a page also has its checksum, so a page is never used unless it reads back just
+// as it was written.
+import crc
 import file_changes
 import io
 import ./plan { Plan }
 
-pub const link_bytes = 8
+pub const link_bytes = 12
 const size_bits = 16
 
 pub type Scratch { pub readonly plan: Plan, files: List<io.File> }
@@ -19,9 +23,9 @@ pub fn Scratch.new(folder: Path, plan: Plan) -> Scratch {
 
 pub fn Scratch.close(edit self) { @files.clear() }
 
-// `link` has the top page's number, and below that the size of its records. `bytes` is the size of
-// all the chain's records.
-pub type Chain { link: Size = 0, pub readonly bytes: Size = 0 }
+// `link` has the top page's number, and below that the size of its records. `checksum` covers those
+// records and the link after them. `bytes` is the size of all the chain's records.
+pub type Chain { link: Size = 0, checksum: u32 = 0, pub readonly bytes: Size = 0 }
 
 pub fn record_count(chains: [Chain], stride: Size) -> Size {
   chains.sum(chain => chain.bytes) / stride
@@ -29,8 +33,8 @@ pub fn record_count(chains: [Chain], stride: Size) -> Size {
 
 // Adds the first `size` bytes of `page` to a chain of an open set, and overwrites a few more.
 pub fn Scratch.push(self, worker: Size, set: Size, chain: Size, edit page: [u8], size: Size) {
-  (number, below) = Pages.push(self, worker, set, chain, size)
-  page.store_le64(size, u64(below))
+  (number, link) = Pages.push(self, worker, set, chain, size, crc.crc32c(0, page[..size]))
+  page[size..size + link_bytes].copy_from(link)
 
   // To write part of one of its own blocks, the system might have to read it first.
   @write(number, page.first_items((size + link_bytes).round_up(4096)))
@@ -42,8 +46,13 @@ pub fn Scratch.peek(self, edit chain: Chain, edit into: [u8]) -> Size {
   require chain.bytes > 0
 
   size = chain.link % (1 << size_bits)
-  @read(chain.link >> size_bits, edit into[..size + link_bytes])
-  chain = Chain { link: Int(into.load_le64(size)), bytes: chain.bytes - size }
+  @read(chain.link >> size_bits, chain.checksum, edit into[..size + link_bytes])
+  chain = Chain {
+    link: Int(into.load_le64(size)),
+    checksum: into.load_le32(size + 8),
+    bytes: chain.bytes - size,
+  }
+
   size
 }
 
@@ -75,17 +84,19 @@ pub fn Scratch.write(self, number: Size, bytes: [u8]) {
 }
 
 // This runs under a lock too, so it can't use `io.File.read_at`, which may wait.
-fn Scratch.read(self, number: Size, edit into: [u8]) {
+fn Scratch.read(self, number: Size, checksum: u32, edit into: [u8]) {
   file = @files[number % @files.size]
   match Disk.read_at(file.handle, number / @files.size * @plan.page_bytes, edit into) {
-    :ok(size) => if size < into.size { fail file.error(:changed) }
+    :ok(size) => if size < into.size or crc.crc32c(0, into) != checksum {
+      fail file.error(:changed)
+    }
     :failed(reason) => fail file.error(reason)
   }
 }
 
 // One file's free pages. When `listed` has a page's worth of numbers, they move into a free page,
-// which is then `overflow`, along with the number of the one before.
-type Space { page_count: Size = 0, listed: List<Int> = [], overflow: Int = -1 }
+// which is then `overflow`, along with the number and the checksum of the one before.
+type Space { page_count: Size = 0, listed: List<Int> = [], overflow: Int = -1, checksum: u32 = 0 }
 
 // What the cores have to agree on: the free pages, and the chains that are being added to.
 pub port type Ledger { spaces: List<Space>, sets: List<List<Chain>> = [] }
@@ -114,11 +125,20 @@ pub fn Ledger.push(
   set: Size,
   chain: Size,
   size: Size,
-) -> (Size, Size) fails io.Error {
+  records_checksum: u32,
+) -> (Size, [u8; link_bytes]) fails io.Error {
   number = @allocate(scratch, worker)
   edit top = @sets[set][chain]
-  top.bytes += size
-  (number, replace(edit top.link, (number << size_bits) + size))
+  var link = [u8(0); link_bytes]
+  link.store_le64(0, u64(top.link))
+  link.store_le32(8, top.checksum)
+  top = Chain {
+    link: (number << size_bits) + size,
+    checksum: crc.crc32c(records_checksum, link),
+    bytes: top.bytes + size,
+  }
+
+  (number, link)
 }
 
 // Prefers the worker's own file, but makes it longer only if no file has a free page.
@@ -128,8 +148,9 @@ fn Ledger.allocate(edit self, scratch: Scratch, worker: Size) -> Size {
     if space.listed.pop() is some(number) { return number }
     if space.overflow >= 0 {
       var page = List.filled(scratch.plan.page_bytes, u8(0))
-      scratch.read(space.overflow, edit page)
-      space.listed = page[8..].load_le64s(number => Int(number))
+      scratch.read(space.overflow, space.checksum, edit page)
+      space.checksum = page.load_le32(8)
+      space.listed = page[16..].load_le64s(number => Int(number))
       return replace(edit space.overflow, Int.wrap(page.load_le64(0)))
     }
   }
@@ -140,12 +161,13 @@ fn Ledger.allocate(edit self, scratch: Scratch, worker: Size) -> Size {
 
 pub fn Ledger.free(edit self, scratch: Scratch, number: Size) fails io.Error {
   edit space = @spaces[number % @spaces.size]
-  if 8 * (space.listed.size + 1) < scratch.plan.page_bytes { return space.listed.push(number) }
+  if 8 * (space.listed.size + 2) < scratch.plan.page_bytes { return space.listed.push(number) }
 
   var page = List<u8>()
   page.put_le_i64(space.overflow)
+  page.put_le64(u64(space.checksum))
   page.put_le64s(space.listed, listed => u64(listed))
   scratch.write(number, page)
   space.listed.clear()
-  space.overflow = number
+  (space.overflow, space.checksum) = (number, crc.crc32c(0, page))
 }
