@@ -1,4 +1,5 @@
 // These tests run the real main on a simulated machine.
+import file_details
 import io
 import random
 import server/scenarios {
@@ -83,6 +84,16 @@ test "wrong command lines for a build" with scenarios {
       result = run_command(arguments)
       expect result.exit_code == 2 and result.stderr.contains(message)
     }
+  })
+}
+
+test "a link to an index's folder that doesn't exist yet is refused" with scenarios {
+  with_tool(() => {
+    write_file("long", repetitive_text(20_000))
+    main_host().run_function(() => file_details.make_symlink("case", "latest"))
+    main_host().edit_disk(disk => { disk.free_bytes = 1_000_000 })
+    result = run_command("build -i case -m 64K long latest")
+    expect result.exit_code == 2 and result.stderr.contains("can't be among its documents")
   })
 }
 
