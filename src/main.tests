@@ -97,6 +97,25 @@ test "a link to an index's folder that doesn't exist yet is refused" with scenar
   })
 }
 
+test "however a build is led to its own index, it's refused, and nothing changes" with scenarios {
+  with_tool(() => {
+    write_file("long", repetitive_text(each(0, 20_000)))
+    main_host().run_function(() => {
+      file_details.make_symlink("cases/new", "inner")
+      file_details.make_symlink("cases", "outer")
+      file_details.make_symlink("inner", "twice")
+    })
+
+    if each(false, true) { _ = run_command("build -i cases/new c") }
+    before = read_file_bytes("cases/new/suffixes.idx")
+    main_host().edit_disk(disk => { disk.free_bytes = 1_000_000 })
+    route = each("cases", "cases/new/", "inner", "inner/", "outer", "outer/new", "twice")
+    result = run_command("build -i cases/new -m 64K long {route}")
+    expect result.exit_code == 2 and result.stderr.contains("can't be among its documents")
+    expect read_file_bytes("cases/new/suffixes.idx") == before
+  })
+}
+
 fn printing(stdout: Str) -> CommandResult { CommandResult { stdout } }
 
 test "a search prints each match with its document and context" with scenarios {
