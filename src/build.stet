@@ -1,6 +1,7 @@
 // Builds an index: first the documents and their table, and then the suffix array of those.
 import file_changes
 import io
+import system
 import ./blocks { block_bytes }
 import ./documents { Documents }
 import ./draft { Draft }
@@ -15,6 +16,9 @@ import ./suffix_array
 // The suffix array came out with the wrong positions. Scratch files have no checksums, so the cause
 // could be the disk as well as a bug.
 pub type Garbled {}
+
+// The index is in or at this name, which is one of those to be indexed.
+pub data OwnIndex { name: Text }
 
 // Makes or replaces the index in `folder`, and returns its layout.
 pub fn build(
@@ -51,10 +55,19 @@ fn write_documents(
   scratch_folder: Path,
   plan: Plan,
 ) -> (Draft, Layout, u64) {
+  unfinished = blank.stat()
   var piece = List.filled(plan.piece_bytes, u8(0))
   file_changes.spool_with(scratch_folder, plan.piece_bytes, (edit table) => {
     var documents = Documents.new(blank, edit table)
-    dump.each_document(sources, (name, file) => documents.add(name, file, edit piece, edit table))
+    dump.each_document(sources, (name, file) => {
+      // It would grow as fast as it was read, until the disk was full.
+      if file.stat().is_same_file(unfinished) {
+        fail OwnIndex { name: system.decode_file_name(name) }
+      }
+
+      documents.add(name, file, edit piece, edit table)
+    })
+
     (layout, position_sum) = (documents.layout, documents.position_sum)
     (documents.finish(edit table), layout, position_sum)
   })

@@ -131,6 +131,13 @@ fn Draft.set_stamp(edit self, stamp: u32, block_count: Size) {
   @stamp = stamp
 }
 
+pub fn Draft.stat(self) -> io.Stat {
+  match Disk.stat_file(@file) {
+    :ok(stat) => stat
+    :failed(reason) => fail io.error(@path, reason)
+  }
+}
+
 // Runs `work` while what's written so far goes to the disk, which leaves less for the save's own
 // sync.
 pub fn Draft.sync_during<E>(self, work: fn() fails E | io.Error) {

@@ -7,7 +7,7 @@ import io
 import settings
 import system
 import ./blocks { Damaged }
-import ./build { Garbled }
+import ./build { Garbled, OwnIndex }
 import ./documents { TooMuchText }
 import ./dump { Source }
 import ./excerpt { Lines }
@@ -84,9 +84,7 @@ fn run_build(
 ) {
   sources = documents.map(document => Source { path: document.path(), name: document.text() })
   for source in sources {
-    if io.is_within(index_file(folder), source.path) {
-      fail cli.invalid(tool, "the index can't be among its documents, but it's in {source.name}")
-    }
+    if io.is_within(index_file(folder), source.path) { fail OwnIndex { name: source.name } }
   }
 
   layout = build.build(sources, folder, scratch_folder, Plan.of(memory, cores.count()), round => {
@@ -162,6 +160,8 @@ fn main() -> u8 {
       io.Error(e) => io.report(trouble, "{tool}: {e}")
       Damaged(_) => io.report(trouble, "{tool}: the index is damaged, so build it again")
       Garbled(_) => io.report(trouble, "{tool}: the new index came out wrong, so it wasn't saved")
+      OwnIndex(e) =>
+        io.report(trouble, "{tool}: the index can't be among its documents, but it's in {e.name}")
       TooMuchText(_) => io.report(trouble, "{tool}: an index can't hold more than 4 TiB of text")
     }
   }
