@@ -1,3 +1,4 @@
+import file_details
 import random
 import system { FakeDisk }
 
@@ -31,4 +32,22 @@ test "an early sync that fails stops the save" {
   }) fails io.Error { reason: :full, .. }
 
   expect io.read_text("file") == "old"
+}
+
+// Returns the files that a kill would leave, while this many saves are under way.
+fn files_during(saves: Size) -> Map<Text, List<u8>> {
+  if saves == 0 { return copy Fs.files }
+  save("index", "file", 1, _ => files_during(saves - 1))
+}
+
+test "a save removes what any number of killed ones left, and nothing else" {
+  target: Path = each("file", "kept", "below/kept")
+  for name in [target.display(), ".hidden", "notes~"] { Fs.write_file("index/{name}", "old") }
+  if target.display() != "file" { file_details.make_symlink(target, "index/file") }
+  (before, saves) = (Fs.files.keys().sorted(), each(1..=3))
+  for name, bytes in files_during(saves) { Fs.write_file(name, bytes) }
+  expect Fs.files.size == before.size + saves
+
+  save("index", "file", 1, _ => {})
+  expect Fs.files.keys().sorted() == before
 }
