@@ -28,6 +28,7 @@ pub fn save<R: Owned, E>(
   require blocks_at_once >= 1
 
   target = follow_link(folder, name)
+  remove_leftovers(folder, target)
   (opened, options) = (io.Folder.open_to_edit(folder), SaveOptions { mode: 0o666 })
   file_changes.with_uncommitted_file_in(opened, target, options, pending => {
     stored = List.filled(Int(blocks_at_once) * block_bytes, u8(0))
@@ -40,6 +41,17 @@ pub fn save<R: Owned, E>(
 // An open folder's calls follow no links. If this is denied too, the save will say why.
 fn follow_link(folder: Path, name: Str) -> Text {
   resolve_inside_text(folder, name, :follow) catch io.Error { reason: :denied, .. } { name }
+}
+
+// Removes the unfinished files that killed saves left beside `target`. A save itself would remove
+// only the first.
+fn remove_leftovers(folder: Path, target: Str) {
+  beside = match target.cut_last('/') {
+    (below, some(_)) => folder.inside(below) else panic("a resolved path is plain")
+    else => folder
+  }
+
+  _ = file_changes.remove_temps(beside)
 }
 
 fn stored_offset(offset: Size) -> Int {
