@@ -114,3 +114,11 @@ test "ties at positions that are far past the number of suffixes" {
     expect_plain_answer(List.filled(200, List<u8>()) + twins, plan)
   }
 }
+
+test "a passage takes as few rounds when it has more copies than a batch holds" {
+  var rng = random.new(1)
+  footer = List.filled_by(200, _ => u8(rng.below(256)))
+  (_, few) = sort_by_doubling(List.filled(tiny.batch_records, footer), tiny)
+  (_, many) = sort_by_doubling(List.filled(tiny.batch_records + 1, footer), tiny)
+  expect many.size == few.size
+}
