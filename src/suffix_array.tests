@@ -1,7 +1,7 @@
 import random
 import system { FakeDisk }
 import ./fields { Width }
-import ./helpers { Dump, Suffix, plain_suffixes, texts_of, tiny, with_documents }
+import ./helpers { Dump, Pieces, SmallPlan, Suffix, plain_suffixes, texts_of, tiny, with_documents }
 import ./plan { Plan }
 
 with Fs, Disk, FileInfo, FileControl = FakeDisk.new()
@@ -77,19 +77,33 @@ fn plain_rounds(suffixes: [Suffix]) -> List<Round> {
   expected
 }
 
-// With a tiny plan, some clusters are too large to be found to be followers, so the rounds differ.
 fn expect_plain_answer(documents: [List<u8>], plan: Plan, width: Width = 1) {
   suffixes = plain_suffixes(documents)
   (positions, reported) = sort_by_doubling(documents, plan, width)
   expect positions == suffixes.map(suffix => suffix.position)
-  if plan != tiny { expect reported == plain_rounds(suffixes) }
+  expect reported == plain_rounds(suffixes)
 }
 
 test "the order and the rounds are the plain version's, in many buckets and in one" (
   dump: Dump,
+  small: SmallPlan,
   width: Width,
 ) {
-  for plan in [tiny, roomy] { expect_plain_answer(texts_of(dump), plan, width) }
+  for plan in [tiny, small.plan(), roomy] { expect_plain_answer(texts_of(dump), plan, width) }
+}
+
+type Copies = Int where 5 <= it <= 9
+
+// The other document may spoil a cluster for followers, from either end of the dump.
+test "so they are for more copies of a document than a batch holds" (
+  pieces: Pieces,
+  other: Pieces,
+  copies: Copies,
+  is_other_first: Bool,
+) {
+  var documents = texts_of([pieces.first_items(3)]).repeat(copies) + texts_of([other])
+  if is_other_first { documents.reverse() }
+  expect_plain_answer(documents, tiny)
 }
 
 test "banana" {
