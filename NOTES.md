@@ -47,7 +47,7 @@
   that takes `--scratch`.
 - A build always makes temporary files, one for each core that it uses.
 - `--verbose` prints a line for each round, with the steps compared so far and the positions that
-  take part. Those counts can differ between budgets, though the index doesn't.
+  take part.
 - If the index file is a link, a build follows it only to an existing file within the index's
   folder.
 - A killed build may leave a hidden, unfinished index, which the next build there removes.

@@ -4,7 +4,7 @@
 // the same byte before that and the same byte after it, they're followers. A suffix that's in no
 // cluster is settled, and so is the one before it, so nobody needs its rank.
 import ./batch { Batch, Records, sort }
-import ./buckets { Piler, Piles }
+import ./buckets { Piler, Piles, drain }
 import ./crew { Jobs }
 import ./draft { Draft }
 import ./fields { Fields }
@@ -99,14 +99,32 @@ fn Ranker.rank_records(
 
 inline fn are_followers(records: Records, cluster: [u64]) -> Bool {
   first = Tail.read(records.at(cluster[0]))
-  first.size() > stem_bytes
-    and not first.starts_document()
-    and cluster[1..].all(
-      handle => Tail.read(records.at(handle)).surroundings() == first.surroundings()
-    )
+  cluster.all(handle => follows_with(first, Tail.read(records.at(handle))))
 }
 
-// A cluster that doesn't fit in memory is taken for stops, which is always safe.
+// The same test for a cluster that's on disk, which it leaves there.
+fn are_huge_followers(scratch: Scratch, cluster: Chain) -> Bool {
+  var rest = cluster, page = List.filled(scratch.plan.page_bytes, u8(0)), first: Tail? = none
+  while rest.bytes > 0 {
+    size = scratch.peek(edit rest, edit page)
+    model = first else Tail.read(page)
+    first = model
+    for record in page[..size].chunks(prefix_record_bytes) {
+      if not follows_with(model, Tail.read(record)) { return false }
+    }
+  }
+
+  true
+}
+
+// Whether two suffixes of a cluster have the same byte before their stems, and the same one after.
+inline fn follows_with(first: Tail, other: Tail) -> Bool {
+  first.size() > stem_bytes
+    and not first.starts_document()
+    and other.surroundings() == first.surroundings()
+}
+
+// Ranks a cluster that doesn't fit in memory.
 fn Ranker.rank_huge_cluster(
   edit self,
   scratch: Scratch,
@@ -115,13 +133,21 @@ fn Ranker.rank_huge_cluster(
   edit array: ArrayWriter,
 ) {
   var rank = copy array.rank
-  sorting.each_record(scratch, @worker, cluster, prefix_record_bytes, edit batch, record => {
-    @add_stop(scratch, Tail.read(record), rank)
-    array.add(Tail.read(record).position())
-    rank += 1
-  })
+  if are_huge_followers(scratch, cluster) {
+    drain(scratch, cluster, prefix_record_bytes, record => {
+      @followers.add(scratch, [Tail.read(record).position(), rank])
+      array.add(Tail.read(record).position())
+    })
+  } else {
+    sorting.each_record(scratch, @worker, cluster, prefix_record_bytes, edit batch, record => {
+      @add_stop(scratch, Tail.read(record), rank)
+      array.add(Tail.read(record).position())
+      rank += 1
+    })
 
-  @release(scratch, false)
+    @release(scratch, false)
+  }
+
   array.flush()
 }
 
