@@ -129,6 +129,14 @@ test "a search prints each match with its document and context" with scenarios {
   })
 }
 
+test "bytes that aren't UTF-8 are shown at the ends of the context too" with scenarios {
+  with_tool(() => {
+    write_file("latin1", concat([[0xa3], "500 at the caf", [0xe9]]))
+    _ = run_command("build -i index latin1")
+    expect run_command("search -i index 500") == printing("latin1:1: \\xa3[500] at the caf\\xe9\n")
+  })
+}
+
 test "documents are in the order that they're named, and then of their names' bytes"
     with scenarios {
   with_tool(() => {
