@@ -137,6 +137,49 @@ test "bytes that aren't UTF-8 are shown at the ends of the context too" with sce
   })
 }
 
+// No two of these join to make another character.
+table Unit    | bytes: [u8] | shown: Str {
+  wanted      | "x"         | "x"
+  two_bytes   | "é"         | "é"
+  three_bytes | "€"         | "€"
+  four_bytes  | "😀"        | "😀"
+  stray_end   | [0x80]      | "\\x80"
+  stray_start | [0xe0]      | "\\xe0"
+}
+
+type Units = List<Unit> where it.size <= 12
+
+// Shows the units that lie wholly between two offsets.
+fn shown_between(units: [Unit], start: Int, end: Int) -> Text {
+  var shown = "", at = 0
+  for unit in units {
+    if start <= at and at + unit.bytes.size <= end { shown.add(unit.shown) }
+    at += unit.bytes.size
+  }
+
+  shown
+}
+
+test "the context leaves out only the characters that it cuts" (before: Units, after: Units)
+    with scenarios {
+  units = before + [Unit.wanted] + after
+  text = concat(units.map(unit => unit.bytes))
+  with_tool(() => {
+    write_file("doc", text)
+    _ = run_command("build -i index -m 64K doc")
+    for context in [0, 1, 2, 3, 4, 5, 40] {
+      var expected = ""
+      for at, byte in text {
+        if byte != 'x' { continue }
+        left = shown_between(units, at - context, at)
+        expected.add("doc:{at}: {left}[x]{shown_between(units, at + 1, at + 1 + context)}\n")
+      }
+
+      expect run_command("search -i index -C {context} x") == printing(expected)
+    }
+  })
+}
+
 test "documents are in the order that they're named, and then of their names' bytes"
     with scenarios {
   with_tool(() => {
