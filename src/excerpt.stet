@@ -20,6 +20,12 @@ pub fn Lines.new(fragment: [u8], context: Size) -> Lines {
   Lines { fragment_size: fragment.size, context, middle }
 }
 
+// How much text a stretch needs on each side of a match. It takes up to 3 bytes beyond the context
+// to tell a character that's cut from bytes that aren't UTF-8.
+pub fn Lines.reach(self) -> Size {
+  if @context == 0 { 0 } else { Size.of(@context + 3) else @context }
+}
+
 // Adds a line for each match, and prints the lines whenever there are enough.
 pub fn Lines.add<E>(edit self, take stretch: Stretch, print: fn([u8]) fails E) {
   var label = List<u8>()
@@ -34,11 +40,18 @@ pub fn Lines.add<E>(edit self, take stretch: Stretch, print: fn([u8]) fails E) {
     if is_plain {
       @out.extend(before)
     } else {
-      add_printable(edit @out, trim_partial_start(before))
+      (_, cut_size) = cut_character(stretch.text, start - before.size)
+      add_printable(edit @out, before[min(cut_size, before.size)..])
     }
 
     @out.extend(@middle)
-    if is_plain { @out.extend(after) } else { add_printable(edit @out, after.trim_partial_char()) }
+    if is_plain {
+      @out.extend(after)
+    } else {
+      (cut_size, _) = cut_character(stretch.text, start + @fragment_size + after.size)
+      add_printable(edit @out, after[..max(after.size - cut_size, 0)])
+    }
+
     @out.push('\n')
     if @out.size >= flush_bytes { @flush(print) }
   }
@@ -60,10 +73,13 @@ simd fn space_out(edit text: [u8]) -> Bool {
   others == 0
 }
 
-// Drops the rest of a UTF-8 character that began before the context did.
-fn trim_partial_start(bytes: [u8]) -> [u8] {
-  start = bytes.first_items(3)
-  bytes[start.find_where(byte => byte is not 0x80..=0xbf) else start.size..]
+// If `at` is inside a UTF-8 character, returns how many of its bytes are on each side.
+fn cut_character(text: [u8], at: Size) -> (Size, Size) {
+  for back in 1..=3 {
+    if text.decode_char(at - back) is some((_, size)) and size > back { return (back, size - back) }
+  }
+
+  (0, 0)
 }
 
 // Writes `\xhh` for each byte that's unsafe or isn't UTF-8.

@@ -29,9 +29,16 @@ fn plain_shown(bytes: [u8], as_space: [u8] = "\t\n\r") -> Text {
 
 fn expect_plain_lines(name: [u8], offset: Size, text: [u8], context: Size) {
   starts = List.filled_by(text.size, at => Size(at)).filter(at => text[at] == 'a')
+  var edges: List<Int> = [0], edge = 0
+  while edge < text.size {
+    edge += text.decode_char(edge)?.1 else 1
+    edges.push(edge)
+  }
+
   expected = starts.map(at => {
-    before = plain_shown(trim_partial_start(text[max(at - context, 0)..at]))
-    after = plain_shown(text[at + 1..min(at + 1 + context, text.size)].trim_partial_char())
+    first = edges[edges.partition_point(other => other < at - context)]
+    last = edges[edges.partition_point(other => other <= at + 1 + context) - 1]
+    (before, after) = (plain_shown(text[first..at]), plain_shown(text[at + 1..last]))
     "{plain_shown(name, "")}:{offset + at}: {before}[a]{after}\n"
   })
 
@@ -55,9 +62,8 @@ expect line_for("a\nb", "one\r\n", "t\two", "\n") == "a\\x0ab:70: one  [t wo] \n
 expect line_for([0xe9], [27, '['], [0], [0xff, '!']) == "\\xe9:70: \\x1b[[\\x00]\\xff!\n"
 
 test "a character that the context cuts in two is left out" {
-  text = "😀é😀".bytes
-  cut = each(1..4)
-  expect line_for("a", text[cut..], "x", text[..text.size - cut]) == "a:70: é😀[x]😀é\n"
+  stretch = Stretch { name: "a", offset: 60, text: copy "😀é😀x😀é😀".bytes, starts: [10] }
+  expect lines_for(stretch, "x", each(7..10)) == "a:70: é😀[x]😀é\n"
 }
 
 test "any bytes make one safe line" (name: [u8], before: [u8], fragment: [u8], after: [u8]) {

@@ -123,7 +123,7 @@ fn run_search(typed: Str, options: SearchOptions, folder: Path, room: Room) -> I
   io.with_stdout(print => {
     if options.count { return print("{ranks.count()}\n") }
     var lines = Lines.new(fragment, options.context)
-    search.each_stretch(edit index, room, fragment, ranks, options.context, (take stretch) => {
+    search.each_stretch(edit index, room, fragment, ranks, lines.reach(), (take stretch) => {
       lines.add(stretch, print)
     }) catch failure {
       lines.flush(print)
