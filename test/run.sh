@@ -61,3 +61,10 @@ printf 'caf\351 noir' > latin1
 expect_exit 0 build -i index latin1
 expect_exit 0 search -i index "$(printf 'f\351')"
 expect_text out 'latin1:2: ca[f\xe9] noir'
+
+# Output that can't be written is an error like any other.
+if [ -c /dev/full ]; then
+  ln -sf /dev/full out
+  expect_exit 2 search -i index noir
+  expect_exit 2 build -i index latin1
+fi
