@@ -94,7 +94,8 @@ fn run_build(
   })
 
   bytes = layout.suffix_count.with_noun("byte", "bytes")
-  Console.print("indexed {bytes} in {layout.document_count.with_noun("document", "documents")}")
+  count = layout.document_count.with_noun("document", "documents")
+  io.with_stdout(print => print("indexed {bytes} in {count}\n"))
 }
 
 // Returns the number of occurrences.
