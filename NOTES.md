@@ -14,6 +14,9 @@
   checksums never makes a search list a false match, or one twice. But it can hide a match or change
   a count, which a search could notice only by reading the whole index. Should there be a command
   that checks a whole index?
+- The index has a copy of all the text, and a new one gets the usual permissions, even if the
+  documents are private. So others on the same computer may be able to read it. Should a new index
+  be readable only by its owner?
 
 ## Rules that must always hold
 1. A search finds every occurrence of my fragment, once each, even where they overlap.
@@ -42,6 +45,8 @@
 - A search shows the text as it was when the index was built. An empty fragment is refused.
 - In a match's line, tabs and line breaks in the text are shown as spaces. Other control characters,
   and bytes that aren't UTF-8, are shown as `\xhh`. A character that the context cuts is left out.
+- An index that's partly one build's and partly another's, as after a copy that was cut short, is
+  damaged. That can't be seen if both were built before blocks had stamps (src/blocks.stet).
 - A search that meets damage partway has printed its earlier matches, and exits with 2.
 - A search needs the temporary file only if its matches don't fit in memory. On a read-only disk,
   that takes `--scratch`.
@@ -50,7 +55,8 @@
   take part.
 - If the index file is a link, a build follows it only to an existing file within the index's
   folder.
-- A killed build may leave a hidden, unfinished index, which the next build there removes.
+- A killed build may leave a hidden, unfinished index, which the next build there removes. That also
+  removes any unfinished file that another Stet program has abandoned in the same folder.
 - Positions have 42 bits, so the names and the text together have to be under 4 TiB.
 - A budget is a ceiling. A build uses only what its dump can gain from, and at most about 130M a
   core.

@@ -4,9 +4,9 @@
 // Each block is its content and then a CRC-32C, little-endian. The CRC starts from the block's
 // number, so a block that's in the wrong place is damaged too. Only the last block may be short.
 //
-// So is a block from another file, since each CRC is XORed with the file's *stamp*. That's any
-// number that tells files apart, and a reader works it out from the first block. A file of just one
-// block has the stamp 0, or nothing would check that block.
+// Each CRC is also XORed with the file's *stamp*, so that a block from another file is noticed. A
+// stamp is any number that tells files apart, and a reader works it out from the first block. A
+// file of just one block has the stamp 0, or nothing would check that block.
 must only panic explicitly
 
 import crc

@@ -13,8 +13,8 @@ import ./plan { Plan }
 import ./rounds { Round }
 import ./suffix_array
 
-// The suffix array came out with the wrong positions. Scratch files have no checksums, so the cause
-// could be the disk as well as a bug.
+// The suffix array came out with the wrong positions. The draft is read back unchecked, so the
+// cause could be the disk as well as a bug.
 pub type Garbled {}
 
 // The index is in or at this name, which is one of those to be indexed.
