@@ -1,23 +1,5 @@
 # Notes
 
-## Open questions about the spec
-- The spec doesn't say what a document is in a dump. Here it's a file: one that's named, or one
-  that's anywhere below a named folder.
-- "Alphabetical order" and "exact fragment" are taken to be about bytes. Case, accents and encodings
-  aren't folded, so `Report` doesn't find `report`.
-- The spec has each round double the compared length, but doesn't say that every tied position has
-  to be sorted in every round. Here all positions are ranked by their first 25 bytes. Tied ones that
-  just follow the byte before them through a repeated passage then sit the rounds out, and take
-  their order from it. The rounds double a length that's counted in *steps* between the other
-  positions, each of a byte or more. The index is the same either way.
-- Rule 7 takes damage to mean what a checksum shows. An index that was changed and then given good
-  checksums never makes a search list a false match, or one twice. But it can hide a match or change
-  a count, which a search could notice only by reading the whole index. Should there be a command
-  that checks a whole index?
-- The index has a copy of all the text, and a new one gets the usual permissions, even if the
-  documents are private. So others on the same computer may be able to read it. Should a new index
-  be readable only by its owner?
-
 ## Rules that must always hold
 1. A search finds every occurrence of my fragment, once each, even where they overlap.
 2. No match runs from one document into another, and nor does the context that's shown with it.
@@ -26,9 +8,20 @@
    lists, however much text there is.
 5. A settled position is carried into a later round only while another still needs its rank.
 6. My documents are never changed, and a build that fails or is killed leaves my old index whole.
-7. A damaged index gives me an error, and never a wrong answer.
+7. A damaged index gives me an error, and never a wrong answer. Damage is what a checksum shows, so
+   this doesn't cover a forged index. No command checks for one, since I can build again.
+8. If anything that a build reads back isn't what it wrote, it saves the right index or none, and my
+   old one stays whole.
+9. Nobody else can read my text in a file that this program made, unless I've shared that index.
+10. An error about a document gives the path by which I can find it.
 
 ## Other rules
+- A document is a file: one that's named, or one that's anywhere below a named folder.
+- Matching and order are by exact bytes. Case, accents and encodings aren't folded, so `Report`
+  doesn't find `report`.
+- Tied positions that just follow the byte before them through a repeated passage may sit the rounds
+  out, and take their order from it. The rounds double a length that's counted in *steps* between
+  the other positions, each of a byte or more.
 - A suffix ends where its document does. Equal suffixes are in the order of their documents.
 - Documents are in the order that they were named, and a folder's are in the byte order of their
   names. Matches are listed in that order, and then by offset.
@@ -42,6 +35,8 @@
   2. So does a build whose suffix array comes out with the wrong positions. Neither saves anything.
   A disk that changes other data unnoticed may stop a build with a panic, and exit code 101.
 - A build replaces the whole index. It's refused if the index would be among its own documents.
+- An index that replaces another gets the permissions that the old one had when the build began, and
+  so does the unfinished index.
 - A search shows the text as it was when the index was built. An empty fragment is refused.
 - In a match's line, tabs and line breaks in the text are shown as spaces. Other control characters,
   and bytes that aren't UTF-8, are shown as `\xhh`. A character that the context cuts is left out.
