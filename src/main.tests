@@ -71,6 +71,14 @@ test "a build that can't read a document leaves the old index" with scenarios {
   })
 }
 
+test "an error about a file in a folder says which folder" with scenarios {
+  with_tool(() => {
+    for name in ["d/sub/x", "e/sub/x"] { write_file(name, "text") }
+    main_host().edit_disk(disk => { disk.denied = ["e/sub/x"] })
+    expect run_command("build -i case d e") == trouble_saying("\"e/sub/x\": access is denied")
+  })
+}
+
 test "wrong command lines for a build" with scenarios {
   with_tool(() => {
     for (arguments, message) in [
