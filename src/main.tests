@@ -79,6 +79,29 @@ test "an error about a file in a folder says which folder" with scenarios {
   })
 }
 
+test "an error names a file or a folder as a search would, however long that is" with scenarios {
+  (typed, top) = each(("e", "e"), ("e//", "e"), ("./e", "./e"), ("/here/e/", "/here/e"))
+  folder = each("sub", "sub/{"a".repeat(200)}/".repeat(6) + "deep")
+  unreadable = each(folder, "{folder}/x")
+  with_tool(() => {
+    write_file("e/{folder}/x", "REF")
+    _ = run_command("build -i case dump {typed}")
+    expect run_command("search -i case REF") == printing("{top}/{folder}/x:0: [REF]\n")
+
+    main_host().edit_disk(disk => { disk.denied = ["e/{unreadable}"] })
+    expect run_command("build -i case dump {typed}")
+      == trouble_saying("\"{top}/{unreadable}\": access is denied")
+  })
+}
+
+test "an error shows an odd name safely" with scenarios {
+  with_tool(() => {
+    write_file("e/a \"b\"\n", "text")
+    main_host().edit_disk(disk => { disk.denied = ["e/a \"b\"\n"] })
+    expect run_command("build -i case e") == trouble_saying(`"e/a \x22b\x22\x0a": access is denied`)
+  })
+}
+
 test "wrong command lines for a build" with scenarios {
   with_tool(() => {
     for (arguments, message) in [
