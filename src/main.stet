@@ -154,11 +154,17 @@ fn run() -> u8 {
   0
 }
 
+// A log line would cut a path short after 1,000 bytes, so this escapes it a name at a time.
+fn quote_whole(path: Str) -> LogLine {
+  names = path.split('/').map(name => "{quoted_line(name)}".replace("\"", ""))
+  system.unquoted_line("\"{names.join("/")}\"")
+}
+
 fn main() -> u8 {
   run() catch failure {
     match failure {
       cli.Error(e) => cli.report(e)
-      io.Error(e) => io.report(trouble, "{tool}: {e}")
+      io.Error(e) => io.report(trouble, "{tool}: {quote_whole(e.path)}: {e.reason}")
       Damaged(_) => io.report(trouble, "{tool}: the index is damaged, so build it again")
       Garbled(_) => io.report(trouble, "{tool}: the new index came out wrong, so it wasn't saved")
       OwnIndex(e) =>
