@@ -18,7 +18,7 @@ pub type Draft { file: FileId, path: Path, stamp: u32 = 0, stored: List<u8> }
   where stored.size >= block_bytes
 
 // Saves what `fill` writes, up to `blocks_at_once` in a call. Whatever fails, the file is the old
-// one or the whole new one.
+// one or the whole new one. From its first byte, it has the old one's permissions, or is private.
 pub fn save<R: Owned, E>(
   folder: Path,
   name: Str,
@@ -29,7 +29,7 @@ pub fn save<R: Owned, E>(
 
   target = follow_link(folder, name)
   remove_leftovers(folder, target)
-  (opened, options) = (io.Folder.open_to_edit(folder), SaveOptions { mode: 0o666 })
+  (opened, options) = (io.Folder.open_to_edit(folder), SaveOptions { mode: 0o600 })
   file_changes.with_uncommitted_file_in(opened, target, options, pending => {
     stored = List.filled(Int(blocks_at_once) * block_bytes, u8(0))
     filled = fill(Draft { file: pending.file, path: "{folder}/{name}", stored })

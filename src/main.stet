@@ -161,6 +161,7 @@ fn quote_whole(path: Str) -> LogLine {
 }
 
 fn main() -> u8 {
+  system.private_file_modes()  // The index and the temporary files have the documents' text.
   run() catch failure {
     match failure {
       cli.Error(e) => cli.report(e)

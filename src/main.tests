@@ -222,6 +222,29 @@ test "documents are in the order that they're named, and then of their names' by
   })
 }
 
+test "two folders that have the same names below them" with scenarios {
+  with_tool(() => {
+    write_file("mail/sub/x.txt", "Paid AB-1042 in cash.")
+    write_file("notes/sub/x.txt", "Report: lose\nAB-1042")
+    expect run_command("build -i cases/harbor -m 64K mail notes")
+      == printing("indexed 41 bytes in 2 documents\n")
+    expect run_command("search -i cases/harbor AB-1042") == printing(
+      "mail/sub/x.txt:5: Paid [AB-1042] in cash.\nnotes/sub/x.txt:13: Report: lose [AB-1042]\n"
+    )
+    expect run_command("search -i cases/harbor --count report")
+      == CommandResult { exit_code: 1, stdout: "0\n" }
+
+    expect run_command("build -i cases/harbor mail notes/sub/gone.txt")
+      == trouble_saying("\"notes/sub/gone.txt\": no such file or folder")
+    expect run_command("search -i cases/harbor --count AB-1042") == printing("2\n")
+
+    expect run_command("build -i cases/harbor notes/")
+      == printing("indexed 20 bytes in 1 document\n")
+    expect run_command("search -i cases/harbor -C 5 AB-1042")
+      == printing("notes/sub/x.txt:13: lose [AB-1042]\n")
+  })
+}
+
 test "a search that finds nothing exits with 1" with scenarios {
   with_tool(() => {
     _ = run_command("build -i index dump c")

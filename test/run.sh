@@ -62,6 +62,27 @@ expect_exit 0 build -i index latin1
 expect_exit 0 search -i index "$(printf 'f\351')"
 expect_text out 'latin1:2: ca[f\xe9] noir'
 
+# What a build makes is private, whatever the umask, and what was there keeps its mode.
+expect_mode() {
+  test -n "$(find "$1" -prune -perm "$2")" || { echo "expected mode $2: $(ls -ld "$1")"; exit 1; }
+}
+
+umask 0
+mkdir -m 775 cases
+expect_exit 0 build -i cases/new/harbor latin1
+expect_mode cases 775
+expect_mode cases/new 700
+expect_mode cases/new/harbor 700
+expect_mode cases/new/harbor/suffixes.idx 600
+expect_exit 0 build -i cases latin1
+test ! -s err
+expect_mode cases 775
+expect_mode cases/suffixes.idx 600
+chmod 664 cases/suffixes.idx
+umask 077
+expect_exit 0 build -i cases latin1
+expect_mode cases/suffixes.idx 664
+
 # Output that can't be written is an error like any other.
 if [ -c /dev/full ]; then
   ln -sf /dev/full out
