@@ -2,10 +2,11 @@
 import io
 import random
 import system { FakeDisk, FakeEnv, FakeLog, FakeStdout, OpenFile }
+import ./blocks { Damaged, content_bytes }
 import ./main
 
 with Fs, Disk, FileInfo, FileControl = FakeDisk.new(), Env = FakeEnv { trusts_arguments: true }
-with Stdout, Console = FakeStdout.new(), Log = FakeLog.new()
+with Stdout, Console = FakeStdout.new(), Log = FakeLog.new(), Struck = Strikes {}
 
 fn run(arguments: Str) -> u8 {
   Env.arguments = arguments.words().map(word => copy word)
@@ -47,4 +48,168 @@ test "a build that misreads a byte of the text says so, and leaves the old index
   expect run("search -i case --count AB-1042") == 0 and Stdout.out == "1\n".bytes
   expect exit_code == 2 and Log.lines.join("").contains("what it wrote didn't read back")
   expect io.read("case/suffixes.idx") == before
+}
+
+table Fault       | is_of_write: Bool {
+  changed_write   | true
+  lost_write      | true
+  half_lost_write | true
+  all_writes_lost | true
+  changed_read    | false
+  read_of_zeros   | false
+  short_read      | false
+}
+
+// Bytes of a file that aren't what was written.
+data Spoiled { inode: Int, start: Int, end: Int }
+
+port type Strikes { calls: Size = 0, spoiled: List<Spoiled> = [], was_read: Bool = false }
+
+locked port Struck = Strikes { next_call, spoil, note_read, restart }
+
+fn Strikes.next_call(edit self) -> Size { replace(edit @calls, @calls + 1) }
+
+fn Strikes.spoil(edit self, bytes: Spoiled) { @spoiled.push(bytes) }
+
+fn Strikes.note_read(edit self, inode: Int, start: Int, end: Int) {
+  if @spoiled.any(bad => bad.inode == inode and bad.start < end and start < bad.end) {
+    @was_read = true
+  }
+}
+
+fn Strikes.restart(edit self) -> Strikes { replace(edit self, Strikes {}) }
+
+// Has a fault in one of a device's reads or writes, and says that it worked.
+type FaultyDevice { device: Int, fault: Fault, call: Size }
+
+fn FaultyDevice.strikes(self, stat: io.Stat, is_write: Bool) -> Bool {
+  if stat.device != @device or @fault.is_of_write != is_write { return false }
+  call = Struck.next_call()
+  call == @call or (call > @call and @fault is :all_writes_lost)
+}
+
+fn FaultyDevice.pick(self, size: Size) -> Int { (1 + @call) * 1237 % size }
+
+// Returns how many bytes the read seems to have got.
+fn FaultyDevice.after_read(self, f: OpenFile, at: Int, edit bytes: [u8]) -> Int {
+  stat = stat_of(f)
+  is_struck = not bytes.is_empty() and @strikes(stat, false)
+  if is_struck {
+    Struck.spoil(Spoiled { inode: stat.inode, start: at, end: at + bytes.size })
+  }
+
+  Struck.note_read(stat.inode, at, at + bytes.size)
+  if is_struck {
+    match @fault {
+      :changed_read => bytes[@pick(bytes.size)] ^= u8(1) << (@call % 8)
+      :read_of_zeros => bytes.fill(0)
+      else => return 0
+    }
+  }
+
+  bytes.size
+}
+
+fn stat_of(f: OpenFile) -> io.Stat {
+  :ok(stat) = Disk.stat_file(f) else panic("the file is open")
+  stat
+}
+
+FaultyDevice is Disk {
+  forward open, open_like, open_to_change, open_above, save_target, draft, draft_in_turn, draft_like
+  forward create_to_replace, publish, copy_range, sync, sync_yielding, resize
+  forward reserve, truncate_and_reopen, stat_file, lock, is_locked, sync_parent, unlink, keep_open
+  forward free_space, close, real_path, size
+
+  fn read_at(self, f: OpenFile, at: Int, edit into: [u8]) -> Disk.read_at {
+    match Disk.read_at(f, at, edit into) {
+      :ok(size) => :ok(@after_read(f, at, edit into[..size]))
+      other => other
+    }
+  }
+
+  fn read_at_yielding(self, f: OpenFile, at: Int, edit into: [u8]) -> Disk.read_at_yielding {
+    match Disk.read_at_yielding(f, at, edit into) {
+      :ok(size) => :ok(@after_read(f, at, edit into[..size]))
+      other => other
+    }
+  }
+
+  fn write_at(self, f: OpenFile, at: Int, data: [u8]) -> Disk.write_at {
+    stat = stat_of(f)
+    if data.is_empty() or not @strikes(stat, true) { return Disk.write_at(f, at, data) }
+    var written = copy data, start = 0, end = data.size
+    match @fault {
+      :changed_write => {
+        (start, end) = (@pick(data.size), @pick(data.size) + 1)
+        written[start] ^= u8(1) << (@call % 8)
+      }
+      :half_lost_write => {
+        start = data.size / 2
+        written.truncate(start)
+      }
+      else => written.clear()
+    }
+
+    Struck.spoil(Spoiled { inode: stat.inode, start: at + start, end: at + end })
+    Disk.write_at(f, at, written)
+  }
+}
+
+// The index is in case, and the temporary files are in /tmp.
+table Trial           | faulty: Path | memory: Str {
+  few_bytes           | "case"       | "64K"
+  few_bytes_scratch   | "/tmp"       | "64K"
+  quotations          | "case"       | "64K"
+  quotations_on_cores | "case"       | "1M"
+  long_table          | "case"       | "64K"
+  long_table_scratch  | "/tmp"       | "64K"
+}
+
+fn Trial.documents(self) -> List<List<u8>> {
+  match self {
+    :few_bytes | :few_bytes_scratch => [copy "Paid AB-1042.".bytes]
+    :quotations | :quotations_on_cores => [words(3000) + "z".bytes, words(3000) + "a".bytes]
+    :long_table | :long_table_scratch => List.filled_by(520, number => words(Int(number % 50 == 0)))
+  }
+}
+
+// Returns the content of each block of the index, or none where a search would find damage.
+fn saved_blocks() -> List<List<u8>?> {
+  var file = blocks.Reader.open("case/suffixes.idx") catch Damaged(_) { return [none] }
+  List.filled_by(file.size.ceil_div(content_bytes), number => {
+    start = number * content_bytes
+    file.read(start, min(file.size - start, content_bytes)) catch Damaged(_) { return none }
+  })
+}
+
+test "whichever read or write goes wrong, nothing that's wrong is saved under good checksums" {
+  set_time_limit(120s)
+  (trial, fault) = (each(Trial.all), each(Fault.all))
+  for number, text in trial.documents() { Fs.write_file("dump/{number}", text) }
+  Fs.mount("dump")
+  build = "build -i case -m {trial.memory} --scratch /tmp dump"
+  expect run(build) == 0
+  right = saved_blocks()
+  device = io.stat(trial.faulty)?.device else panic("the folder is there")
+
+  var call = 0
+  loop {
+    io.save("case/suffixes.idx", "old")
+    Log.lines = []
+    exit_code = with Disk = FaultyDevice { device, fault, call } { run(build) }
+    strikes = Struck.restart()
+    expect io.list_names("case") == ["suffixes.idx"]
+    if exit_code != 0 {
+      expect exit_code == 2 and Log.lines.join("").contains("what it wrote didn't read back")
+      expect strikes.was_read and io.read_text("case/suffixes.idx") == "old"
+    } else if saved_blocks() != right {
+      // Damage that the build didn't read again may be left for a search to report.
+      expect not strikes.was_read and saved_blocks().has(none)
+      for number, block in saved_blocks() { expect block is none or block == right[number] }
+    }
+
+    if strikes.spoiled.is_empty() { return }  // Each of the calls has had its turn.
+    call += 1
+  }
 }
