@@ -20,6 +20,9 @@ const cache_slots = 8  // Fresh memory for a block costs more than reading it ag
 // The file isn't as it was written.
 pub data Damaged {}
 
+// Something that this run wrote to `path`, or to a temporary file there, didn't read back.
+pub data Misread { path: Text }
+
 pub fn checksum(stamp: u32, number: Int, content: [u8]) -> u32 {
   crc.crc32c(u32.wrap(number), content) ^ stamp
 }

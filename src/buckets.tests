@@ -1,5 +1,6 @@
 import io
 import system { FakeDisk }
+import ./blocks { Misread }
 import ./crew { Jobs }
 import ./helpers { tiny }
 import ./pages { Ledger }
@@ -56,7 +57,7 @@ test "a record that changed on the disk isn't passed on" {
   scratch = Scratch.new(".", tiny)
   buckets = deal(scratch, [3])
   scratch.write(0, [6])
-  expect drain(scratch, buckets[0], 4, _ => {}) fails io.Error { reason: :changed, .. }
+  expect drain(scratch, buckets[0], 4, _ => {}) fails Misread { .. }
 }
 
 test "a full disk is a failure" {

@@ -69,6 +69,6 @@ fn write_documents(
     })
 
     (layout, position_sum) = (documents.layout, documents.position_sum)
-    (documents.finish(edit table), layout, position_sum)
+    (documents.finish(edit table, scratch_folder), layout, position_sum)
   })
 }

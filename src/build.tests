@@ -2,6 +2,7 @@ import random
 import sim
 import system { FakeDisk, OpenFile }
 import tasks
+import ./blocks { Misread }
 import ./helpers { Dump, Piece, SmallPlan, texts_of, tiny }
 import ./index { Index }
 
@@ -175,7 +176,7 @@ test "whichever write to a scratch file is spoiled, a build fails or makes the r
   (spoiled, expected) = (each(0..=300), plain_index([Named { name: "dump", text }]))
   with Writes = Counter {} {
     with Disk = FaultyDevice { device, spoiled } {
-      _ = build([source], "index", "/tmp", plan, _ => {}) catch io.Error { reason: :changed, .. } {
+      _ = build([source], "index", "/tmp", plan, _ => {}) catch Misread(_) {
         expect spoiled < 300  // So no write was left out.
         return
       }

@@ -1,8 +1,10 @@
 // Writes the documents into an index, and makes their table.
 must only panic explicitly
 
+import crc
 import file_changes { Spool }
 import io
+import ./blocks { Misread }
 import ./draft { Appender, Draft }
 import ./fields { Position }
 import ./layout { Layout, magic }
@@ -18,6 +20,7 @@ pub type Documents {
   head: Appender,
   pub readonly layout: Layout,
   pub readonly position_sum: u64 = 0,  // of all the positions of text, and it wraps
+  table_checksum: u32,                 // of all that's in the spool
   spans: ProofOnly<List<Span>> = proof_only([]),
 }
   // The texts follow one another without overlapping, and the layout counts them exactly.
@@ -36,10 +39,12 @@ pub fn Documents.new(take blank: Draft, edit table: Spool) -> Documents {
 
   var head = Appender.new(blank)
   head.add(magic)
-  table.add(u64(magic.size).le_bytes())
+  first_mark = u64(magic.size).le_bytes()
+  table.add(first_mark)
   Documents {
     head,
     layout: Layout { documents_end: magic.size, document_count: 0, suffix_count: 0 },
+    table_checksum: crc.crc32c(0, first_mark),
   }
 }
 
@@ -73,7 +78,9 @@ pub fn Documents.add(edit self, name: [u8], file: io.File, edit piece: [u8], edi
   start = next_position(@head)
   file.fail_if_changed(() => copy_text(file, edit piece, edit @head))
   end = next_position(@head)
-  table.add(u64(start).le_bytes()[..] + u64(end).le_bytes())
+  marks = u64(start).le_bytes()[..] + u64(end).le_bytes()
+  table.add(marks)
+  @table_checksum = crc.crc32c(@table_checksum, marks)
   @layout = Layout {
     documents_end: end,
     document_count: Position.of(@layout.document_count + 1) else fail TooMuchText {},
@@ -84,10 +91,15 @@ pub fn Documents.add(edit self, name: [u8], file: io.File, edit piece: [u8], edi
   @spans = proof_only(@spans + [Span { start, end }])
 }
 
-// Writes the table after the documents, and gives the draft back.
-pub fn Documents.finish(take self, edit table: Spool) -> Draft {
-  var head = take @head, at: Size = 0
-  while table.next(edit at) is some(rows) { head.add(rows) }
+// Writes the table after the documents, and gives the draft back. `folder` is the spool's.
+pub fn Documents.finish(take self, edit table: Spool, folder: Path) -> Draft {
+  var head = take @head, at: Size = 0, checksum: u32 = 0
+  while table.next(edit at) is some(rows) {
+    head.add(rows)
+    checksum = crc.crc32c(checksum, rows)
+  }
+
+  if at != table.size or checksum != @table_checksum { fail Misread { path: folder.display() } }
   head.finish(@layout.total_bytes())
 }
 

@@ -6,7 +6,7 @@ import file_changes
 import io
 import settings
 import system
-import ./blocks { Damaged }
+import ./blocks { Damaged, Misread }
 import ./build { Garbled, OwnIndex }
 import ./documents { TooMuchText }
 import ./dump { Source }
@@ -167,6 +167,8 @@ fn main() -> u8 {
       cli.Error(e) => cli.report(e)
       io.Error(e) => io.report(trouble, "{tool}: {quote_whole(e.path)}: {e.reason}")
       Damaged(_) => io.report(trouble, "{tool}: the index is damaged, so build it again")
+      Misread(e) =>
+        io.report(trouble, "{tool}: what it wrote didn't read back, so check the disk of {e.path}")
       Garbled(_) => io.report(trouble, "{tool}: the new index came out wrong, so it wasn't saved")
       OwnIndex(e) =>
         io.report(trouble, "{tool}: the index can't be among its documents, but it's in {e.name}")

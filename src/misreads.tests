@@ -90,24 +90,24 @@ fn FaultyDevice.strikes(self, stat: io.Stat, is_write: Bool) -> Bool {
 
 fn FaultyDevice.pick(self, size: Size) -> Int { (1 + @call) * 1237 % size }
 
-// Returns how many bytes the read seems to have got.
-fn FaultyDevice.after_read(self, f: OpenFile, at: Int, edit bytes: [u8]) -> Int {
+// Returns how many bytes a read seems to have got, which really got `size`.
+fn FaultyDevice.after_read(self, f: OpenFile, at: Int, edit into: [u8], size: Size) -> Int {
   stat = stat_of(f)
-  is_struck = not bytes.is_empty() and @strikes(stat, false)
+  is_struck = size > 0 and @strikes(stat, false)
   if is_struck {
-    Struck.spoil(Spoiled { inode: stat.inode, start: at, end: at + bytes.size })
+    Struck.spoil(Spoiled { inode: stat.inode, start: at, end: at + size })
   }
 
-  Struck.note_read(stat.inode, at, at + bytes.size)
+  Struck.note_read(stat.inode, at, at + into.size)
   if is_struck {
     match @fault {
-      :changed_read => bytes[@pick(bytes.size)] ^= u8(1) << (@call % 8)
-      :read_of_zeros => bytes.fill(0)
+      :changed_read => into[@pick(size)] ^= u8(1) << (@call % 8)
+      :read_of_zeros => into.fill(0)
       else => return 0
     }
   }
 
-  bytes.size
+  size
 }
 
 fn stat_of(f: OpenFile) -> io.Stat {
@@ -123,14 +123,14 @@ FaultyDevice is Disk {
 
   fn read_at(self, f: OpenFile, at: Int, edit into: [u8]) -> Disk.read_at {
     match Disk.read_at(f, at, edit into) {
-      :ok(size) => :ok(@after_read(f, at, edit into[..size]))
+      :ok(size) => :ok(@after_read(f, at, edit into, size))
       other => other
     }
   }
 
   fn read_at_yielding(self, f: OpenFile, at: Int, edit into: [u8]) -> Disk.read_at_yielding {
     match Disk.read_at_yielding(f, at, edit into) {
-      :ok(size) => :ok(@after_read(f, at, edit into[..size]))
+      :ok(size) => :ok(@after_read(f, at, edit into, size))
       other => other
     }
   }

@@ -10,6 +10,7 @@
 import crc
 import file_changes
 import io
+import ./blocks { Misread }
 import ./plan { Plan }
 
 pub const link_bytes = 12
@@ -88,7 +89,7 @@ fn Scratch.read(self, number: Size, checksum: u32, edit into: [u8]) {
   file = @files[number % @files.size]
   match Disk.read_at(file.handle, number / @files.size * @plan.page_bytes, edit into) {
     :ok(size) => if size < into.size or crc.crc32c(0, into) != checksum {
-      fail file.error(:changed)
+      fail Misread { path: file.name }
     }
     :failed(reason) => fail file.error(reason)
   }
@@ -126,7 +127,7 @@ pub fn Ledger.push(
   chain: Size,
   size: Size,
   records_checksum: u32,
-) -> (Size, [u8; link_bytes]) fails io.Error {
+) -> (Size, [u8; link_bytes]) fails io.Error | Misread {
   number = @allocate(scratch, worker)
   edit top = @sets[set][chain]
   var link = [u8(0); link_bytes]
@@ -159,7 +160,7 @@ fn Ledger.allocate(edit self, scratch: Scratch, worker: Size) -> Size {
   (@spaces[worker].page_count - 1) * @spaces.size + worker
 }
 
-pub fn Ledger.free(edit self, scratch: Scratch, number: Size) fails io.Error {
+pub fn Ledger.free(edit self, scratch: Scratch, number: Size) fails io.Error | Misread {
   edit space = @spaces[number % @spaces.size]
   if 8 * (space.listed.size + 2) < scratch.plan.page_bytes { return space.listed.push(number) }
 
