@@ -26,14 +26,17 @@
 - Documents are in the order that they were named, and a folder's are in the byte order of their
   names. Matches are listed in that order, and then by offset.
 - A document's name is the path as it was typed, so the same files under another path give another
-  index. A file that's named twice is indexed twice.
+  index. A file that's named twice is indexed twice. An error about a file or a folder below a named
+  folder gives that name in full.
 - Hidden and binary files are documents too. A link that's named is followed. A link, a pipe or a
   device inside a folder is left out, with a line on standard error.
 - A build fails if a file or folder can't be read, or a file changes while it's read. It also fails
   if a file in a named folder is added, removed or moved before all the documents have been read.
-- If a page of a sort's temporary file doesn't read back as it was written, the command exits with
-  2. So does a build whose suffix array comes out with the wrong positions. Neither saves anything.
-  A disk that changes other data unnoticed may stop a build with a panic, and exit code 101.
+- If something that a command wrote doesn't read back, it says so, names the index or the scratch
+  folder, and exits with 2. A build whose suffix array comes out with the wrong positions exits with
+  2 too. Neither saves anything.
+- A build doesn't read its finished blocks again. If the disk spoils one, the build succeeds, and a
+  search that needs that block says that the index is damaged.
 - A build replaces the whole index. It's refused if the index would be among its own documents.
 - An index that replaces another gets the permissions that the old one had when the build began, and
   so does the unfinished index.

@@ -13,8 +13,8 @@ import ./plan { Plan }
 import ./rounds { Round }
 import ./suffix_array
 
-// The suffix array came out with the wrong positions. The draft is read back unchecked, so the
-// cause could be the disk as well as a bug.
+// The suffix array came out with the wrong positions, from a bug or a fault that no checksum
+// showed.
 pub type Garbled {}
 
 // The index is in or at this name, which is one of those to be indexed.
@@ -38,11 +38,11 @@ pub fn build(
     var scratch = Scratch.new(scratch_folder, plan.for_positions(layout.documents_end))
     fields = Fields.up_to(layout.documents_end)
     blank.sync_during(() => {
-      sum = suffix_array.write(scratch, edit index, layout, fields, on_round)
+      sum = suffix_array.write(scratch, index, layout, fields, on_round)
       if sum != position_sum { fail Garbled {} }
     })
 
-    index.seal(total - 1, total)
+    index.finish(total)
     blank.sync_during(() => scratch.close())
     layout
   })

@@ -2,7 +2,7 @@ import random
 import sim
 import system { FakeDisk, OpenFile }
 import tasks
-import ./blocks { Misread }
+import ./blocks { Misread, block_bytes, checksum, content_bytes }
 import ./helpers { Dump, Piece, SmallPlan, texts_of, tiny }
 import ./index { Index }
 
@@ -125,16 +125,20 @@ test "a document that changes while it's read is never indexed as a mixture" {
 }
 
 test "an array that comes out with a position twice isn't saved" {
-  text = Piece.sentence.bytes
-  before = build_index([Named { name: "a", text }, Named { name: "b", text }], tiny)
-  start = Index.open("index").layout.array_start()
-  sources = [Source { path: "0", name: "c" }, Source { path: "1", name: "d" }]
+  var rng = random.new(1)
+  text = List.filled_by(6000, _ => u8(rng.below(256))) + Piece.sentence.bytes.repeat(2)
+  plan = Plan.of(64 << 10, 1)
+  before = build_index([Named { name: "a", text }], plan)
+  number = Index.open("index").layout.array_start().ceil_div(content_bytes)
 
-  // The first two ranks are settled before the rounds start, so nothing writes them again.
-  expect build(sources, "index", ".", tiny, _ => {
+  // This block's first two ranks are settled before the rounds start, so nothing sets them again.
+  expect build([Source { path: "0", name: "b" }], "index", ".", plan, _ => {
     unfinished = Fs.files.keys().first_where(name => name.starts_with("index/."))
       else panic("there's no unfinished index")
-    Fs.files[unfinished].copy_items(start, start + 1, 1)
+    edit block = Fs.files[unfinished].chunk(number, block_bytes)
+    stamp = block.load_le32(content_bytes) ^ checksum(0, number, block[..content_bytes])
+    block.copy_items(0, 2, 2)
+    block.store_le32(content_bytes, checksum(stamp, number, block[..content_bytes]))
   }) fails Garbled {}
 
   expect saved_index() == before and io.list_names("index") == ["suffixes.idx"]

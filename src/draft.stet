@@ -1,5 +1,9 @@
 // Writes a file of checksummed blocks (blocks.stet) in any order, and from several cores. Offsets
 // count only the content.
+//
+// A block goes to the disk only once it's whole, with a checksum of the bytes in memory, and it's
+// checked whenever it's read back. Until then it waits in seams.stet. So no checksum is ever made
+// from what the disk gave back.
 must only panic explicitly
 
 import crc
@@ -8,9 +12,10 @@ import file_details { resolve_inside_text }
 import io
 import system { FileId }
 import tasks
-import ./blocks { block_bytes, checksum, checksum_bytes, content_bytes }
+import ./blocks { Misread, block_bytes, checksum, checksum_bytes, content_bytes }
+import ./seams { Seams }
 
-const max_content_bytes = 1 << 55  // No index is as large, and its stored offsets still fit a Size.
+const max_content_bytes = content_bytes << 43  // No index is as large, and offsets fit a Size.
 const min_early_sync_bytes = 1 << 20  // For less, one more sync would cost more than it saves.
 
 // A file that's being written. Each core uses a copy of its own, for the sake of the buffer.
@@ -27,6 +32,7 @@ pub fn save<R: Owned, E>(
 ) -> R {
   require blocks_at_once >= 1
 
+  Seams.restart()
   target = follow_link(folder, name)
   remove_leftovers(folder, target)
   (opened, options) = (io.Folder.open_to_edit(folder), SaveOptions { mode: 0o600 })
@@ -61,6 +67,18 @@ fn stored_offset(offset: Size) -> Int {
   offset + offset / content_bytes * checksum_bytes
 }
 
+// The size of a file that has this much content.
+fn stored_size(size: Size) -> Int { size + size.ceil_div(content_bytes) * checksum_bytes }
+
+// Returns where the whole blocks in a range start and end. What's left on each side is in one
+// block.
+fn whole_blocks(start: Size, end: Size) -> (Size, Size) {
+  require start <= end <= max_content_bytes
+
+  whole_start = min(start.round_up(content_bytes), end)
+  (whole_start, max(end - end % content_bytes, whole_start))
+}
+
 // Cuts a range at each multiple of `step`.
 inline fn each_part<E>(start: Size, end: Size, step: Size, visit: fn(Int, Int) fails E) {
   require step >= 1
@@ -75,63 +93,86 @@ inline fn each_part<E>(start: Size, end: Size, step: Size, visit: fn(Int, Int) f
 
 fn Draft.bytes_at_once(self) -> Size { @stored.size / block_bytes * content_bytes }
 
-// Only the blocks that this covers whole get their checksums. Any other needs a `seal`.
+// The same file, for content that will be written again. It has another stamp, so if the second
+// write is lost, a search finds damage, and doesn't take the first for the real thing.
+pub fn Draft.rough(self) -> Draft { Draft { ..self, stamp: ~@stamp } }
+
+// Each byte may be written once with each stamp.
 pub fn Draft.write(edit self, start: Size, content: [u8]) {
   require start + content.size <= max_content_bytes
 
-  // It keeps to its own part of the file, so cores that write other parts can't be disturbed.
+  // It keeps to the blocks of its own part of the file, so other cores' blocks can't be disturbed.
   claim before Draft.store(_, at, bytes) {
-    stored_offset(start) <= at and at + bytes.size <= stored_offset(start + content.size)
+    start / content_bytes * block_bytes <= at
+      and at + bytes.size <= (start + content.size).ceil_div(content_bytes) * block_bytes
   }
 
-  each_part(start, start + content.size, @bytes_at_once(), (from, to) => {
-    var size = 0
-    each_part(from, to, content_bytes, (block_from, block_to) => {
-      invariant size == stored_offset(block_from) - stored_offset(from)
+  (whole_start, whole_end) = whole_blocks(start, start + content.size)
+  @write_seam(start, content[..whole_start - start])
+  @write_blocks(whole_start, content[whole_start - start..whole_end - start])
+  @write_seam(whole_end, content[whole_end - start..])
+}
 
+fn Draft.write_seam(edit self, start: Size, part: [u8]) {
+  require start + part.size <= max_content_bytes
+
+  if not part.is_empty() and Seams.add(@stamp, start, part) is some(block) {
+    @write_blocks(start - start % content_bytes, block)
+  }
+}
+
+// Only the file's last block may be short.
+fn Draft.write_blocks(edit self, start: Size, content: [u8]) {
+  require start + content.size <= max_content_bytes
+  require content.is_empty() or start % content_bytes == 0
+
+  each_part(start, start + content.size, @bytes_at_once(), (from, to) => {
+    each_part(from, to, content_bytes, (block_from, block_to) => {
       part = content[block_from - start..block_to - start]
-      @stored[size..size + part.size].copy_from(part)
-      size += part.size
-      if block_to % content_bytes == 0 {
-        @stored.store_le32(size, checksum(@stamp, block_from / content_bytes, part))
-        size += checksum_bytes
-      }
+      at = stored_offset(block_from) - stored_offset(from)
+      @stored[at..at + part.size].copy_from(part)
+      @stored.store_le32(at + part.size, checksum(@stamp, block_from / content_bytes, part))
     })
 
-    @store(stored_offset(from), @stored[..size])
+    @store(stored_offset(from), @stored[..stored_size(to) - stored_offset(from)])
   })
 }
 
-// Reads back what was written, whether or not it's sealed.
+// Reads back what was written with this stamp, or fails with `Misread`.
 pub fn Draft.read(edit self, start: Size, edit content: [u8]) {
   require start + content.size <= max_content_bytes
 
-  each_part(start, start + content.size, @bytes_at_once(), (from, to) => {
-    @load(stored_offset(from), stored_offset(to) - stored_offset(from))
+  (whole_start, whole_end) = whole_blocks(start, start + content.size)
+  is_first_held = Seams.read(@stamp, start, edit content[..whole_start - start])
+  is_last_held = Seams.read(@stamp, whole_end, edit content[whole_end - start..])
+  disk_start = if is_first_held { whole_start } else { start }
+  disk_end = if is_last_held { whole_end } else { start + content.size }
+  each_part(disk_start, disk_end, @bytes_at_once(), (from, to) => {
+    first = from / content_bytes
+    @load_blocks(first, to.ceil_div(content_bytes) - first)
     each_part(from, to, content_bytes, (block_from, block_to) => {
-      part = @stored[stored_offset(block_from) - stored_offset(from)..][..block_to - block_from]
+      part = @stored[stored_offset(block_from) - first * block_bytes..][..block_to - block_from]
       content[block_from - start..block_to - start].copy_from(part)
     })
   })
 }
 
-// Sets the checksum of the block that has `offset`, once all of that block is written. `total` is
-// the size that the file's content will have.
-pub fn Draft.seal(edit self, offset: Size, total: Size) {
-  require offset < total
+// Writes the last block if it's short, once all `total` bytes of the content have been written.
+pub fn Draft.finish(take self, total: Size) {
+  require total <= max_content_bytes
 
-  number = offset / content_bytes
-  size = min(total - number * content_bytes, content_bytes)
-  @load(number * block_bytes, size)
-  @store(number * block_bytes + size, checksum(@stamp, number, @stored[..size]).le_bytes())
+  var last = List.filled(total % content_bytes, u8(0))
+  if last.is_empty() { return }
+  if not Seams.read(@stamp, total - last.size, edit last) { panic("the last block wasn't written") }
+  @write_blocks(total - last.size, last)
 }
 
-// Gives the file a stamp. The first `block_count` blocks have to be the only ones with checksums.
+// Gives the file a stamp. The first `block_count` blocks have to be all that's written.
 fn Draft.set_stamp(edit self, stamp: u32, block_count: Size) {
   require block_count * content_bytes <= max_content_bytes
 
   each_part(0, block_count, @stored.size / block_bytes, (from, to) => {
-    @load(from * block_bytes, (to - from) * block_bytes)
+    @load_blocks(from, to - from)
     for block in 0..to - from {
       at = block * block_bytes + content_bytes
       @stored.store_le32(at, @stored.load_le32(at) ^ @stamp ^ stamp)
@@ -172,14 +213,24 @@ fn Draft.store(self, at: Int, bytes: [u8]) {
   @file.write_at(at, bytes) catch reason { fail io.error(@path, reason) }
 }
 
-fn Draft.load(edit self, at: Int, size: Int) {
-  require 0 <= size <= @stored.size
+// Reads whole blocks into the buffer, and checks them. Nothing else reads the file.
+fn Draft.load_blocks(edit self, first: Size, count: Size) {
+  require first * content_bytes <= max_content_bytes, count * block_bytes <= @stored.size
 
-  count = @file.read(at, edit @stored[..size]) catch reason { fail io.error(@path, reason) }
-  if count < size { fail io.error(@path, :changed) }
+  size = @file.read(first * block_bytes, edit @stored[..count * block_bytes]) catch reason {
+    fail io.error(@path, reason)
+  }
+
+  if size < count * block_bytes { fail Misread { path: @path.display() } }
+  for number in 0..count {
+    block = @stored.chunk(number, block_bytes)
+    if block.load_le32(content_bytes) != checksum(@stamp, first + number, block[..content_bytes]) {
+      fail Misread { path: @path.display() }
+    }
+  }
 }
 
-// Writes the start of a file from pieces of any size. Only its last block needs a seal.
+// Writes the start of a file from pieces of any size.
 pub type Appender {
   draft: Draft,
   written: Size = 0,
@@ -228,12 +279,15 @@ pub fn Appender.add(edit self, bytes: [u8]) {
 }
 
 // Writes what's left, and gives the draft back, with the CRC of all that was added as its stamp.
-// `total` is the size that the file's content will have.
+// `total` is the size that the content will have, and the file gets its full size now.
 pub fn Appender.finish(take self, total: Size) -> Draft {
-  @draft.write(@written, @held)
+  require total <= max_content_bytes
+
   if total > content_bytes {
-    @draft.set_stamp(crc.crc32c(@digest, @held), @size() / content_bytes)
+    @draft.set_stamp(crc.crc32c(@digest, @held), @written / content_bytes)
   }
 
+  @draft.write(@written, @held)
+  @draft.file.resize(stored_size(total)) catch reason { fail io.error(@draft.path, reason) }
   @draft
 }

@@ -1,10 +1,11 @@
+import cores
 import file_details
 import random
 import system { FakeDisk }
 
 with Fs, Disk, FileInfo, FileControl = FakeDisk.new()
 
-test "pieces can be written in any order, and read back before and after they're sealed" {
+test "pieces can be written in any order, and read back before the file is finished" {
   var rng = random.new(1)
   content = List.filled_by(each(12_276, 20_000), _ => u8(rng.below(256)))
   piece_size = each(1000, 4092, 9000)
@@ -15,11 +16,36 @@ test "pieces can be written in any order, and read back before and after they're
     for start in starts { file.write(start, content[start..].first_items(piece_size)) }
     file.read(7, edit read_back)
     expect read_back == content[7..]
-    for seam in starts + [content.size - 1] { file.seal(seam, content.size) }
+    file.finish(content.size)
   })
 
   var reader = blocks.Reader.open("file")
   expect reader.read(0, reader.size) == content
+}
+
+test "cores that share blocks can each read a rough part and replace it, in any order" {
+  var rng = random.new(1)
+  content = List.filled_by(14_000, _ => u8(rng.below(256)))
+  parts = [(0, 1000), (1000, 3000), (3000, 9000), (9000, 12_276), (12_276, 14_000)]
+  simulate(only: [], () => {
+    save(".", "file", 2, blank => {
+      _ = cores.map(parts, ((start, end)) => {
+        var rough = blank.rough()
+        rough.write(start, content[start..end].reversed())
+      })
+
+      _ = cores.map(parts, ((start, end)) => {
+        var rough = blank.rough(), file = copy blank, part = List.filled(end - start, u8(0))
+        rough.read(start, edit part)
+        file.write(start, part.reversed())
+      })
+
+      blank.finish(content.size)
+    })
+
+    var reader = blocks.Reader.open("file")
+    expect reader.read(0, reader.size) == content
+  })
 }
 
 test "an early sync that fails stops the save" {

@@ -15,8 +15,8 @@ import ./rounds { Entry, entry_fields }
 import ./sorting
 import ./windows { Binner, Bins }
 
-// Writes the suffix array as far as it's known, which leaves tied positions in any order. Adds each
-// follower's position and rank to `followers`, and returns the stops' entries.
+// Writes a rough suffix array, which has tied positions in any order. Adds each follower's position
+// and rank to `followers`, and returns the stops' entries.
 pub fn rank_all(
   scratch: Scratch,
   index: Draft,
@@ -33,7 +33,7 @@ pub fn rank_all(
     ranked += record_count(buckets, prefix_record_bytes)
     crew.share(scratch.plan.workers, buckets.size, worker => {
       var batch = Batch.new(scratch.plan, prefix_record_bytes)
-      var array = ArrayWriter.new(index, layout, scratch.plan.piece_bytes)
+      var array = ArrayWriter.new(index.rough(), layout, scratch.plan.piece_bytes)
       var ranker = Ranker {
         worker,
         stops: stops.piler(scratch, worker),
@@ -183,7 +183,7 @@ type ArrayWriter {
   rank: Size = 0,
 }
 
-fn ArrayWriter.new(index: Draft, layout: Layout, piece_bytes: Size) -> ArrayWriter {
+fn ArrayWriter.new(take index: Draft, layout: Layout, piece_bytes: Size) -> ArrayWriter {
   width = layout.position_bytes()
   ArrayWriter { index, start: layout.array_start(), width, held: List.filled(piece_bytes, 0) }
 }

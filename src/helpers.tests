@@ -1,5 +1,6 @@
 import io
 import random
+import ./blocks { Misread }
 import ./draft { Appender, Draft }
 import ./layout { Layout }
 import ./plan { Plan }
@@ -9,8 +10,7 @@ pub fn save_blocks(folder: Path, name: Str, content: [u8], piece_size: Int) {
   draft.save(folder, name, 2, blank => {
     var appender = Appender.new(blank)
     for piece in content.chunks(piece_size) { appender.add(piece) }
-    var file = appender.finish(content.size)
-    if not content.is_empty() { file.seal(content.size - 1, content.size) }
+    appender.finish(content.size).finish(content.size)
   })
 }
 
@@ -86,7 +86,10 @@ pub fn texts_of(dump: Dump) -> List<List<u8>> {
 pub const document_name = "aaa"  // A sort that strayed into it would be misled.
 
 // Calls `scene` with a draft that has the documents and their table.
-pub fn with_documents<E>(documents: [List<u8>], scene: fn(Draft, Layout) fails E | io.Error) {
+pub fn with_documents<E>(
+  documents: [List<u8>],
+  scene: fn(Draft, Layout) fails E | io.Error | Misread,
+) {
   var content = List<u8>(), table = List.filled(8, u8(0))
   for document in documents {
     content.extend(document_name)

@@ -8,7 +8,7 @@ import ./plan { Plan }
 
 pub const lookahead = 24
 const slack_bytes = 80  // so that a vector can be loaded at any position of a passage
-const table_changed: Literal = "the table didn't read back as it was written"
+const bad_table: Literal = "the table's rows were written out of order"
 const pieces_per_job = 8
 const rows_at_once = 64
 const rows_bytes = rows_at_once * table_row_bytes
@@ -56,7 +56,7 @@ pub fn PassageReader.each_passage<E>(edit self, job: Size, visit: fn(Passage) fa
       invariant piece_end <= piece_start + 1 + @piece_bytes
 
       (document_start, document_end) = @row(row)
-      if document_start < previous_end or document_end <= job_start { panic(table_changed) }
+      if document_start < previous_end or document_end <= job_start { panic(bad_table) }
       previous_end = document_end
       if document_start >= job_end { return }
       var start = max(document_start, job_start)
@@ -128,5 +128,5 @@ fn PassageReader.row(self, row: Size) -> (Position, Position) {
     return (start, end)
   }
 
-  panic(table_changed)
+  panic(bad_table)
 }

@@ -28,12 +28,12 @@ import ./windows { Binner, Bins, Lot, Ranges, each_window, get_slot, set_slot, s
 const follower_fields = 2  // position, first rank
 const place_fields = 2     // rank, position
 
-// Writes the suffix array into an index that has all of its other parts, and seals each block that
-// has some of the array. Calls `on_round` as each round starts its ranking. Returns the sum of the
-// positions that it left in the array, which wraps.
+// Writes the suffix array into an index that has its documents and their table. Calls `on_round` as
+// each round starts its ranking. Returns the sum of the positions that it left in the array, which
+// wraps.
 pub fn write(
   scratch: Scratch,
-  edit index: Draft,
+  index: Draft,
   layout: Layout,
   fields: Fields,
   on_round: fn(Round),
@@ -48,7 +48,7 @@ pub fn write(
     ranks = Ranges.windows(layout.suffix_count, layout.position_bytes(), plan)
     places = Bins.open(ranks.at_most(plan.fan_out), fields, place_fields)
     place_tied(scratch, fields, windows, followers, outcomes, places)
-    fill_array(scratch, fields, ranks, places, edit index, layout)
+    fill_array(scratch, fields, ranks, places, index, layout)
   }
 }
 
@@ -182,19 +182,19 @@ fn fill_array(
   fields: Fields,
   windows: Ranges,
   places: Bins,
-  edit index: Draft,
+  index: Draft,
   layout: Layout,
 ) -> u64 {
   (bins, start, width) = (places.close(), layout.array_start(), layout.position_bytes())
   sums = crew.share(scratch.plan.workers, bins.size, worker => {
-    var file = copy index, sum: u64 = 0
+    var rough = index.rough(), file = copy index, sum: u64 = 0
     var memory = Spares.borrow(scratch.plan.window_buffer_bytes())
     while Jobs.next() is some(job) {
       lots = [Lot { records: bins[job], field_count: place_fields }]
       bin = places.ranges.part(job, windows.shift)
       each_window(scratch, worker, fields, bin, lots, edit memory, (window, parts, edit slots) => {
         size = (window.end - window.start) * width
-        file.read(start + window.start * width, edit slots[..size])
+        rough.read(start + window.start * width, edit slots[..size])
         drain(scratch, parts[0].records, place_fields * fields.width, place => {
           set_slot(edit slots, width, fields.get(place, 0) - window.start, fields.get(place, 1))
         })
@@ -206,11 +206,6 @@ fn fill_array(
 
     sum
   })
-
-  for number in 0..=windows.count() {
-    seam = min(number << windows.shift, windows.end)
-    index.seal(start + seam * width, layout.total_bytes())
-  }
 
   var total: u64 = 0
   for sum in sums { total +%= sum }

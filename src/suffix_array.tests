@@ -20,7 +20,7 @@ fn sort_by_doubling(
     var array = List.filled(layout.suffix_count * layout.position_bytes(), u8(0))
     index.write(layout.array_start() + array.size, layout.trailer())
     fields = Fields { width: max(Fields.up_to(layout.documents_end).width, width) }
-    sum = write(Scratch.new(".", plan), edit index, layout, fields, round => reported.push(round))
+    sum = write(Scratch.new(".", plan), index, layout, fields, round => reported.push(round))
     index.read(layout.array_start(), edit array)
     positions = array.chunks(layout.position_bytes()).map(bytes => Int(bytes.load_le64_padded()))
     expect sum == positions.sum()

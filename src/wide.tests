@@ -2,7 +2,7 @@
 // with an empty document whose name is that long, and that's never read.
 import io
 import system { FakeDisk, OpenFile }
-import ./blocks { block_bytes, content_bytes }
+import ./blocks { Misread, block_bytes, content_bytes }
 import ./draft { Draft }
 import ./fields { Fields, max_position }
 import ./helpers { document_name, plain_suffixes, tiny }
@@ -62,7 +62,7 @@ const texts: List<List<u8>> = [
 ]
 
 // Saves an index of `texts` that starts them at about `start`. `fill` writes the suffix array.
-fn save_index<E>(start: Size, fill: fn(edit Draft, Layout) fails E | io.Error) {
+fn save_index<E>(start: Size, fill: fn(edit Draft, Layout) fails E | io.Error | Misread) {
   var content = List<u8>(), table = List<u8>()
   for position in [magic.size, start, start] { table.put_le64(u64(position)) }
   for text in texts {
@@ -80,11 +80,12 @@ fn save_index<E>(start: Size, fill: fn(edit Draft, Layout) fails E | io.Error) {
 
   draft.save(".", index_name, 1, blank => {
     var index = copy blank, total = layout.total_bytes()
-    index.write(0, magic)
+    index.write(0, magic.bytes + List.filled(content_bytes - magic.size, u8(0)))
+    index.write(start - start % content_bytes, List.filled(start % content_bytes, u8(0)))
     index.write(start, content + table)
     index.write(total - trailer_bytes, layout.trailer())
     fill(edit index, layout)
-    for offset in [0, start, layout.documents_end, total - 1] { index.seal(offset, total) }
+    index.finish(total)
   })
 }
 
@@ -114,7 +115,7 @@ test "a build and a search on both sides of 2 GB and of 4 GB" {
     save_index(start, (edit index, layout) => {
       scratch = Scratch.new(".", Plan.of(16 << 20, 2))
       fields = Fields.up_to(layout.documents_end)
-      sum = suffix_array.write(scratch, edit index, layout, fields, _ => {})
+      sum = suffix_array.write(scratch, index, layout, fields, _ => {})
       expect sum == plain_array(start).sum()
     })
 
