@@ -35,8 +35,8 @@
 - If something that a command wrote doesn't read back, it says so, names the index or the scratch
   folder, and exits with 2. A build whose suffix array comes out with the wrong positions exits with
   2 too. Neither saves anything.
-- A build doesn't read its finished blocks again. If the disk spoils one, the build succeeds, and a
-  search that needs that block says that the index is damaged.
+- If the disk spoils a block that the build doesn't read again, such as one of the finished array,
+  the build succeeds. A search that needs that block says that the index is damaged.
 - A build replaces the whole index. It's refused if the index would be among its own documents.
 - An index that replaces another gets the permissions that the old one had when the build began, and
   so does the unfinished index.
