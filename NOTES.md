@@ -1,11 +1,13 @@
 # Notes
 
 ## Rules that must always hold
-1. A search finds every occurrence of my fragment, once each, even where they overlap.
+1. A search finds every occurrence of my fragment, once each, even where they overlap. A loose one
+   finds every place that matches by README.md's rules, and no other, so however I spell the
+   fragment, I get the same lines.
 2. No match runs from one document into another, and nor does the context that's shown with it.
 3. I get the same index, byte for byte, whatever memory I allow.
 4. A build or a search keeps to the memory that I allow, apart from the few extras that README.md
-   lists, however much text there is.
+   lists, however much text there is. A search's answer is the same for any budget.
 5. A settled position is carried into a later round only while another still needs its rank.
 6. My documents are never changed, and a build that fails or is killed leaves my old index whole.
 7. A damaged index gives me an error, and never a wrong answer. Damage is what a checksum shows, so
@@ -17,8 +19,12 @@
 
 ## Other rules
 - A document is a file: one that's named, or one that's anywhere below a named folder.
-- Matching and order are by exact bytes. Case, accents and encodings aren't folded, so `Report`
-  doesn't find `report`.
+- Order is by exact bytes, and so is matching without `--loose`. Case, accents and encodings aren't
+  folded then, so `Report` doesn't find `report`.
+- A loose search folds case as Unicode 17 does for no language in particular. So `i` finds `I`, but
+  neither of the Turkish `İ` and `ı`.
+- A loose search uses the same index as an exact one, and doesn't read all the text. In 60 MB of
+  prose, a rare phrase takes under a tenth of a second, even one of 200 letters.
 - Tied positions that just follow the byte before them through a repeated passage may sit the rounds
   out, and take their order from it. The rounds double a length that's counted in *steps* between
   the other positions, each of a byte or more.
@@ -43,6 +49,8 @@
 - A search shows the text as it was when the index was built. An empty fragment is refused.
 - In a match's line, tabs and line breaks in the text are shown as spaces. Other control characters,
   and bytes that aren't UTF-8, are shown as `\xhh`. A character that the context cuts is left out.
+  Only between a loose match's brackets is a run of white space shown as one space, so a form feed
+  in its context is still `\x0c`.
 - An index that's partly one build's and partly another's, as after a copy that was cut short, is
   damaged. That can't be seen if both were built before blocks had stamps (src/blocks.stet).
 - A search that meets damage partway has printed its earlier matches, and exits with 2.
