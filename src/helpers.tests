@@ -2,7 +2,10 @@ import io
 import random
 import unicode
 import ./blocks { Misread }
+import ./build
 import ./draft { Appender, Draft }
+import ./dump { Source }
+import ./index { Index }
 import ./layout { Layout }
 import ./plan { Plan }
 
@@ -23,6 +26,32 @@ pub const tiny = Plan {
   page_bytes: 64,
   fan_out: 4,
   piece_bytes: 16,
+}
+
+pub const roomy = Plan.of(1 << 20, 1)
+
+// The documents are named a, b and so on, so a search that strayed into a name would find it.
+pub fn name_of(number: Int) -> Text { "{Char(u8('a' + number))}" }
+
+pub fn build_index(documents: [List<u8>], plan: Plan = tiny) {
+  var sources = List<Source>()
+  for number, text in documents {
+    name = name_of(number)
+    io.save("./{name}", text)
+    sources.push(Source { path: "./{name}", name })
+  }
+
+  _ = build.build(sources, "index", ".", plan, _ => {})
+}
+
+// Gives one rank the position of another, under good checksums.
+pub fn copy_position(from: Size, to: Size) {
+  layout = Index.open("index").layout
+  (start, width) = (layout.array_start(), layout.position_bytes())
+  var file = blocks.Reader.open("index/suffixes.idx")
+  var content = file.read(0, file.size)
+  content.copy_items(start + from * width, start + to * width, width)
+  save_blocks("index", "suffixes.idx", content, 10_000)
 }
 
 // A plan whose sizes are all small, and needn't suit each other.

@@ -2,12 +2,13 @@
 must only panic explicitly
 
 import io
-import ./blocks { Damaged, content_of }
+import ./blocks { Damaged, content_bytes, content_of }
 import ./layout { Layout, index_file, magic, read_position, table_row_bytes, trailer_bytes }
 import ./fields { Position }
 import ./meaning { Contents }
 
 const ranks_at_once = 1024
+const max_piece_bytes = 256
 
 // A search of the table starts by guessing that the documents are equally long, since that takes it
 // to fewer blocks than halving does.
@@ -166,4 +167,12 @@ pub fn Index.text(edit self, document: Document, start: Int, end: Int) -> List<u
   }
 
   @file.read(start, end - start)
+}
+
+// Returns a little of the text from `start` on, for a reader that can't tell how much it will need.
+// It's all in one block, and is empty only at the document's end.
+pub fn Index.piece(edit self, document: Document, start: Int) -> List<u8> {
+  if not (document.start <= start <= document.end) { fail Damaged {} }
+  size = min(content_bytes - start % content_bytes, max_piece_bytes)
+  @text(document, start, min(start + size, document.end))
 }

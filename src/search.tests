@@ -1,29 +1,10 @@
 import io
 import random
 import system { FakeDisk }
-import ./build
-import ./dump { Source }
-import ./helpers { save_blocks, tiny }
+import ./helpers { build_index, copy_position, name_of, roomy, save_blocks, tiny }
 import ./meaning { Contents }
-import ./plan { Plan }
 
 with Fs, Disk, FileInfo, FileControl = FakeDisk.new()
-
-const roomy = Plan.of(1 << 20, 1)
-
-// The documents are named a, b and so on, so a search that strayed into a name would find it.
-fn name_of(number: Int) -> Text { "{Char(u8('a' + number))}" }
-
-fn build_index(documents: [List<u8>], plan: Plan = tiny) {
-  var sources = List<Source>()
-  for number, text in documents {
-    name = name_of(number)
-    io.save("./{name}", text)
-    sources.push(Source { path: "./{name}", name })
-  }
-
-  _ = build.build(sources, "index", ".", plan, _ => {})
-}
 
 // A search's proof is about sound indexes, so this tries that very condition on a real one.
 fn expect_sound(stored: [u8]) {
@@ -142,16 +123,6 @@ test "a forged index fails or gives real matches" (at: u8, byte: u8) {
   for found in matches {
     expect content.contains(found.before + "ana".bytes + found.after)
   }
-}
-
-// Gives one rank the position of another, under good checksums.
-fn copy_position(from: Size, to: Size) {
-  layout = Index.open("index").layout
-  (start, width) = (layout.array_start(), layout.position_bytes())
-  var file = blocks.Reader.open("index/suffixes.idx")
-  var content = file.read(0, file.size)
-  content.copy_items(start + from * width, start + to * width, width)
-  save_blocks("index", "suffixes.idx", content, 10_000)
 }
 
 test "a position that's there twice is refused, however the matches are ordered" {
