@@ -1,6 +1,7 @@
 // Puts a search's matches in the order of their positions. There may be more than fit in memory.
 must only panic explicitly
 
+import io
 import masks
 import sorted/numbers
 import ./batch { Batch }
@@ -18,16 +19,31 @@ const positions_at_once = 1024
 // they're sorted by `plan`, in a file in `folder`.
 pub data Room { memory: Size, plan: Plan, folder: Path }
 
-// Calls `visit` with the positions that have these ranks, in order, some at a time. However they
-// were ordered, it checks that none is there twice and that none was lost.
+// The matches that a search found. `each_run` gives their ranks, which come to `total`.
+pub trait Matches {
+  total(self) -> Position
+  each_run<E>(self, edit index: Index, visit: fn(Ranks, edit Index) fails E)
+    fails E | Damaged | io.Error
+}
+
+pub Ranks is Matches {
+  fn total(self) -> Position { @count() }
+
+  fn each_run<E>(self, edit index: Index, visit: fn(Ranks, edit Index) fails E) {
+    visit(self, edit index)
+  }
+}
+
+// Calls `visit` with the positions of the matches, in order, some at a time. However they were
+// ordered, it checks that none is there twice and that none was lost.
 pub fn each_batch<E>(
   edit index: Index,
-  ranks: Ranks,
+  matches: any Matches,
   room: Room,
   visit: fn([Int], edit Index) fails E,
 ) {
-  var last = -1, left: Size = ranks.count()
-  sort_positions(edit index, ranks, room, (positions, edit source) => {
+  var last = -1, left: Size = matches.total()
+  sort_positions(edit index, matches, room, (positions, edit source) => {
     for position in positions {
       if position == last { fail Damaged {} }
       if position < last { panic("the matches weren't put in order") }
@@ -56,31 +72,37 @@ fn choose_way(count: Position, end: Position, memory: Size) -> Way {
 
 fn sort_positions<E>(
   edit index: Index,
-  ranks: Ranks,
+  matches: any Matches,
   room: Room,
   visit: fn([Int], edit Index) fails E,
 ) {
-  match choose_way(ranks.count(), index.layout.documents_end, room.memory) {
-    :list => sort_as_list(edit index, ranks, visit)
-    :bitmap => sort_by_bitmap(edit index, ranks, visit)
-    :disk => sort_on_disk(edit index, ranks, room, visit)
+  match choose_way(matches.total(), index.layout.documents_end, room.memory) {
+    :list => sort_as_list(edit index, matches, visit)
+    :bitmap => sort_by_bitmap(edit index, matches, visit)
+    :disk => sort_on_disk(edit index, matches, room, visit)
   }
 }
 
-fn sort_as_list<E>(edit index: Index, ranks: Ranks, visit: fn([Int], edit Index) fails E) {
+fn sort_as_list<E>(edit index: Index, matches: any Matches, visit: fn([Int], edit Index) fails E) {
   var positions = List<Int>()
-  positions.reserve_exact(ranks.count())
-  index.each_position(ranks, position => positions.push(position))
+  positions.reserve_exact(matches.total())
+  each_position(edit index, matches, position => positions.push(position))
   numbers.sort_ints(edit positions)
   visit(positions, edit index)
 }
 
-fn sort_by_bitmap<E>(edit index: Index, ranks: Ranks, visit: fn([Int], edit Index) fails E) {
+fn sort_by_bitmap<E>(
+  edit index: Index,
+  matches: any Matches,
+  visit: fn([Int], edit Index) fails E,
+) {
   var bitmap = List.filled(index.layout.documents_end.ceil_div(64), u64(0))
-  index.each_position(ranks, position => { bitmap[position / 64] |= u64(1) << (position % 64) })
+  each_position(edit index, matches, position => {
+    bitmap[position / 64] |= u64(1) << (position % 64)
+  })
 
   // A position that's there twice has only one bit.
-  if bitmap.sum(word => word.count_ones()) != ranks.count() { fail Damaged {} }
+  if bitmap.sum(word => word.count_ones()) != matches.total() { fail Damaged {} }
   var positions = List<Int>()
   for number, word in bitmap {
     var rest = word
@@ -97,7 +119,7 @@ fn sort_by_bitmap<E>(edit index: Index, ranks: Ranks, visit: fn([Int], edit Inde
 
 fn sort_on_disk<E>(
   edit index: Index,
-  ranks: Ranks,
+  matches: any Matches,
   room: Room,
   visit: fn([Int], edit Index) fails E,
 ) {
@@ -106,7 +128,7 @@ fn sort_on_disk<E>(
   with Pages = Ledger.new(room.plan) {
     pile = Piles.open(Plan { ..room.plan, workers: 1 }, fields, 1)
     var piler = pile.piler(scratch, 0)
-    index.each_position(ranks, position => piler.add(scratch, [position]))
+    each_position(edit index, matches, position => piler.add(scratch, [position]))
     piler.finish(scratch)
 
     [records] = pile.close() else panic("one worker has one pile")
@@ -118,6 +140,10 @@ fn sort_on_disk<E>(
 
     visit(positions, edit index)
   }
+}
+
+inline fn each_position<E>(edit index: Index, matches: any Matches, visit: fn(Int) fails E) {
+  matches.each_run(edit index, (ranks, edit source) => source.each_position(ranks, visit))
 }
 
 inline fn pass_on_if_full<E>(
