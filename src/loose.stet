@@ -5,9 +5,13 @@
 // of some ranks often shows that all of them match, or that none does. If not, they're cut in half.
 must only panic explicitly
 
+import io
+import ./blocks { Damaged }
 import ./fields { Position }
-import ./index { Index, Ranks }
-import ./pattern { Pattern, Progress }
+import ./index { Document, Index, Ranks }
+import ./ordering { Matches, Room }
+import ./pattern { Matcher, Pattern, Progress }
+import ./search { Stretch }
 
 // The first `depth` bytes of some suffixes are the same, and take a match this far.
 data Shared { depth: Size, progress: Progress }
@@ -16,15 +20,15 @@ data Shared { depth: Size, progress: Progress }
 data Part { end: Position, shared: Shared }
 
 // The ranks before `start` are done. Each part is half of the one below it at most, so they're few.
-pub type Walk { start: Position = 0, parts: List<Part> }
+type Walk { start: Position = 0, parts: List<Part> }
 
-pub fn Walk.new(index: Index) -> Walk {
+fn Walk.new(index: Index) -> Walk {
   shared = Shared { depth: 0, progress: Progress.new() }
   Walk { parts: [Part { end: index.layout.suffix_count, shared }] }
 }
 
 // Returns the next ranks that all match.
-pub fn Walk.next(edit self, edit index: Index, pattern: Pattern) -> Ranks? {
+fn Walk.next(edit self, edit index: Index, pattern: Pattern) -> Ranks? {
   while @parts.pop() is some(part) {
     if part.end <= @start { continue }
     ranks = Ranks { start: @start, end: part.end }
@@ -76,8 +80,66 @@ fn judge(edit index: Index, pattern: Pattern, ranks: Ranks, known: Shared) -> Ve
   }
 }
 
-pub fn count(edit index: Index, pattern: Pattern) -> Size {
-  var walk = Walk.new(index), total: Size = 0
-  while walk.next(edit index, pattern) is some(ranks) { total += ranks.count() }
-  total
+pub type Found { pattern: read Pattern, pub readonly count: Position }
+
+pub fn find(edit index: Index, pattern: Pattern) -> Found {
+  var walk = Walk.new(index), count: Position = 0
+  while walk.next(edit index, pattern) is some(ranks) { count += ranks.count() }
+  Found { pattern, count }
+}
+
+Found is Matches {
+  fn total(self) -> Position { @count }
+
+  fn each_run<E>(self, edit index: Index, visit: fn(Ranks, edit Index) fails E) {
+    var walk = Walk.new(index)
+    while walk.next(edit index, @pattern) is some(ranks) { visit(ranks, edit index) }
+  }
+}
+
+// Calls `visit` with each match's spelling, and a stretch that has that in place of the match, in
+// the order of the documents and then of the offsets.
+pub fn each_match<E>(
+  edit index: Index,
+  room: Room,
+  found: Found,
+  context: Size,
+  visit: fn([u8], take Stretch) fails E | io.Error,
+) {
+  var document = Document { name_start: 0, start: 0, end: 0 }, name = List<u8>()
+  ordering.each_batch(edit index, found, room, (positions, edit source) => {
+    for position in positions {
+      start = Position.of(position) else panic("only positions were sorted")
+      if not document.has(start) {
+        document = source.document_at(start)
+        name = source.name(document)
+      }
+
+      (end, spelling) = read_match(edit source, document, start, found.pattern)
+      before = source.text(document, max(start - context, document.start), start)
+      after = source.text(document, end, min(end + context, document.end))
+      (offset, text) = (start - before.size - document.start, concat([before, spelling, after]))
+      visit(spelling, Stretch { name, offset, text, starts: [before.size] })
+    }
+  })
+}
+
+// Returns where a match ends, and its spelling. It doesn't take the suffix array's word for it.
+fn read_match(
+  edit index: Index,
+  document: Document,
+  start: Position,
+  pattern: Pattern,
+) -> (Position, List<u8>) {
+  claim if succeeds { start <= result.0 <= document.end }
+
+  var matcher = Matcher.new()
+  loop {
+    piece = index.piece(document, start + matcher.size)
+    match matcher.add(pattern, piece) {
+      :matched => return (start + matcher.size, matcher.spelling)
+      :unfinished if not piece.is_empty() => {}
+      else => fail Damaged {}
+    }
+  }
 }
