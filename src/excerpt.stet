@@ -10,14 +10,23 @@ const printable = ascii_set_where(byte => byte is ' '..='~')
 
 // Gathers lines such as `mail/7.txt:120: paid invoice [AB-1042] in cash`. `middle` is the part in
 // brackets.
-pub type Lines { fragment_size: Size, context: Size, middle: List<u8>, out: List<u8> = [] }
+pub type Lines { fragment_size: Size = 0, context: Size, middle: List<u8> = [], out: List<u8> = [] }
 
 pub fn Lines.new(fragment: [u8], context: Size) -> Lines {
-  var spaced = copy fragment, middle: List<u8> = ['[']
+  var lines = Lines { context }
+  lines.spell(fragment)
+  lines
+}
+
+// Sets how the matches that are added next are spelled.
+pub fn Lines.spell(edit self, fragment: [u8]) {
+  var spaced = copy fragment
   _ = space_out(edit spaced)
-  add_printable(edit middle, spaced)
-  middle.push(']')
-  Lines { fragment_size: fragment.size, context, middle }
+  @fragment_size = fragment.size
+  @middle.clear()
+  @middle.push('[')
+  add_printable(edit @middle, spaced)
+  @middle.push(']')
 }
 
 // How much text a stretch needs on each side of a match. It takes up to 3 bytes beyond the context

@@ -13,13 +13,15 @@ import ./dump { Source }
 import ./excerpt { Lines }
 import ./index { Index }
 import ./layout { index_file }
+import ./loose
 import ./meaning { Contents }
 import ./ordering { Room }
 import ./pages { Scratch }
+import ./pattern { Pattern }
 import ./plan { MemoryBytes, Plan }
 import ./search
 
-// Indexes more text than fits in memory, and finds any exact fragment in it.
+// Indexes more text than fits in memory, and finds any fragment in it.
 data Options {
   index: cli.File,        // the folder that holds the index
   memory: Text = "512M",  // how much memory to use, from 64K up
@@ -41,6 +43,7 @@ data BuildOptions {
 data SearchOptions {
   context: Size = 40,  // how many bytes to show on each side
   count: Bool,         // print only the number of occurrences
+  loose: Bool,         // match any case, white space, quotes and dashes
 }
 
 Options is cli.Cli {
@@ -51,7 +54,10 @@ Options is cli.Cli {
 }
 
 BuildOptions is cli.Cli { verbose as "-v --verbose" }
-SearchOptions is cli.Cli { context as "-C --context BYTES", count as "-c --count" }
+
+SearchOptions is cli.Cli {
+  context as "-C --context BYTES", count as "-c --count", loose as "-l --loose"
+}
 
 const tool: Literal = "suffix-index"
 const nothing_found: u8 = 1
@@ -137,6 +143,32 @@ fn run_search(typed: Str, options: SearchOptions, folder: Path, room: Room) -> I
   ranks.count()
 }
 
+// Returns the number of matches.
+fn run_loose_search(typed: Str, options: SearchOptions, folder: Path, room: Room) -> Int {
+  // It changes no file but its own scratch file, either.
+  claim never uses files except [files.read, file_changes.create_unnamed, Scratch.write]
+
+  pattern = Pattern.of(system.raw_name_bytes(typed))
+    else fail cli.invalid(tool, "--loose takes a fragment that's UTF-8, and not only white space")
+  var index = Index.open(folder)
+  found = loose.find(edit index, pattern)
+  io.with_stdout(print => {
+    if options.count { return print("{found.count}\n") }
+    var lines = Lines.new("", options.context)
+    loose.each_match(edit index, room, found, lines.reach(), (spelling, take stretch) => {
+      lines.spell(spelling)
+      lines.add(stretch, print)
+    }) catch failure {
+      lines.flush(print)
+      fail failure
+    }
+
+    lines.flush(print)
+  })
+
+  found.count
+}
+
 fn run() -> u8 {
   options = cli.read<Options>(tool)
   memory = parse_budget(options.memory)
@@ -147,7 +179,13 @@ fn run() -> u8 {
     :build(documents, how) => run_build(documents, how, folder, scratch_folder, memory)
     :search(fragment, how) => {
       room = Room { memory: memory - memory / 4, plan: Plan.of(memory, 1), folder: scratch_folder }
-      if run_search(fragment, how, folder, room) == 0 { return nothing_found }
+      count = if how.loose {
+        run_loose_search(fragment, how, folder, room)
+      } else {
+        run_search(fragment, how, folder, room)
+      }
+
+      if count == 0 { return nothing_found }
     }
   }
 

@@ -315,6 +315,69 @@ test "a search that meets damage has printed its earlier matches" with scenarios
   })
 }
 
+test "a loose search finds any case, spacing and typography" with scenarios {
+  with_tool(() => {
+    write_file("d/1.txt", "Please lose\r\n   AB-1042 today.")
+    write_file("d/2.txt", "lose AB-1042; LOSE ab–1042; loseAB-1042")
+    write_file("d/3.txt", "We lose ")
+    write_file("d/4.txt", "AB-1042")
+    write_file("d/5.txt", "MÜLLER\u{a0}O’BRIEN, Muller O'Brien, Müller\n\u{c}O'Brien")
+    write_file("d/6.txt", "STRAẞE STRASSE Straße")
+    write_file("d/7.txt", "ha  HA\tha\n\nHa ha")
+    expect run_command("build -i case d") == printing("indexed 178 bytes in 7 documents\n")
+    expect run_command("search -i case --loose -C 7 'lose ab-1042'") == printing(
+      "d/1.txt:7: Please [lose AB-1042] today.\n"
+        + "d/2.txt:0: [lose AB-1042]; LOSE \n"
+        + "d/2.txt:14: -1042; [LOSE ab–1042]; loseA\n"
+    )
+    expect run_command("search -i case -C 7 'lose AB-1042'")
+      == printing("d/2.txt:0: [lose AB-1042]; LOSE \n")
+    expect run_command("search -i case -l -C 0 'müller   o‘brien'")
+      == printing("d/5.txt:0: [MÜLLER O’BRIEN]\nd/5.txt:36: [Müller O'Brien]\n")
+    expect run_command("search -i case -l -m 64K -C 3 straße")
+      == printing("d/6.txt:0: [STRAẞE] ST\nd/6.txt:17: SE [Straße]\n")
+    expect run_command("search -i case -l -C 2 '  ha ha '")
+      == printing("d/7.txt:3: a [ HA ha ] H\nd/7.txt:6: HA[ ha Ha ]ha\n")
+    expect run_command("search -i case --loose --count 'HA HA'") == printing("4\n")
+
+    refusal = run_command("search -i case --loose ' \t'")
+    expect refusal.exit_code == 2
+      and refusal.stdout == ""
+      and refusal.stderr.contains("white space")
+  })
+}
+
+test "a loose search that finds nothing exits with 1" with scenarios {
+  with_tool(() => {
+    _ = run_command("build -i index {each("dump", "dump/empty")}")
+    expect run_command("search -i index -l 'banana nab'") == CommandResult { exit_code: 1 }
+    expect run_command("search -i index -l -c DUMP")
+      == CommandResult { exit_code: 1, stdout: "0\n" }
+  })
+}
+
+test "a loose match and its context are shown as safely as an exact one's" with scenarios {
+  with_tool(() => {
+    write_file("odd", concat(["€\u{c}\t", [0xff], "A\u{b}\u{a0}\u{1b}B\u{a0}\n€"]))
+    _ = run_command("build -i index odd")
+    expect run_command("search -i index -l -C {each(3, 4, 5)} 'a \u{1b}b'")
+      == printing("odd:6: \\x0c \\xff[A \\x1bB]\u{a0} \n")
+  })
+}
+
+test "a loose search that meets damage has printed its earlier matches" with scenarios {
+  with_tool(() => {
+    write_file("run", "a".repeat(40_000))
+    _ = run_command("build -i index run")
+    var saved = read_file_bytes("index/suffixes.idx") else panic("there's no index")
+    saved[3 * 4096] ^= 1
+    write_file("index/suffixes.idx", saved)
+    stdout = List.filled_by(3 * 4092 - 18, offset => "run:{offset}: [a]\n").join("")
+    expect run_command("search -i index -l -C 0 A")
+      == CommandResult { ..trouble_saying("the index is damaged, so build it again"), stdout }
+  })
+}
+
 test "whatever fails during a build, the index is the old one or the new one" with scenarios {
   set_time_limit(120s)
   with_tool(() => {

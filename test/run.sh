@@ -62,6 +62,13 @@ expect_exit 0 build -i index latin1
 expect_exit 0 search -i index "$(printf 'f\351')"
 expect_text out 'latin1:2: ca[f\xe9] noir'
 
+# A loose one has to be.
+expect_exit 2 search -i index --loose "$(printf 'f\351')"
+expect_text err 'UTF-8'
+expect_exit 1 search -i index --loose 'fé'
+expect_exit 0 search -i index --loose '  NOIR'
+expect_text out 'latin1:4: caf\xe9[ noir]'
+
 # What a build makes is private, whatever the umask, and what was there keeps its mode.
 expect_mode() {
   test -n "$(find "$1" -prune -perm "$2")" || { echo "expected mode $2: $(ls -ld "$1")"; exit 1; }
@@ -87,5 +94,6 @@ expect_mode cases/suffixes.idx 664
 if [ -c /dev/full ]; then
   ln -sf /dev/full out
   expect_exit 2 search -i index noir
+  expect_exit 2 search -i index --loose noir
   expect_exit 2 build -i index latin1
 fi
