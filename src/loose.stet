@@ -1,5 +1,5 @@
 // Finds the places that match a pattern (pattern.stet). Each spelling has its own run of ranks, and
-// there may be any number of those, so they're found one at a time and never kept.
+// there may be any number of those, so they're found one at a time and few are kept.
 //
 // The suffixes between two others share all that those two do. So reading the first and the last
 // of some ranks often shows that all of them match, or that none does. If not, they're cut in half.
@@ -13,36 +13,56 @@ import ./ordering { Matches, Room }
 import ./pattern { Matcher, Pattern, Progress }
 import ./search { Stretch }
 
+const max_kept_runs = 1024
+
+// An entry of the array, and the first piece of its text, which is usually all that's needed.
+data Suffix { rank: Position, position: Position, document: Document, head: List<u8> }
+
+fn read_suffix(edit index: Index, rank: Position) -> Suffix {
+  position = index.position_at(rank)
+  document = index.document_at(position)
+  Suffix { rank, position, document, head: index.piece(document, position) }
+}
+
+// Returns some of the text that follows the first `depth` bytes. It's empty only if there's none.
+fn Suffix.piece(self, edit index: Index, depth: Size) -> List<u8> {
+  if depth < @head.size { @head[depth..] } else { index.piece(@document, @position + depth) }
+}
+
 // The first `depth` bytes of some suffixes are the same, and take a match this far.
 data Shared { depth: Size, progress: Progress }
 
-// The ranks that are left before `end`.
-data Part { end: Position, shared: Shared }
+// The ranks that are left, up to and including `last`'s.
+data Part { last: Suffix, shared: Shared }
 
-// The ranks before `start` are done. Each part is half of the one below it at most, so they're few.
-type Walk { start: Position = 0, parts: List<Part> }
+// The ranks before `start` are done. `floor` is the last of them, or at first the lowest of all. It
+// stands in for the suffix at `start`, so that cutting a part in half reads only one more. Each
+// part is half of the one below it at most, so there are few.
+type Walk { start: Position = 0, floor: Suffix?, parts: List<Part> }
 
-fn Walk.new(index: Index) -> Walk {
+fn Walk.new(edit index: Index) -> Walk {
+  last_rank = Position.of(index.layout.suffix_count - 1) else return Walk { floor: none, parts: [] }
   shared = Shared { depth: 0, progress: Progress.new() }
-  Walk { parts: [Part { end: index.layout.suffix_count, shared }] }
+  last = read_suffix(edit index, last_rank)
+  Walk { floor: read_suffix(edit index, 0), parts: [Part { last, shared }] }
 }
 
 // Returns the next ranks that all match.
 fn Walk.next(edit self, edit index: Index, pattern: Pattern) -> Ranks? {
   while @parts.pop() is some(part) {
-    if part.end <= @start { continue }
-    ranks = Ranks { start: @start, end: part.end }
-    match judge(edit index, pattern, ranks, part.shared) {
-      :all_match => {
-        @start = ranks.end
-        return ranks
-      }
-      :none_match => @start = ranks.end
-      :unsure(shared) => {
-        @parts.push(Part { end: ranks.end, shared })
-        @parts.push(Part { end: (ranks.start + ranks.end) / 2, shared })
-      }
+    floor = @floor else panic("there are suffixes")
+    first = if @start == part.last.rank { part.last } else { floor }
+    verdict = judge(edit index, pattern, first, part.last, part.shared)
+    if verdict is :unsure(shared) {
+      middle = read_suffix(edit index, (@start + part.last.rank) / 2)
+      @parts.push(Part { last: part.last, shared })
+      @parts.push(Part { last: middle, shared })
+      continue
     }
+
+    ranks = Ranks { start: @start, end: part.last.rank + 1 }
+    (@start, @floor) = (ranks.end, part.last)
+    if verdict is :all_match { return ranks }
   }
 
   none
@@ -50,16 +70,17 @@ fn Walk.next(edit self, edit index: Index, pattern: Pattern) -> Ranks? {
 
 type Verdict = all_match | none_match | unsure(Shared)
 
-// Follows the first suffix and the last for as long as they're the same.
-fn judge(edit index: Index, pattern: Pattern, ranks: Ranks, known: Shared) -> Verdict {
-  require ranks.start < ranks.end
-
-  (first, last) = (index.position_at(ranks.start), index.position_at(ranks.end - 1))
-  (first_document, last_document) = (index.document_at(first), index.document_at(last))
+// Judges two suffixes and all that are between them, by following both while they're the same.
+fn judge(
+  edit index: Index,
+  pattern: Pattern,
+  first: Suffix,
+  last: Suffix,
+  known: Shared,
+) -> Verdict {
   var depth = known.depth, progress = known.progress
   loop {
-    low = index.piece(first_document, first + depth)
-    high = index.piece(last_document, last + depth)
+    (low, high) = (first.piece(edit index, depth), last.piece(edit index, depth))
     same = low.common_prefix(high)
     if same.is_empty() {
       // A suffix that ends here comes before those that go on.
@@ -80,19 +101,32 @@ fn judge(edit index: Index, pattern: Pattern, ranks: Ranks, known: Shared) -> Ve
   }
 }
 
-pub type Found { pattern: read Pattern, pub readonly count: Position }
+// It keeps the first runs of ranks, and `rest` finds any others again.
+pub type Found {
+  pattern: read Pattern,
+  pub readonly count: Position,
+  kept_runs: List<Ranks>,
+  rest: Walk,
+}
 
 pub fn find(edit index: Index, pattern: Pattern) -> Found {
-  var walk = Walk.new(index), count: Position = 0
+  var walk = Walk.new(edit index), count: Position = 0, kept_runs = List<Ranks>()
+  while kept_runs.size < max_kept_runs and walk.next(edit index, pattern) is some(ranks) {
+    kept_runs.push(ranks)
+    count += ranks.count()
+  }
+
+  rest = copy walk
   while walk.next(edit index, pattern) is some(ranks) { count += ranks.count() }
-  Found { pattern, count }
+  Found { pattern, count, kept_runs, rest }
 }
 
 Found is Matches {
   fn total(self) -> Position { @count }
 
   fn each_run<E>(self, edit index: Index, visit: fn(Ranks, edit Index) fails E) {
-    var walk = Walk.new(index)
+    for ranks in @kept_runs { visit(ranks, edit index) }
+    var walk = copy @rest
     while walk.next(edit index, @pattern) is some(ranks) { visit(ranks, edit index) }
   }
 }

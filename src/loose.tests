@@ -84,6 +84,20 @@ test "long documents, with many spellings of each fragment" {
   }
 }
 
+test "more runs of ranks than are kept" {
+  // Each spelling comes once with each ending, so no two matches have neighboring ranks.
+  spellings = List.filled_by(2 * max_kept_runs, number => {
+    spelling = number.to_radix(2, 11).replace("0", "k").replace("1", "K")
+    "{spelling}-{spelling}."
+  })
+
+  text = spellings.join("").into_bytes()
+  build_index([text], roomy)
+  fragment = "k".repeat(11) + "-"
+  expect count_of(fragment) == 2 * max_kept_runs
+  expect_plain_search([text], fragment)
+}
+
 test "runs of white space that are longer than a block, and differ anywhere" {
   run = " \u{a0}".repeat(1500)
   texts = ["k{run}k", "k{run}\nK", "k{run}-", "k{run}", "k\n{run}{run}k", "k{run}k"]
