@@ -16,5 +16,8 @@ measure() {
 
 for budget_kb in 64 1024 16384 65536; do
   measure "$budget_kb" build dump
-  for fragment in s ' that '; do measure "$budget_kb" search "$fragment"; done
+  for fragment in s ' that '; do
+    measure "$budget_kb" search "$fragment"
+    measure "$budget_kb" search --loose "$fragment"
+  done
 done

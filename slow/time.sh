@@ -16,3 +16,6 @@ timed build "$PROGRAM" build -i index -m 16M dump
 timed rare sh -c 'while read -r code; do "$PROGRAM" search -i index -- "$code"; done' \
   < fragments > rare
 timed common "$PROGRAM" search -i index s > common
+timed "loose, rare" sh -c 'while read -r code; do "$PROGRAM" search -i index -l -- "$code"; done' \
+  < fragments > rare
+timed "loose, common" "$PROGRAM" search -i index -l s > common

@@ -75,3 +75,29 @@ test "a search with more matches than its memory holds sorts them on disk" {
   expect Log.lines.join("").contains("nowhere")
   expect search_within(128 << 10, "--scratch nowhere a") == 0 and Stdout.out == expected
 }
+
+test "a loose search keeps to its budget, with very many matches and spellings" {
+  set_time_limit(120s)
+  text = random_letters(400_000, 2).map(byte => if byte == 'a' { byte } else { u8('A') })
+  io.save("dump", text)
+  build_within(384 << 10)
+  var expected = List<u8>()
+  for offset in 0..=text.size - 12 {
+    expected.extend(concat(["dump:{offset}: [", text[offset..offset + 12], "]\n"]))
+  }
+
+  expect search_within(64 << 10, "--loose aaaaaaaaaaaa") == 0 and Stdout.out == expected
+  expect search_within(64 << 10, "--loose --scratch nowhere aaaaaaaaaaaa") == 2
+}
+
+test "and with more white space in one match than it may hold" {
+  set_time_limit(120s)
+  run = random_letters(2 * search_extra_bytes, 6).map(byte => " \t\n\u{b}\u{c}\r".bytes[byte - 'a'])
+  io.save("dump", concat(["Lose", run, "it"]))
+  build_within(384 << 10)
+  Env.arguments = ["search", "-i", "index", "-m", "64K", "--loose", "lose it"]
+  Stdout.out = []
+  limits = tasks.Limits { memory: (64 << 10) + search_extra_bytes }
+  expect tasks.isolated(limits: limits, () => main.main()) == 0
+  expect Stdout.out == "dump:0: [Lose it]\n".bytes
+}

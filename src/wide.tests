@@ -8,8 +8,10 @@ import ./fields { Fields, max_position }
 import ./helpers { document_name, plain_suffixes, tiny }
 import ./index { Index }
 import ./layout { Layout, index_name, magic, trailer_bytes }
+import ./loose
 import ./ordering { Room }
 import ./pages { Scratch }
+import ./pattern { Pattern }
 import ./plan { Plan }
 import ./search
 import ./suffix_array
@@ -102,6 +104,14 @@ fn expect_plain_searches(start: Size) {
       (ranks, room) = (search.find(edit index, fragment), Room { memory, plan: tiny, folder: "." })
       search.each_stretch(edit index, room, fragment, ranks, 0, (take stretch) => {
         found.extend(stretch.starts.map(at => stretch.offset + at))
+      })
+
+      expect found == offsets
+
+      found.clear()
+      pattern = Pattern.of(fragment.upper_ascii()) else panic("it has letters")
+      loose.each_match(edit index, room, loose.find(edit index, pattern), 0, (_, take stretch) => {
+        found.push(stretch.offset)
       })
 
       expect found == offsets
