@@ -67,6 +67,14 @@ fn stored_offset(offset: Size) -> Int {
   offset + offset / content_bytes * checksum_bytes
 }
 
+// Whether writing `bytes` at `at` puts one block in its own place: this content, and its checksum.
+spec fn stores_block(at: Int, bytes: [u8], stamp: u32, number: Int, content: [u8]) -> Bool {
+  at == number * block_bytes
+    and bytes.size == content.size + checksum_bytes
+    and bytes[..content.size] == content
+    and bytes.load_le32(content.size) == checksum(stamp, number, content)
+}
+
 // The size of a file that has this much content.
 fn stored_size(size: Size) -> Int { size + size.ceil_div(content_bytes) * checksum_bytes }
 
@@ -107,6 +115,21 @@ pub fn Draft.write(edit self, start: Size, content: [u8]) {
       and at + bytes.size <= (start + content.size).ceil_div(content_bytes) * block_bytes
   }
 
+  claim never uses files except [Draft.store]
+
+  // What it adds to a shared block is its own bytes, at their own offset.
+  claim before Seams.add(stamp, offset, part) {
+    stamp == old @stamp and appears_at(content, part, offset - start)
+  }
+
+  // A write stays within its own bytes, or is a shared block that has just been handed over, in
+  // that block's place. So other cores' bytes are only ever written as they gave them.
+  claim before Draft.store(_, at, bytes) {
+    (stored_offset(start) <= at and at + bytes.size <= stored_offset(start + content.size))
+      or (last Seams.add(stamp, offset, _) returned some(block)
+        and stores_block(at, bytes, stamp, offset / content_bytes, block))
+  }
+
   (whole_start, whole_end) = whole_blocks(start, start + content.size)
   @write_seam(start, content[..whole_start - start])
   @write_blocks(whole_start, content[whole_start - start..whole_end - start])
@@ -115,6 +138,11 @@ pub fn Draft.write(edit self, start: Size, content: [u8]) {
 
 fn Draft.write_seam(edit self, start: Size, part: [u8]) {
   require start + part.size <= max_content_bytes
+
+  // A block that's handed over is held no longer, so it has to be written.
+  claim if succeeds {
+    after Seams.add(_, _, _) returned some(_) { Draft.store returned _ }
+  }
 
   if not part.is_empty() and Seams.add(@stamp, start, part) is some(block) {
     @write_blocks(start - start % content_bytes, block)
@@ -125,13 +153,37 @@ fn Draft.write_seam(edit self, start: Size, part: [u8]) {
 fn Draft.write_blocks(edit self, start: Size, content: [u8]) {
   require start + content.size <= max_content_bytes
   require content.is_empty() or start % content_bytes == 0
+  claim before Draft.store(_, at, bytes) {
+    not content.is_empty()
+      and stored_offset(start) <= at
+      and at + bytes.size <= stored_size(start + content.size)
+  }
+
+  claim before Draft.store(_, at, bytes) {
+    content.size > content_bytes
+      or stores_block(at, bytes, old @stamp, start / content_bytes, content)
+  }
 
   each_part(start, start + content.size, @bytes_at_once(), (from, to) => {
+    invariant @stamp == old @stamp
+
     each_part(from, to, content_bytes, (block_from, block_to) => {
+      invariant @stamp == old @stamp
+      invariant if content.size <= content_bytes and block_from > from {
+        @stored[..content.size] == content
+          and @stored.load_le32(content.size) == checksum(@stamp, start / content_bytes, content)
+      }
+
       part = content[block_from - start..block_to - start]
       at = stored_offset(block_from) - stored_offset(from)
       @stored[at..at + part.size].copy_from(part)
       @stored.store_le32(at + part.size, checksum(@stamp, block_from / content_bytes, part))
+      prove if content.size <= content_bytes { block_from == start and at == 0 and part == content }
+      prove @stored.load_le32(at + part.size) == checksum(@stamp, block_from / content_bytes, part)
+      prove if content.size <= content_bytes {
+        checksum(@stamp, block_from / content_bytes, part)
+          == checksum(@stamp, start / content_bytes, content)
+      }
     })
 
     @store(stored_offset(from), @stored[..stored_size(to) - stored_offset(from)])
@@ -160,6 +212,15 @@ pub fn Draft.read(edit self, start: Size, edit content: [u8]) {
 // Writes the last block if it's short, once all `total` bytes of the content have been written.
 pub fn Draft.finish(take self, total: Size) {
   require total <= max_content_bytes
+
+  // It's written in its own place, with the bytes that were gathered for it.
+  claim before Draft.store(_, at, bytes) {
+    last Seams.read(stamp, offset, part) returned true
+      and stamp == old @stamp
+      and offset == total - total % content_bytes
+      and part.size == total % content_bytes
+      and stores_block(at, bytes, stamp, total / content_bytes, part)
+  }
 
   var last = List.filled(total % content_bytes, u8(0))
   if last.is_empty() { return }
@@ -209,6 +270,9 @@ pub fn Draft.sync_during<E>(self, work: fn() fails E | io.Error) {
 
 fn Draft.store(self, at: Int, bytes: [u8]) {
   require 0 <= at <= 1 << 62
+  claim before system.OpenFile.write_at(file, offset, written) {
+    file == @file and offset == at and written == bytes
+  }
 
   @file.write_at(at, bytes) catch reason { fail io.error(@path, reason) }
 }
