@@ -172,6 +172,18 @@ pub fn Index.text(edit self, document: Document, start: Int, end: Int) -> List<u
 // Returns a little of the text from `start` on, for a reader that can't tell how much it will need.
 // It's all in one block, and is empty only at the document's end.
 pub fn Index.piece(edit self, document: Document, start: Int) -> List<u8> {
+  claim if succeeds {
+    document.start <= start <= document.end - result.size
+      and result.is_empty() == (start == document.end)
+  }
+
+  claim @is_still(old self)
+  claim every stored: List<u8> {
+    if succeeds and @has_read(old self, stored) {
+      @agrees_with(stored) and appears_at(content_of(stored), result, start)
+    }
+  }
+
   if not (document.start <= start <= document.end) { fail Damaged {} }
   size = min(content_bytes - start % content_bytes, max_piece_bytes)
   @text(document, start, min(start + size, document.end))

@@ -5,20 +5,42 @@
 // of some ranks often shows that all of them match, or that none does. If not, they're cut in half.
 must only panic explicitly
 
+part halving
+
 import io
 import ./blocks { Damaged }
-import ./fields { Position }
+import ./fields { Position, max_position }
 import ./index { Document, Index, Ranks }
+import ./meaning { Contents, lies_between }
 import ./ordering { Matches, Room }
 import ./pattern { Matcher, Pattern, Progress }
 import ./search { Stretch }
 
 const max_kept_runs = 1024
 
+// Whether the suffix that has this rank starts with a match, which is then within its document.
+spec fn is_match(contents: Contents, pattern: Pattern, rank: Int) -> Bool {
+  opaque
+
+  pattern.accepts(contents.ranked(rank))
+}
+
+pub spec fn matches_before(contents: Contents, pattern: Pattern, end: Int) -> Int {
+  range_list(0, end).count(rank => is_match(contents, pattern, rank))
+}
+
 // An entry of the array, and the first piece of its text, which is usually all that's needed.
 data Suffix { rank: Position, position: Position, document: Document, head: List<u8> }
 
 fn read_suffix(edit index: Index, rank: Position) -> Suffix {
+  claim index.is_still(old index) and if succeeds { result.rank == rank }
+  claim every stored: List<u8> {
+    contents = index.contents(stored)
+    if succeeds and index.has_read(old index, stored) and contents.has_sound_table() {
+      index.agrees_with(stored) and result.is_in(contents)
+    }
+  }
+
   position = index.position_at(rank)
   document = index.document_at(position)
   Suffix { rank, position, document, head: index.piece(document, position) }
@@ -26,6 +48,16 @@ fn read_suffix(edit index: Index, rank: Position) -> Suffix {
 
 // Returns some of the text that follows the first `depth` bytes. It's empty only if there's none.
 fn Suffix.piece(self, edit index: Index, depth: Size) -> List<u8> {
+  claim index.is_still(old index)
+  claim every stored: List<u8> {
+    text = index.contents(stored).ranked(@rank)
+    if succeeds and index.has_read(old index, stored) and @is_in(index.contents(stored)) {
+      index.agrees_with(stored)
+        and appears_at(text, result, depth)
+        and result.is_empty() == (depth == text.size)
+    }
+  }
+
   if depth < @head.size { @head[depth..] } else { index.piece(@document, @position + depth) }
 }
 
@@ -39,8 +71,21 @@ data Part { last: Suffix, shared: Shared }
 // stands in for the suffix at `start`, so that cutting a part in half reads only one more. Each
 // part is half of the one below it at most, so there are few.
 type Walk { start: Position = 0, floor: Suffix?, parts: List<Part> }
+  claim every part in @parts { @start <= part.last.rank < max_position }
+  claim @parts.is_empty() or (@floor is some(floor) and floor.rank <= @start)
+  claim every upper in 0..@parts.size {
+    every lower in 0..upper { @parts[upper].last.rank < @parts[lower].last.rank }
+  }
 
 fn Walk.new(edit index: Index) -> Walk {
+  claim index.is_still(old index) and if succeeds { result.start == 0 }
+  claim every stored: List<u8> {
+    contents = index.contents(stored)
+    if succeeds and index.has_read(old index, stored) and contents.is_sound() {
+      index.agrees_with(stored) and every pattern: Pattern { result.is_right(contents, pattern) }
+    }
+  }
+
   last_rank = Position.of(index.layout.suffix_count - 1) else return Walk { floor: none, parts: [] }
   shared = Shared { depth: 0, progress: Progress.new() }
   last = read_suffix(edit index, last_rank)
@@ -49,11 +94,47 @@ fn Walk.new(edit index: Index) -> Walk {
 
 // Returns the next ranks that all match.
 fn Walk.next(edit self, edit index: Index, pattern: Pattern) -> Ranks? {
+  claim index.is_still(old index)
+  claim if succeeds {
+    match result {
+      some(ranks) => old @start <= ranks.start and ranks.end == @start
+      none => old @start <= @start and @parts.is_empty()
+    }
+  }
+
+  // Of the ranks that it passes, it returns just those that match.
+  claim every stored: List<u8> {
+    contents = index.contents(stored)
+    if succeeds
+        and index.has_read(old index, stored)
+        and contents.is_sound()
+        and (old self).is_right(contents, pattern) {
+      index.agrees_with(stored)
+        and @is_right(contents, pattern)
+        and every rank in old @start..@start {
+          is_match(contents, pattern, rank) == (result is some(ranks) and rank >= ranks.start)
+        }
+    }
+  }
+
   while @parts.pop() is some(part) {
+    invariant index.is_still(old index) and old @start <= @start
+    invariant every stored: List<u8> {
+      contents = index.contents(stored)
+      if index.has_read(old index, stored)
+          and contents.is_sound()
+          and (old self).is_right(contents, pattern) {
+        index.agrees_with(stored)
+          and @is_right(contents, pattern)
+          and every rank in old @start..@start { not is_match(contents, pattern, rank) }
+      }
+    }
+
     floor = @floor else panic("there are suffixes")
     first = if @start == part.last.rank { part.last } else { floor }
     verdict = judge(edit index, pattern, first, part.last, part.shared)
     if verdict is :unsure(shared) {
+      if @start == part.last.rank { fail Damaged {} }  // One suffix was read in two ways.
       middle = read_suffix(edit index, (@start + part.last.rank) / 2)
       @parts.push(Part { last: part.last, shared })
       @parts.push(Part { last: middle, shared })
@@ -78,27 +159,82 @@ fn judge(
   last: Suffix,
   known: Shared,
 ) -> Verdict {
-  var depth = known.depth, progress = known.progress
+  claim index.is_still(old index)
+  claim every stored: List<u8> {
+    contents = index.contents(stored)
+    if succeeds
+        and index.has_read(old index, stored)
+        and can_judge(contents, pattern, first, last, known) {
+      index.agrees_with(stored) and result.is_right(contents, pattern, first.rank, last.rank)
+    }
+  }
+
+  var shared = known
   loop {
+    invariant index.is_still(old index)
+    invariant every stored: List<u8> {
+      contents = index.contents(stored)
+      if index.has_read(old index, stored) and can_judge(contents, pattern, first, last, known) {
+        index.agrees_with(stored) and shared.covers(contents, pattern, first.rank, last.rank)
+      }
+    }
+
+    depth = shared.depth
     (low, high) = (first.piece(edit index, depth), last.piece(edit index, depth))
     same = low.common_prefix(high)
     if same.is_empty() {
       // A suffix that ends here comes before those that go on.
-      highest = high.first() else return :none_match
-      for byte in (low.first() else 0)..=highest {
-        if pattern.after(progress, byte) is not none { return :unsure(Shared { depth, progress }) }
+      if high.first() is some(highest)
+          and can_go_on(pattern, shared.progress, low.first() else 0, highest) {
+        return :unsure(shared)
+      }
+
+      prove every stored: List<u8> {
+        contents = index.contents(stored)
+        if index.has_read(old index, stored) and can_judge(contents, pattern, first, last, known) {
+          Verdict.none_match.is_right(contents, pattern, first.rank, last.rank)
+        }
+      } by {
+        no_byte_between(index.contents(stored), pattern, shared, first.rank, last.rank)
       }
 
       return :none_match
     }
 
-    for byte in same {
-      progress = pattern.after(progress, byte) else return :none_match
-      if pattern.is_done(progress) { return :all_match }
-    }
+    for at, byte in same {
+      invariant shared.depth == depth + at
+      invariant every stored: List<u8> {
+        contents = index.contents(stored)
+        if index.has_read(old index, stored) and can_judge(contents, pattern, first, last, known) {
+          shared.covers(contents, pattern, first.rank, last.rank)
+        }
+      }
 
-    depth += same.size
+      verdict = shared.after(pattern, byte)
+      prove every stored: List<u8> {
+        contents = index.contents(stored)
+        if index.has_read(old index, stored) and can_judge(contents, pattern, first, last, known) {
+          verdict.is_right(contents, pattern, first.rank, last.rank)
+        }
+      } by {
+        same_byte(index.contents(stored), pattern, shared, first.rank, last.rank, byte)
+      }
+
+      :unsure(longer) = verdict else return verdict
+      shared = longer
+    }
   }
+}
+
+// Judges suffixes that all go on with this byte.
+fn Shared.after(self, pattern: Pattern, byte: u8) -> Verdict {
+  progress = pattern.after(@progress, byte) else return :none_match
+  if pattern.is_done(progress) { return :all_match }
+  :unsure(Shared { depth: Size.of(@depth + 1) else panic("no suffix is so long"), progress })
+}
+
+fn can_go_on(pattern: Pattern, progress: Progress, lowest: u8, highest: u8) -> Bool {
+  any byte in lowest..=highest { pattern.after(progress, byte) is not none }
 }
 
 // It keeps the first runs of ranks, and `rest` finds any others again.
@@ -106,19 +242,50 @@ pub type Found {
   pattern: read Pattern,
   pub readonly count: Position,
   kept_runs: List<Ranks>,
-  rest: Walk,
+  rest: Walk?,
 }
 
 pub fn find(edit index: Index, pattern: Pattern) -> Found {
-  var walk = Walk.new(edit index), count: Position = 0, kept_runs = List<Ranks>()
-  while kept_runs.size < max_kept_runs and walk.next(edit index, pattern) is some(ranks) {
-    kept_runs.push(ranks)
-    count += ranks.count()
+  // In a sound index, it counts every suffix that starts with a match, and no other.
+  claim every stored: List<u8> {
+    contents = index.contents(stored)
+    if succeeds and index.has_read(old index, stored) and contents.is_sound() {
+      result.count == matches_before(contents, pattern, contents.layout.suffix_count)
+    }
   }
 
-  rest = copy walk
-  while walk.next(edit index, pattern) is some(ranks) { count += ranks.count() }
-  Found { pattern, count, kept_runs, rest }
+  var walk = Walk.new(edit index), count: Position = 0, kept_runs = List<Ranks>()
+  var rest: Walk? = none
+  loop {
+    invariant index.is_still(old index) and count <= walk.start
+    invariant every stored: List<u8> {
+      contents = index.contents(stored)
+      if index.has_read(old index, stored) and contents.is_sound() {
+        index.agrees_with(stored)
+          and walk.is_right(contents, pattern)
+          and count == matches_before(contents, pattern, walk.start)
+      }
+    }
+
+    spec from = copy walk.start
+    run = walk.next(edit index, pattern)
+    size = run?.count() else 0
+    prove every stored: List<u8> {
+      contents = index.contents(stored)
+      if index.has_read(old index, stored) and contents.is_sound() {
+        count + size == matches_before(contents, pattern, walk.start)
+      }
+    } by {
+      adds_matches(index.contents(stored), pattern, from, walk.start, size)
+    }
+
+    ranks = run else return Found { pattern, count, kept_runs, rest }
+    count += size
+    if kept_runs.size < max_kept_runs {
+      kept_runs.push(ranks)
+      if kept_runs.size == max_kept_runs { rest = walk }
+    }
+  }
 }
 
 Found is Matches {
@@ -126,7 +293,7 @@ Found is Matches {
 
   fn each_run<E>(self, edit index: Index, visit: fn(Ranks, edit Index) fails E) {
     for ranks in @kept_runs { visit(ranks, edit index) }
-    var walk = copy @rest
+    var walk = copy @rest else return
     while walk.next(edit index, @pattern) is some(ranks) { visit(ranks, edit index) }
   }
 }

@@ -148,6 +148,19 @@ fn run_loose_search(typed: Str, options: SearchOptions, folder: Path, room: Room
   // It changes no file but its own scratch file, either.
   claim never uses files except [files.read, file_changes.create_unnamed, Scratch.write]
 
+  // It counts, and passes on to be listed, every match of the fragment's pattern in a sound index.
+  claim before loose.each_match(_, _, matches, _, _) {
+    last loose.find(_, _) returned found and identical(found, matches)
+  }
+
+  claim every stored: List<u8> {
+    contents = Contents.of(stored)
+    if succeeds and io.holds(index_file(folder).display(), stored) and contents.is_sound() {
+      Pattern.of(system.raw_name_bytes(typed)) is some(pattern)
+        and result == loose.matches_before(contents, pattern, contents.layout.suffix_count)
+    }
+  }
+
   pattern = Pattern.of(system.raw_name_bytes(typed))
     else fail cli.invalid(tool, "--loose takes a fragment that's UTF-8, and not only white space")
   var index = Index.open(folder)

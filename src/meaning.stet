@@ -54,6 +54,9 @@ pub spec fn Contents.suffix(self, position: Int) -> [u8] {
   if @text_end(document) <= @bytes.size { @bytes[position..@text_end(document)] } else { [] }
 }
 
+// The suffix that has this rank.
+pub spec fn Contents.ranked(self, rank: Int) -> [u8] { @suffix(@position(rank)) }
+
 // The documents follow one another, and none overlaps the next.
 pub spec fn Contents.has_sound_table(self) -> Bool {
   (every later in 0..@layout.document_count {
@@ -151,6 +154,28 @@ proof fn prefixes_are_sorted(contents: Contents, size: Size, earlier: Int, later
 
   (a, b) = (contents.suffix(contents.position(earlier)), contents.suffix(contents.position(later)))
   cutting_keeps_order(a, b, size)
+}
+
+// A suffix that's between two others shares all that they do, and its next byte is between theirs.
+pub proof fn lies_between(contents: Contents, low: Int, rank: Int, high: Int, size: Int) {
+  spec first = contents.ranked(low)
+  spec middle = contents.ranked(rank)
+  spec last = contents.ranked(high)
+
+  require contents.is_sorted(), 0 <= low <= rank <= high < contents.layout.suffix_count
+  require 0 <= size <= first.size, size <= last.size, first[..size] == last[..size]
+
+  claim size <= middle.size and middle[..size] == last[..size]
+  claim if size < middle.size { size < last.size and middle[size] <= last[size] }
+  claim if size < first.size { size < middle.size and first[size] <= middle[size] }
+
+  prove not middle.less(first) and not last.less(middle)
+  cutting_keeps_order(first, middle, size)
+  cutting_keeps_order(middle, last, size)
+  less_order(middle[..min(size, middle.size)], last[..size], first[..size])
+  prove middle[..min(size, middle.size)] == last[..size]
+  less_past(middle, first, size)
+  less_past(last, middle, size)
 }
 
 proof fn prefix_shows_a_match(contents: Contents, fragment: [u8], size: Size, rank: Int) {

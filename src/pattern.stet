@@ -19,21 +19,27 @@ const case_pairs: List<Int> = unicode.case_pairs()
 // A *step* is one of the fragment's characters, or a run of its white space. `spellings` has all
 // the characters that match each step in turn, and `ends` says where each step's end.
 pub type Pattern { spellings: Text, ends: List<Size> }
+  claim every step, end in @ends {
+    (step == 0 or @ends[step - 1] <= end) and end <= @spellings.size
+  }
 
 // Returns none if the fragment isn't UTF-8, or is only white space.
 pub fn Pattern.of(fragment: [u8]) -> Pattern? {
   text = try fragment.utf8()
-  var pattern = Pattern { spellings: "", ends: [] }, was_space = false
+  var spellings = "", ends = List<Size>(), was_space = false
   for character in text.chars {
-    spellings = spellings_of(character)
-    is_space = spellings == white_space
-    if is_space and was_space { continue }
-    was_space = is_space
-    pattern.spellings.add(spellings)
-    pattern.ends.push(pattern.spellings.size)
+    invariant every step, end in ends {
+      (step == 0 or ends[step - 1] <= end) and end <= spellings.size
+    }
+
+    alike = spellings_of(character)
+    if was_space and alike == white_space { continue }
+    was_space = alike == white_space
+    spellings.add(alike)
+    ends.push(spellings.size)
   }
 
-  if pattern.spellings == "" or pattern.spellings == white_space { none } else { pattern }
+  if spellings == "" or spellings == white_space { none } else { Pattern { spellings, ends } }
 }
 
 // Returns all the characters that match this one.
@@ -53,7 +59,7 @@ fn Pattern.spellings_at(self, step: Size) -> [u8] {
   require step < @ends.size
 
   start = if step == 0 { 0 } else { @ends[step - 1] }
-  @spellings.bytes.slice(start, @ends[step]) else panic("each step has its spellings")
+  @spellings.bytes[start..@ends[step]]
 }
 
 // How far a match has got: its whole steps, and the first bytes of the next character.
@@ -65,6 +71,9 @@ pub fn Pattern.is_done(self, progress: Progress) -> Bool { progress.steps >= @en
 
 // Returns none if the match can't go on with this byte.
 pub fn Pattern.after(self, progress: Progress, byte: u8) -> Progress? {
+  claim never panics
+  claim if @is_done(progress) { result is none }
+
   if @is_done(progress) { return none }
   var held = progress.held, steps = progress.steps
   held[progress.held_size] = byte
@@ -75,9 +84,22 @@ pub fn Pattern.after(self, progress: Progress, byte: u8) -> Progress? {
     return none
   }
 
-  if bytes.decode_char(0) is not none { return Progress { steps } }
-  if bytes.size == 4 { panic("no character is longer") }
+  is_whole = bytes.size == held.size or bytes.decode_char(0) is not none
+  if is_whole { return Progress { steps } }
   Progress { steps: progress.steps, held, held_size: bytes.size }
+}
+
+// How far a match has got after all of these bytes.
+pub spec fn Pattern.after_all(self, bytes: [u8]) -> Progress? {
+  last = bytes.last() else return Progress.new()
+  @after(try @after_all(bytes[..bytes.size - 1]), last)
+}
+
+// Whether the text starts with a match.
+pub spec fn Pattern.accepts(self, text: [u8]) -> Bool {
+  any size in 1..=text.size {
+    @after_all(text[..size]) is some(progress) and @is_done(progress)
+  }
 }
 
 // Whether more white space may come after this many steps. A run at the fragment's start takes no
