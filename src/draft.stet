@@ -165,10 +165,7 @@ fn Draft.write_blocks(edit self, start: Size, content: [u8]) {
   }
 
   each_part(start, start + content.size, @bytes_at_once(), (from, to) => {
-    invariant @stamp == old @stamp
-
     each_part(from, to, content_bytes, (block_from, block_to) => {
-      invariant @stamp == old @stamp
       invariant if content.size <= content_bytes and block_from > from {
         @stored[..content.size] == content
           and @stored.load_le32(content.size) == checksum(@stamp, start / content_bytes, content)
@@ -178,6 +175,8 @@ fn Draft.write_blocks(edit self, start: Size, content: [u8]) {
       at = stored_offset(block_from) - stored_offset(from)
       @stored[at..at + part.size].copy_from(part)
       @stored.store_le32(at + part.size, checksum(@stamp, block_from / content_bytes, part))
+
+      // With only one block, `part` is all of the content.
       prove if content.size <= content_bytes { block_from == start and at == 0 and part == content }
       prove @stored.load_le32(at + part.size) == checksum(@stamp, block_from / content_bytes, part)
       prove if content.size <= content_bytes {

@@ -79,8 +79,6 @@ proof fn was_going_on(pattern: Pattern, text: [u8], earlier: Int, size: Int) {
   claim pattern.after_all(text[..earlier]) is some(progress) and not pattern.is_done(progress)
   decreases size
 
-  prove text[..size][..size - 1] == text[..size - 1]
-
   if earlier < size - 1 { was_going_on(pattern, text, earlier, size - 1) }
 }
 
@@ -96,7 +94,6 @@ proof fn needs_next_byte(pattern: Pattern, text: [u8], depth: Int, progress: Pro
     depth < text.size and pattern.after(progress, text[depth]) is not none
   }
 
-  prove if depth < text.size { text[..depth + 1][..depth] == text[..depth] }
   prove every size in 1..=text.size {
     if pattern.after_all(text[..size]) is some(last) and pattern.is_done(last) {
       depth < text.size and pattern.after(progress, text[depth]) is not none
@@ -123,9 +120,6 @@ proof fn same_byte(
     verdict.is_right(contents, pattern, low, high)
   }
 
-  prove contents.ranked(low)[..shared.depth + 1] == contents.ranked(high)[..shared.depth + 1]
-
-  needs_next_byte(pattern, contents.ranked(high), shared.depth, shared.progress)
   prove every rank in low..=high {
     match pattern.after(shared.progress, byte) {
       none => not is_match(contents, pattern, rank)

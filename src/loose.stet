@@ -118,7 +118,6 @@ fn Walk.next(edit self, edit index: Index, pattern: Pattern) -> Ranks? {
   }
 
   while @parts.pop() is some(part) {
-    invariant index.is_still(old index) and old @start <= @start
     invariant every stored: List<u8> {
       contents = index.contents(stored)
       if index.has_read(old index, stored)

@@ -170,10 +170,12 @@ pub proof fn lies_between(contents: Contents, low: Int, rank: Int, high: Int, si
   claim if size < first.size { size < middle.size and first[size] <= middle[size] }
 
   prove not middle.less(first) and not last.less(middle)
+
+  // Cut to `size`, it lies between two equal strings.
   cutting_keeps_order(first, middle, size)
   cutting_keeps_order(middle, last, size)
-  less_order(middle[..min(size, middle.size)], last[..size], first[..size])
-  prove middle[..min(size, middle.size)] == last[..size]
+
+  // So what comes next decides both orders.
   less_past(middle, first, size)
   less_past(last, middle, size)
 }

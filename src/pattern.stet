@@ -28,10 +28,6 @@ pub fn Pattern.of(fragment: [u8]) -> Pattern? {
   text = try fragment.utf8()
   var spellings = "", ends = List<Size>(), was_space = false
   for character in text.chars {
-    invariant every step, end in ends {
-      (step == 0 or ends[step - 1] <= end) and end <= spellings.size
-    }
-
     alike = spellings_of(character)
     if was_space and alike == white_space { continue }
     was_space = alike == white_space
