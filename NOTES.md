@@ -1,5 +1,13 @@
 # Notes
 
+## Open questions
+- Should a saved list that a later build has indexed still be replaced? It's then one of that index's
+  documents, so rule 6 wins, and a search of that index refuses to save over it. Keep lists outside
+  the dump.
+- Should a list keep the permissions of the one that it replaces, as an index does? A list that was
+  made by `>` is usually readable by all without being shared on purpose, so rule 9 wins, and every
+  saved list is private.
+
 ## Rules that must always hold
 1. A search finds every occurrence of my fragment, once each, even where they overlap. A loose one
    finds every place that matches by README.md's rules, and no other, so however I spell the
@@ -16,6 +24,9 @@
    old one stays whole.
 9. Nobody else can read my text in a file that this program made, unless I've shared that index.
 10. An error about a document gives the path by which I can find it.
+11. A saved list is, byte for byte, what the same search would have printed.
+12. A search that fails or is killed leaves my earlier list or the whole new one under that name,
+    never part of one.
 
 ## Other rules
 - A document is a file: one that's named, or one that's anywhere below a named folder.
@@ -53,7 +64,12 @@
   in its context is still `\x0c`.
 - An index that's partly one build's and partly another's, as after a copy that was cut short, is
   damaged. That can't be seen if both were built before blocks had stamps (src/blocks.stet).
-- A search that meets damage partway has printed its earlier matches, and exits with 2.
+- A search that meets damage partway has printed its earlier matches, and exits with 2. With
+  `--output`, it prints and saves nothing.
+- `--output` follows a link, which stays a link. It refuses a folder, a pipe, a device, a file that I
+  may not write, the index that's being searched, and any of that index's documents.
+- If the list is saved but the `found` line can't be printed, the search exits with 2.
+- A killed search may leave a hidden, unfinished list, which the next save under that name removes.
 - A search needs the temporary file only if its matches don't fit in memory. On a read-only disk,
   that takes `--scratch`.
 - A build always makes temporary files, one for each core that it uses.
