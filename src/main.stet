@@ -105,9 +105,15 @@ fn run_build(
 }
 
 // Returns the number of occurrences.
-fn run_search(typed: Str, options: SearchOptions, folder: Path, room: Room) -> Int {
-  // A search changes no file but its own scratch file.
-  claim never uses files except [files.read, file_changes.create_unnamed, Scratch.write]
+fn run_search(
+  typed: Str,
+  options: SearchOptions,
+  folder: Path,
+  room: Room,
+  print: fn([u8]) fails io.Error,
+) -> Int {
+  // Other than by printing, a search changes no file but its own scratch file.
+  claim never uses files except [files.read, file_changes.create_unnamed, Scratch.write, print]
 
   // The ranks that it counts, and passes on to be listed, are every occurrence in a sound index.
   claim before search.each_stretch(_, _, fragment, ranks, _, _) {
@@ -127,26 +133,33 @@ fn run_search(typed: Str, options: SearchOptions, folder: Path, room: Room) -> I
   fragment = system.raw_name_bytes(typed)
   var index = Index.open(folder)
   ranks = search.find(edit index, fragment)
-  io.with_stdout(print => {
-    if options.count { return print("{ranks.count()}\n") }
-    var lines = Lines.new(fragment, options.context)
-    search.each_stretch(edit index, room, fragment, ranks, lines.reach(), (take stretch) => {
-      lines.add(stretch, print)
-    }) catch failure {
-      lines.flush(print)
-      fail failure
-    }
+  if options.count {
+    print("{ranks.count()}\n")
+    return ranks.count()
+  }
 
+  var lines = Lines.new(fragment, options.context)
+  search.each_stretch(edit index, room, fragment, ranks, lines.reach(), (take stretch) => {
+    lines.add(stretch, print)
+  }) catch failure {
     lines.flush(print)
-  })
+    fail failure
+  }
 
+  lines.flush(print)
   ranks.count()
 }
 
 // Returns the number of matches.
-fn run_loose_search(typed: Str, options: SearchOptions, folder: Path, room: Room) -> Int {
+fn run_loose_search(
+  typed: Str,
+  options: SearchOptions,
+  folder: Path,
+  room: Room,
+  print: fn([u8]) fails io.Error,
+) -> Int {
   // It changes no file but its own scratch file, either.
-  claim never uses files except [files.read, file_changes.create_unnamed, Scratch.write]
+  claim never uses files except [files.read, file_changes.create_unnamed, Scratch.write, print]
 
   // It counts, and passes on to be listed, every match of the fragment's pattern in a sound index.
   claim before loose.each_match(_, _, matches, _, _) {
@@ -165,21 +178,37 @@ fn run_loose_search(typed: Str, options: SearchOptions, folder: Path, room: Room
     else fail cli.invalid(tool, "--loose takes a fragment that's UTF-8, and not only white space")
   var index = Index.open(folder)
   found = loose.find(edit index, pattern)
-  io.with_stdout(print => {
-    if options.count { return print("{found.count}\n") }
-    var lines = Lines.new("", options.context)
-    loose.each_match(edit index, room, found, lines.reach(), (spelling, take stretch) => {
-      lines.spell(spelling)
-      lines.add(stretch, print)
-    }) catch failure {
-      lines.flush(print)
-      fail failure
-    }
+  if options.count {
+    print("{found.count}\n")
+    return found.count
+  }
 
+  var lines = Lines.new("", options.context)
+  loose.each_match(edit index, room, found, lines.reach(), (spelling, take stretch) => {
+    lines.spell(spelling)
+    lines.add(stretch, print)
+  }) catch failure {
     lines.flush(print)
-  })
+    fail failure
+  }
 
+  lines.flush(print)
   found.count
+}
+
+// Gives `print` a search's whole output, and returns the number of matches.
+fn report_matches(
+  typed: Str,
+  options: SearchOptions,
+  folder: Path,
+  room: Room,
+  print: fn([u8]) fails io.Error,
+) -> Int {
+  if options.loose {
+    run_loose_search(typed, options, folder, room, print)
+  } else {
+    run_search(typed, options, folder, room, print)
+  }
 }
 
 fn run() -> u8 {
@@ -192,12 +221,8 @@ fn run() -> u8 {
     :build(documents, how) => run_build(documents, how, folder, scratch_folder, memory)
     :search(fragment, how) => {
       room = Room { memory: memory - memory / 4, plan: Plan.of(memory, 1), folder: scratch_folder }
-      count = if how.loose {
-        run_loose_search(fragment, how, folder, room)
-      } else {
-        run_search(fragment, how, folder, room)
-      }
-
+      var count = 0
+      io.with_stdout(print => { count = report_matches(fragment, how, folder, room, print) })
       if count == 0 { return nothing_found }
     }
   }
