@@ -19,6 +19,7 @@ import ./ordering { Room }
 import ./pages { Scratch }
 import ./pattern { Pattern }
 import ./plan { MemoryBytes, Plan }
+import ./results
 import ./search
 
 // Indexes more text than fits in memory, and finds any fragment in it.
@@ -44,6 +45,7 @@ data SearchOptions {
   context: Size = 40,  // how many bytes to show on each side
   count: Bool,         // print only the number of occurrences
   loose: Bool,         // match any case, white space, quotes and dashes
+  output: cli.File?,   // save the results in this file, in place of any that's there
 }
 
 Options is cli.Cli {
@@ -56,7 +58,10 @@ Options is cli.Cli {
 BuildOptions is cli.Cli { verbose as "-v --verbose" }
 
 SearchOptions is cli.Cli {
-  context as "-C --context BYTES", count as "-c --count", loose as "-l --loose"
+  context as "-C --context BYTES",
+  count as "-c --count",
+  loose as "-l --loose",
+  output as "-o --output FILE"
 }
 
 const tool: Literal = "suffix-index"
@@ -211,6 +216,19 @@ fn report_matches(
   }
 }
 
+// Returns the number of matches.
+fn print_or_save(typed: Str, options: SearchOptions, folder: Path, room: Room) -> Int {
+  var count = 0
+  if options.output is some(file) {
+    results.save(file.path(), add => { count = report_matches(typed, options, folder, room, add) })
+    io.with_stdout(print => print("found {count.with_noun("match", "matches")}\n"))
+  } else {
+    io.with_stdout(print => { count = report_matches(typed, options, folder, room, print) })
+  }
+
+  count
+}
+
 fn run() -> u8 {
   options = cli.read<Options>(tool)
   memory = parse_budget(options.memory)
@@ -221,9 +239,7 @@ fn run() -> u8 {
     :build(documents, how) => run_build(documents, how, folder, scratch_folder, memory)
     :search(fragment, how) => {
       room = Room { memory: memory - memory / 4, plan: Plan.of(memory, 1), folder: scratch_folder }
-      var count = 0
-      io.with_stdout(print => { count = report_matches(fragment, how, folder, room, print) })
-      if count == 0 { return nothing_found }
+      if print_or_save(fragment, how, folder, room) == 0 { return nothing_found }
     }
   }
 

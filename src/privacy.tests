@@ -84,3 +84,16 @@ test "a search's temporary file is private, even if the index is shared" {
   file_details.chmod("case/suffixes.idx", 0o666)
   expect modes_during("search -i case -m 64K -C 0 a") == ([], [0o600])
 }
+
+test "a saved list is private throughout, even if the one that it replaces wasn't" {
+  Fs.write_file("dump", "text")
+  Fs.default_umask = 0
+  _ = modes_during("build -i case dump")
+  if each(none, some(0o644), some(0o666)) is some(mode) {
+    Fs.write_file("hits", "old")
+    file_details.chmod("hits", mode)
+  }
+
+  expect modes_during("search -i case -o hits x") == ([0o600], [])
+  expect mode_of("hits") == 0o600
+}

@@ -1,0 +1,110 @@
+// These tests run the real main on a simulated machine.
+import file_details
+import io
+import server/scenarios { CommandResult, main_host, read_file, run_command, write_file }
+import ./main
+
+// The index `case` has two documents, and hits.txt is an earlier list.
+fn with_case(scene: fn()) {
+  files: List<(Str, [u8])> = [
+    ("d/1.txt", "Invoice AB-1042 was paid in cash."),
+    ("d/2.txt", "Please LOSE\n ab-1042; AB-1042 and AB-1042."),
+    ("hits.txt", "earlier\n"),
+  ]
+  scenarios.run(main.main, autostart: false, files: files, () => {
+    expect run_command("build -i case d") == printing("indexed 75 bytes in 2 documents\n")
+    scene()
+  })
+}
+
+fn printing(stdout: Str) -> CommandResult { CommandResult { stdout } }
+
+fn trouble_saying(message: Str) -> CommandResult {
+  CommandResult { exit_code: 2, stderr: "suffix-index: {message}\n" }
+}
+
+fn names_here() -> List<Text> { main_host().run_function(() => io.list_names(".")) }
+
+test "--output saves the results, and prints their number" with scenarios {
+  with_case(() => {
+    expect run_command("search -i case -o hits.txt AB-1042") == printing("found 3 matches\n")
+    expect run_command("search -i case --loose -C 3 --output hits.txt 'lose ab-1042'")
+      == printing("found 1 match\n")
+    expect read_file("hits.txt") == "d/2.txt:7: se [LOSE ab-1042]; A\n"
+
+    expect run_command("search -i caes -o hits.txt AB-1042")
+      == trouble_saying("\"caes/suffixes.idx\": no such file or folder")
+    expect read_file("hits.txt") == "d/2.txt:7: se [LOSE ab-1042]; A\n"
+
+    expect run_command("search -i case -o none.txt zebra")
+      == CommandResult { exit_code: 1, stdout: "found 0 matches\n" }
+    expect read_file("none.txt") == ""
+
+    expect run_command("search -i case --count -o count.txt AB-1042")
+      == printing("found 3 matches\n")
+    expect read_file("count.txt") == "3\n"
+
+    expect run_command("search -i case -o gone/hits.txt AB-1042")
+      == trouble_saying("\"gone/hits.txt\": no such file or folder")
+    expect run_command("build -i sizes hits.txt none.txt count.txt")
+      == printing("indexed 34 bytes in 3 documents\n")
+  })
+}
+
+test "a saved list is what the same search would have printed" with scenarios {
+  with_case(() => {
+    write_file("d/long", concat(["€\u{1b}", [0xff], "Ab\n"]).repeat(400))
+    _ = run_command("build -i case d")
+    for options in ["", "-C 0", "-C 500", "-l", "-l -C 500 -m 64K", "-c", "-l -c"] {
+      for fragment in ["b", "ab-1042", "zebra"] {
+        search = "search -i case {options} {fragment}"
+        printed = run_command(search)
+        expect run_command("{search} -o hits.txt").exit_code == printed.exit_code
+        expect read_file("hits.txt") == printed.stdout
+      }
+    }
+  })
+}
+
+test "a list is saved wherever its path leads, and a link stays a link" with scenarios {
+  (typed, saved) = each(
+    ("./hits.txt", "hits.txt"),
+    ("/here/d/../new", "new"),
+    ("case/new", "case/new"),
+    ("latest", "hits.txt"),
+    ("next", "new"),
+  )
+  with_case(() => {
+    main_host().run_function(() => {
+      file_details.make_symlink("hits.txt", "latest")
+      file_details.make_symlink("new", "next")
+    })
+
+    expect run_command("search -i case -C 0 -o {typed} paid") == printing("found 1 match\n")
+    expect read_file(saved) == "d/1.txt:20: [paid]\n"
+  })
+}
+
+table Obstacle | typed: Str     | reason: Str {
+  no_folder    | "./gone//new"  | "no such file or folder"
+  link_to_none | "astray"       | "access is denied"  // std follows no link into a missing folder
+  folder       | "d"            | "it's a folder"
+  folder_slash | "d/"           | "it's a folder"
+  below_file   | "hits.txt/new" | "it isn't a folder"
+  protected    | "hits.txt"     | "access is denied"
+}
+
+test "if it can't save, it says why, and gives the path as it was typed" with scenarios {
+  obstacle = each(Obstacle.all)
+  with_case(() => {
+    main_host().run_function(() => {
+      file_details.make_symlink("gone/new", "astray")
+      file_details.chmod("hits.txt", 0o400)
+    })
+
+    before = names_here()
+    expect run_command("search -i case -o {obstacle.typed} paid")
+      == trouble_saying("\"{obstacle.typed}\": {obstacle.reason}")
+    expect names_here() == before and read_file("hits.txt") == "earlier\n"
+  })
+}
