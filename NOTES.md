@@ -68,6 +68,11 @@
   `--output`, it prints and saves nothing.
 - `--output` follows a link, which stays a link. It refuses a folder, a pipe, a device, a file that I
   may not write, the index that's being searched, and any of that index's documents.
+- An index doesn't say which folder it was built from. So `--output` takes a file for a document if
+  it's typed as that was, if its full path ends with the document's folder and name, or if it has
+  just the text that was indexed. A file that's empty or just a number needs the same last name too.
+- To replace a file, `--output` reads every document's name, so it may meet damage that the search
+  alone wouldn't.
 - If the list is saved but the `found` line can't be printed, the search exits with 2.
 - A killed search may leave a hidden, unfinished list, which the next save under that name removes.
 - A search needs the temporary file only if its matches don't fit in memory. On a read-only disk,

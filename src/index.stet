@@ -135,7 +135,7 @@ pub fn Index.document_at(edit self, position: Position) -> Document {
   fail Damaged {}
 }
 
-fn Index.document(edit self, number: Position) -> Document {
+pub fn Index.document(edit self, number: Position) -> Document {
   claim @is_still(old self)
   claim every stored: List<u8> {
     if succeeds and @has_read(old self, stored) {

@@ -16,6 +16,7 @@ import ./layout { index_file }
 import ./loose
 import ./meaning { Contents }
 import ./ordering { Room }
+import ./originals { Original }
 import ./pages { Scratch }
 import ./pattern { Pattern }
 import ./plan { MemoryBytes, Plan }
@@ -220,6 +221,7 @@ fn report_matches(
 fn print_or_save(typed: Str, options: SearchOptions, folder: Path, room: Room) -> Int {
   var count = 0
   if options.output is some(file) {
+    originals.protect(folder, file.path())
     results.save(file.path(), add => { count = report_matches(typed, options, folder, room, add) })
     io.with_stdout(print => print("found {count.with_noun("match", "matches")}\n"))
   } else {
@@ -264,6 +266,15 @@ fn main() -> u8 {
       Garbled(_) => io.report(trouble, "{tool}: the new index came out wrong, so it wasn't saved")
       OwnIndex(e) =>
         io.report(trouble, "{tool}: the index can't be among its documents, but it's in {e.name}")
+      Original(e) => {
+        what: LogLine = if e.document is some(name) {
+          "the document {quote_whole(name)}"
+        } else {
+          "the index"
+        }
+
+        io.report(trouble, "{tool}: {quote_whole(e.path)}: saving there would replace {what}")
+      }
       TooMuchText(_) => io.report(trouble, "{tool}: an index can't hold more than 4 TiB of text")
     }
   }

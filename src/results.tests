@@ -108,3 +108,90 @@ test "if it can't save, it says why, and gives the path as it was typed" with sc
     expect names_here() == before and read_file("hits.txt") == "earlier\n"
   })
 }
+
+fn refusal(typed: Str, what: Str) -> CommandResult {
+  trouble_saying("\"{typed}\": saving there would replace {what}")
+}
+
+test "a list never replaces the index that's searched" with scenarios {
+  typed = each("case/suffixes.idx", "d/../case/suffixes.idx", "latest")
+  with_case(() => {
+    main_host().run_function(() => file_details.make_symlink("case/suffixes.idx", "latest"))
+    expect run_command("search -i case -o {typed} paid") == refusal(typed, "the index")
+    expect run_command("search -i case -c paid") == printing("1\n")
+  })
+}
+
+// `folder` is a link to d, and `file` is one to d/1.txt.
+fn make_links() {
+  main_host().run_function(() => {
+    file_details.make_symlink("d", "folder")
+    file_details.make_symlink("d/1.txt", "file")
+  })
+}
+
+test "nor one of its documents, however either was named" with scenarios {
+  name = each("d/1.txt", "./d//1.txt", "/here/d/1.txt", "../here/d/1.txt", "folder/1.txt", "file")
+  text = "Paid. ".repeat(2000)
+  with_case(() => {
+    make_links()
+    write_file("d/1.txt", text)
+    _ = run_command("build -i case d/2.txt {name}")
+    for typed in ["d/1.txt", "/here/d/1.txt", "case/../d/1.txt", "folder/1.txt", "file"] {
+      expect run_command("search -i case -o {typed} Paid")
+        == refusal(typed, "the document \"{name}\"")
+      expect read_file("d/1.txt") == text
+    }
+  })
+}
+
+test "nor a document that has changed since the build" with scenarios {
+  (name, typed) = each(
+    ("d/1.txt", "/here/d/1.txt"),
+    ("d/1.txt", "file"),
+    ("../here/d/1.txt", "folder/1.txt"),
+    ("folder/1.txt", "folder/1.txt"),
+    ("./file", "file"),
+  )
+  with_case(() => {
+    make_links()
+    _ = run_command("build -i case {name}")
+    write_file("d/1.txt", "edited")
+    expect run_command("search -i case -o {typed} paid")
+      == refusal(typed, "the document \"{name}\"")
+    expect read_file("d/1.txt") == "edited"
+  })
+}
+
+test "nor an empty document that has been moved" with scenarios {
+  with_case(() => {
+    write_file("d/empty", "")
+    _ = run_command("build -i case d")
+    main_host().run_function(() => io.rename("d", "e"))
+    expect run_command("search -i case -o e/empty paid")
+      == refusal("e/empty", "the document \"d/empty\"")
+  })
+}
+
+test "an earlier list that's only like a document is replaced" with scenarios {
+  long = "Paid. ".repeat(2000)
+  (typed, earlier) = each(
+    ("lists/1.txt", "earlier\n"),
+    ("lists/notes", "earlier\n"),
+    ("add/1.txt", "earlier\n"),
+    ("d/new", "earlier\n"),
+    ("hits.txt", ""),
+    ("hits.txt", "3\n"),
+    ("hits.txt", "{long}?"),
+  )
+  with_case(() => {
+    for (name, text) in [("notes", ""), ("d/three", "3\n"), ("d/long", "{long}!")] {
+      write_file(name, text)
+    }
+
+    _ = run_command("build -i case d notes")
+    write_file(typed, earlier)
+    expect run_command("search -i case -c -o {typed} paid") == printing("found 1 match\n")
+    expect read_file(typed) == "1\n"
+  })
+}
