@@ -20,7 +20,7 @@ import ./originals { Original }
 import ./pages { Scratch }
 import ./pattern { Pattern }
 import ./plan { MemoryBytes, Plan }
-import ./results
+import ./results { Unconfirmed }
 import ./search
 
 // Indexes more text than fits in memory, and finds any fragment in it.
@@ -275,6 +275,10 @@ fn main() -> u8 {
 
         io.report(trouble, "{tool}: {quote_whole(e.path)}: saving there would replace {what}")
       }
+      Unconfirmed(e) => io.report(
+        trouble,
+        "{tool}: {quote_whole(e.cause.path)} has the new list, but may not keep it: {e.cause.reason}",
+      )
       TooMuchText(_) => io.report(trouble, "{tool}: an index can't hold more than 4 TiB of text")
     }
   }

@@ -1,7 +1,10 @@
 // These tests run the real main on a simulated machine.
 import file_details
 import io
-import server/scenarios { CommandResult, main_host, read_file, run_command, write_file }
+import server/scenarios {
+  CommandResult, check_all_or_nothing, check_concurrent, main_host, read_file, read_file_bytes,
+  run_command, write_file,
+}
 import ./main
 
 // The index `case` has two documents, and hits.txt is an earlier list.
@@ -106,6 +109,83 @@ test "if it can't save, it says why, and gives the path as it was typed" with sc
     expect run_command("search -i case -o {obstacle.typed} paid")
       == trouble_saying("\"{obstacle.typed}\": {obstacle.reason}")
     expect names_here() == before and read_file("hits.txt") == "earlier\n"
+  })
+}
+
+// Its list takes several writes.
+const long_search = "search -i case -C 200 a"
+
+fn add_long_document() {
+  write_file("d/long", "a".repeat(1500))
+  _ = run_command("build -i case d")
+}
+
+test "a search that meets damage partway saves nothing" with scenarios {
+  (options, typed) = (each("", "--loose"), each("hits.txt", "new"))
+  with_case(() => {
+    write_file("run", "a".repeat(40_000))
+    _ = run_command("build -i case run")
+    var saved = read_file_bytes("case/suffixes.idx") else panic("there's no index")
+    saved[3 * 4096] ^= 1
+    write_file("case/suffixes.idx", saved)
+    expect run_command("search -i case {options} a").stdout.size > 1_000_000
+
+    before = names_here()
+    expect run_command("search -i case {options} -o {typed} a")
+      == trouble_saying("the index is damaged, so build it again")
+    expect names_here() == before and read_file("hits.txt") == "earlier\n"
+  })
+}
+
+test "nor does one that fills the disk" with scenarios {
+  (free_bytes, typed) = (each(0, 300_000), each("./hits.txt", "new"))
+  with_case(() => {
+    add_long_document()
+    main_host().edit_disk(disk => { disk.free_bytes = free_bytes })
+    before = names_here()
+    expect run_command("{long_search} -o {typed}")
+      == trouble_saying("\"{typed}\": the disk is full")
+    expect names_here() == before and read_file("hits.txt") == "earlier\n"
+  })
+}
+
+test "whichever change to the disk fails, it says which list is there" with scenarios {
+  last_change = 12
+  (change, typed) = (each(0..=last_change), each("hits.txt", "new"))
+  with_case(() => {
+    add_long_document()
+    (whole, earlier) = (run_command(long_search).stdout, read_file(typed))
+    main_host().edit_disk(disk => { disk.failing_changes = [change] })
+    result = run_command("{long_search} -o {typed}")
+    if change == 0 { expect result.exit_code == 2 }
+    if change == last_change { expect result == printing("found 1,506 matches\n") }
+    if result.exit_code == 0 {
+      expect result == printing("found 1,506 matches\n") and read_file(typed) == whole
+    } else if read_file(typed) == whole {
+      // Only the last sync comes after the rename.
+      expect result == trouble_saying(
+        "\"{typed}\" has the new list, but may not keep it: the system reported an error"
+      )
+    } else {
+      expect result.exit_code == 2 and result.stdout == "" and read_file(typed) == earlier
+      expect result.stderr.contains("suffix-index: \"{typed}\": ")
+    }
+  })
+}
+
+test "after a kill or a power cut, the list is the earlier one or the whole new one"
+    with scenarios {
+  set_time_limit(120s)
+  typed = each("hits.txt", "new")
+  with_case(() => {
+    add_long_document()
+    check_all_or_nothing("{long_search} -o {typed}")
+  })
+}
+
+test "two searches that save under one name leave one's whole list" with scenarios {
+  with_case(() => {
+    check_concurrent("search -i case -o hits.txt AB-1042", "search -i case -o hits.txt -l lose")
   })
 }
 
