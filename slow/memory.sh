@@ -19,5 +19,6 @@ for budget_kb in 64 1024 16384 65536; do
   for fragment in s ' that '; do
     measure "$budget_kb" search "$fragment"
     measure "$budget_kb" search --loose "$fragment"
+    measure "$budget_kb" search --output hits "$fragment"
   done
 done

@@ -101,3 +101,19 @@ test "and with more white space in one match than it may hold" {
   expect tasks.isolated(limits: limits, () => main.main()) == 0
   expect Stdout.out == "dump:0: [Lose it]\n".bytes
 }
+
+test "a saved list may be far larger than the budget" {
+  set_time_limit(120s)
+  io.save("dump", random_letters(400_000, 5))
+  build_within(384 << 10)
+  arguments = each("a", "--loose A")
+  expect search_within(64 << 10, arguments) == 0
+  printed = replace(edit Stdout.out, [])
+  expect printed.size > 2 * ((64 << 10) + search_extra_bytes)
+  io.save("hits", "earlier")
+  expect search_within(64 << 10, "-o hits {arguments}") == 0 and io.read("hits") == printed
+
+  // An error about the temporary file isn't taken for one about the list.
+  expect search_within(64 << 10, "-o hits --scratch nowhere {arguments}") == 2
+  expect Log.lines.join("").contains("nowhere") and io.read("hits") == printed
+}
