@@ -219,6 +219,24 @@ fn report_matches(
 
 // Returns the number of matches.
 fn print_or_save(typed: Str, options: SearchOptions, folder: Path, room: Room) -> Int {
+  // A search changes no file but its scratch file, and the list that it was asked to save.
+  claim never uses files except [
+    files.read,
+    file_changes.create_unnamed,
+    Scratch.write,
+    results.save,
+  ]
+  claim before results.save(path, _) {
+    options.output is not none and originals.protect(folder, path) returned _
+  }
+
+  // The earlier list is replaced only once the search has ended well.
+  claim before file_changes.PendingFile.commit_unsynced(_) { report_matches returned _ }
+
+  // With --output, nothing is printed until the list is saved, and success means that it was.
+  claim before io.with_stdout(_) { options.output is none or results.save returned _ }
+  claim if succeeds { options.output is none or results.save returned _ }
+
   var count = 0
   if options.output is some(file) {
     originals.protect(folder, file.path())

@@ -23,11 +23,11 @@ pub fn save<E>(path: Path, fill: fn(fn([u8]) fails io.Error) fails E | io.Error)
       // By itself, :any_file would replace a file that's write-protected.
       if pending.replaces is not none { _ = io.open_to_write(path, create: false) }
 
-      var size = 0
+      var size: Size = 0
       stage = :filling
       fill(bytes => {
         pending.file.write_at(size, bytes) catch reason { fail io.error(path, reason) }
-        size += bytes.size
+        size = Size.of(size + bytes.size) else fail io.error(path, :too_large)
       })
 
       stage = :saving
