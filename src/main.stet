@@ -20,7 +20,7 @@ import ./originals { Original }
 import ./pages { Scratch }
 import ./pattern { Pattern }
 import ./plan { MemoryBytes, Plan }
-import ./results { Unconfirmed }
+import ./results { Unconfirmed, Unfinished }
 import ./search
 
 // Indexes more text than fits in memory, and finds any fragment in it.
@@ -202,18 +202,25 @@ fn run_loose_search(
   found.count
 }
 
-// Gives `print` a search's whole output, and returns the number of matches.
+fn emit(list: Unfinished?, bytes: [u8]) {
+  if list is some(file) { file.add(bytes) } else { io.with_stdout(print => print(bytes)) }
+}
+
+// Adds a search's whole output to `list`, or else prints it, and returns the number of matches.
+// With a closure in place of `list`, the search would be compiled twice, which takes more memory.
 fn report_matches(
   typed: Str,
   options: SearchOptions,
   folder: Path,
   room: Room,
-  print: fn([u8]) fails io.Error,
+  list: Unfinished?,
 ) -> Int {
+  claim before io.with_stdout(_) { list is none }
+
   if options.loose {
-    run_loose_search(typed, options, folder, room, print)
+    run_loose_search(typed, options, folder, room, bytes => emit(list, bytes))
   } else {
-    run_search(typed, options, folder, room, print)
+    run_search(typed, options, folder, room, bytes => emit(list, bytes))
   }
 }
 
@@ -225,6 +232,7 @@ fn print_or_save(typed: Str, options: SearchOptions, folder: Path, room: Room) -
     file_changes.create_unnamed,
     Scratch.write,
     results.save,
+    Unfinished.add,
   ]
   claim before results.save(path, _) {
     options.output is not none and originals.protect(folder, path) returned _
@@ -240,10 +248,13 @@ fn print_or_save(typed: Str, options: SearchOptions, folder: Path, room: Room) -
   var count = 0
   if options.output is some(file) {
     originals.protect(folder, file.path())
-    results.save(file.path(), add => { count = report_matches(typed, options, folder, room, add) })
+    results.save(file.path(), list => {
+      count = report_matches(typed, options, folder, room, list)
+    })
+
     io.with_stdout(print => print("found {count.with_noun("match", "matches")}\n"))
   } else {
-    io.with_stdout(print => { count = report_matches(typed, options, folder, room, print) })
+    count = report_matches(typed, options, folder, room, none)
   }
 
   count

@@ -4,16 +4,24 @@ must only panic explicitly
 import file_changes { SaveOptions }
 import file_details
 import io
+import system { FileId }
 
 // The whole new list has its name, but the disk failed as it was asked to keep that.
 pub data Unconfirmed { cause: io.Error }
 
+// A list that doesn't have its name yet. Only `save` makes one.
+pub type Unfinished { file: FileId, path: Path }
+
+pub fn Unfinished.add(self, bytes: [u8]) {
+  @file.write_at(@file.size(), bytes) catch reason { fail io.error(@path, reason) }
+}
+
 type Stage = saving | filling | renamed
 
-// Saves what `fill` prints. Whatever fails, the file is the old one or the whole new one, and a
+// Saves what `fill` adds. Whatever fails, the file is the old one or the whole new one, and a
 // failure of the saving has `path` as it was typed. A list quotes the documents, so it's private
 // even if the old one wasn't, which `io.save_with` can't do.
-pub fn save<E>(path: Path, fill: fn(fn([u8]) fails io.Error) fails E | io.Error) {
+pub fn save<E>(path: Path, fill: fn(Unfinished) fails E | io.Error) {
   options = SaveOptions { mode: 0o600, overwrite: :any_file }
   var stage = Stage.saving
   target = file_details.resolve_link(path) catch e { fail io.error(path, e.reason) }
@@ -23,13 +31,8 @@ pub fn save<E>(path: Path, fill: fn(fn([u8]) fails io.Error) fails E | io.Error)
       // By itself, :any_file would replace a file that's write-protected.
       if pending.replaces is not none { _ = io.open_to_write(path, create: false) }
 
-      var size: Size = 0
       stage = :filling
-      fill(bytes => {
-        pending.file.write_at(size, bytes) catch reason { fail io.error(path, reason) }
-        size = Size.of(size + bytes.size) else fail io.error(path, :too_large)
-      })
-
+      fill(Unfinished { file: pending.file, path })
       stage = :saving
       pending.file.sync() catch reason { fail io.error(path, reason) }
       pending.commit_unsynced()
