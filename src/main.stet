@@ -240,6 +240,7 @@ fn print_or_save(typed: Str, options: SearchOptions, folder: Path, room: Room) -
 
   // The earlier list is replaced only once the search has ended well.
   claim before file_changes.PendingFile.commit_unsynced(_) { report_matches returned _ }
+  claim before file_changes.PendingFile.commit(_) { false }
 
   // With --output, nothing is printed until the list is saved, and success means that it was.
   claim before io.with_stdout(_) { options.output is none or results.save returned _ }
