@@ -1,9 +1,9 @@
 # Notes
 
 ## Open questions
-- Should a saved list that a later build has indexed still be replaced? It's then one of that index's
-  documents, so rule 6 wins, and a search of that index refuses to save over it. Keep lists outside
-  the dump.
+- Should a saved list that a later build has indexed still be replaced? It's then one of that
+  index's documents, so rule 6 wins, and a search of that index refuses to save over it. Keep lists
+  outside the dump.
 - Should a list keep the permissions of the one that it replaces, as an index does? A list that was
   made by `>` is usually readable by all without being shared on purpose, so rule 9 wins, and every
   saved list is private.
@@ -69,15 +69,15 @@
   damaged. That can't be seen if both were built before blocks had stamps (src/blocks.stet).
 - A search that meets damage partway has printed its earlier matches, and exits with 2. With
   `--output`, it prints and saves nothing.
-- `--output` follows a link, which stays a link. It refuses a folder, a pipe, a device, a file that I
-  may not write, the index that's being searched, and any of that index's documents.
+- `--output` follows a link, which stays a link. It refuses a folder, a pipe, a device, a file that
+  I may not write, the index that's being searched, and any of that index's documents.
 - An index doesn't say which folder it was built from. So `--output` takes a file for a document if
   it's typed as that was, if its full path ends with the document's folder and name, or if it has
   just the text that was indexed. A file that's empty or just a number needs the same last name too.
 - To replace a file, `--output` reads every document's name, so it may meet damage that the search
   alone wouldn't.
-- The `found` line writes its number as a build's line does, as in `found 1,506 matches`. If the list
-  is saved but that line can't be printed, the search exits with 2.
+- The `found` line writes its number as a build's line does, as in `found 1,506 matches`. If the
+  list is saved but that line can't be printed, the search exits with 2.
 - A killed search may leave a hidden, unfinished list, which the next save under that name removes.
 - A search needs the temporary file only if its matches don't fit in memory. On a read-only disk,
   that takes `--scratch`.
