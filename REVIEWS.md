@@ -1,5 +1,67 @@
 # Reviews
 
+## 2027-01-07, second review, of e9aa1ef
+Two small bugs. No search gave a wrong answer, and no build made a wrong index. The code is the same
+as in the first review, below, so its bugs and gaps are still open.
+
+### Bugs
+**1. If two saves overlap, a killed one's unfinished list outlasts later saves.**
+
+    $ mkdir dump lists; seq 3000000 > dump/a.txt; suffix-index build -i case dump
+    $ for i in 1 2; do timeout -s INT 0.2 suffix-index search -i case -l -o lists/hits.txt 1 & done
+    $ wait; suffix-index search -i case -o lists/hits.txt 2999999; ls -A lists
+
+- Right answer: just `hits.txt`. NOTES.md says that a killed search's hidden list is removed by "the
+  next save under that name".
+- What it did: removed one of the two, and left `.hits.txt.63d57bea085c48bd-2.saving~`, with about
+  120 MB of quotations from the documents. Another save left it too. With three searches and
+  `kill -9`, two files stayed. They're private, and the saved list is right.
+- Searches that are killed one after the other are cleaned up as they should be.
+
+**2. A document in a folder that doesn't exist is reported as forbidden, and not as missing.**
+
+    $ suffix-index build -i case dmup/mail
+    Limits: denied a read of "dmup", which package.stet doesn't list
+    suffix-index: "dmup/mail": access is denied
+
+- Right answer: `"dmup/mail": no such file or folder`, as it says for `dmup` alone, and for such a
+  path after `-o` or `--scratch`. There's no `dmup`, and no permission is lacking.
+- What it did: gave a false reason, and pointed to a source file that the user doesn't have. A typo
+  does it, and so does `/media/usb/dump` when the drive isn't plugged in. The exit code is right, 2.
+
+### For the owner to decide
+- **Ordinary text can need much more disk than README.md's "6 times the size of prose".** That
+  matters on a small laptop, since a build doesn't check for room before it starts. At their peak,
+  the temporary files took these multiples of the text:
+
+  | Text | Size | Multiple |
+  |-|-|-|
+  | slow/make_dump.py's prose | 60 MB | 7 |
+  | The same in Cyrillic letters, or in UTF-16 | 110 to 120 MB | 10 |
+  | Many copies or drafts of one document | 20 MB | 15 |
+  | A server's log | 20 MB | 20 |
+  | Columns padded with spaces, as from a PDF, or deeply indented JSON | 20 MB | 32 |
+
+- **Long names take more than README.md's "about 90 bytes each".** A folder of 100,000 files with a
+  maildir's long names took 18 MiB with `-m 64K`, which is about 150 bytes each.
+
+### What I tried
+- One dump of 2.3 GB, since from 2 to 4 GB a record's fields are wider than the array's positions.
+  All of its array was in order, by an independent check, and a count agreed with a scan. `-m 16M`
+  and `-m 512M` gave the same index and kept to their budgets, in 6 to 7 minutes each.
+- Sixteen kinds of text of 20 MB, under three budgets each, and 63 dumps that end within a byte of a
+  block's end or of a change in a position's width. Each array was checked whole.
+- From 1 to 64 cores under six budgets, and a build and a search under valgrind, which hides
+  AVX-512. The results were the same. A build of 180 MB with `-m 64K` took 3 MiB, and 2 minutes.
+- About 2,500 builds and saves in which a system call was made to fail. The index or the list was
+  always the old one or the whole new one, and the new one if the exit code was 0. A document was
+  overwritten only when a call falsely answered "no such file".
+- Unreadable and write-protected documents, folders, indexes and lists, with root's right to
+  override permissions dropped. Also an index of another group, and one planted in a shared folder.
+- Fragments that look like options or paths, `..` after a link, files in /proc, 3,000 nested
+  folders, 50,000 links, a limit of 256 open files, and closed standard streams.
+- I didn't try a real FAT or network drive, or a dump of over 2.3 GB.
+
 ## 2027-01-07, of 7f99d6a
 Two bugs. No search gave a wrong answer, and no build made a wrong index.
 
