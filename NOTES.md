@@ -1,15 +1,7 @@
 # Notes
 
 ## Open questions
-- Should a saved list that a later build has indexed still be replaced? It's then one of that
-  index's documents, so rule 6 wins, and a search of that index refuses to save over it. Keep lists
-  outside the dump.
-- Should a list keep the permissions of the one that it replaces, as an index does? A list that was
-  made by `>` is usually readable by all without being shared on purpose, so rule 9 wins, and every
-  saved list is private.
-- What if the disk fails just after a new list has taken its name, as that name is synced? The
-  earlier list is gone by then, though a failed save should leave it. The search exits with 2, and
-  says that the file has the new list but may not keep it.
+None.
 
 ## Rules that must always hold
 1. A search finds every occurrence of my fragment, once each, even where they overlap. A loose one
@@ -76,8 +68,12 @@
   just the text that was indexed. A file that's empty or just a number needs the same last name too.
 - To replace a file, `--output` reads every document's name, so it may meet damage that the search
   alone wouldn't.
-- The `found` line writes its number as a build's line does, as in `found 1,506 matches`. If the
-  list is saved but that line can't be printed, the search exits with 2.
+- A saved list that a later build has indexed is one of that index's documents, so a search of that
+  index refuses to save over it.
+- If the disk fails as a new list's name is synced, the search exits with 2, and says that the file
+  has the new list but may not keep it.
+- The `found` line writes its number as a build's line does, as in `found 1,506 matches`.
+- A build or a save that can't print its last line exits with 2, with its whole new file in place.
 - A killed search may leave a hidden, unfinished list, which the next save under that name removes.
 - A search needs the temporary file only if its matches don't fit in memory. On a read-only disk,
   that takes `--scratch`.
