@@ -110,7 +110,7 @@ test "a saved list may be far larger than the budget" {
   expect search_within(64 << 10, arguments) == 0
   printed = replace(edit Stdout.out, [])
   expect printed.size > 2 * ((64 << 10) + search_extra_bytes)
-  io.save("hits", "earlier")
+  io.save("hits", "1\n")
   expect search_within(64 << 10, "-o hits {arguments}") == 0 and io.read("hits") == printed
 
   // An error about the temporary file isn't taken for one about the list.

@@ -90,7 +90,7 @@ test "a saved list is private throughout, even if the one that it replaces wasn'
   Fs.default_umask = 0
   _ = modes_during("build -i case dump")
   if each(none, some(0o644), some(0o666)) is some(mode) {
-    Fs.write_file("hits", "old")
+    Fs.write_file("hits", "1\n")
     file_details.chmod("hits", mode)
   }
 

@@ -7,12 +7,14 @@ import server/scenarios {
 }
 import ./main
 
+const earlier_list = "d/0.txt:3: an [earlier] list\n"
+
 // The index `case` has two documents, and hits.txt is an earlier list.
 fn with_case(scene: fn()) {
   files: List<(Str, [u8])> = [
     ("d/1.txt", "Invoice AB-1042 was paid in cash."),
     ("d/2.txt", "Please LOSE\n ab-1042; AB-1042 and AB-1042."),
-    ("hits.txt", "earlier\n"),
+    ("hits.txt", earlier_list),
   ]
   scenarios.run(main.main, autostart: false, files: files, () => {
     expect run_command("build -i case d") == printing("indexed 75 bytes in 2 documents\n")
@@ -108,7 +110,7 @@ test "if it can't save, it says why, and gives the path as it was typed" with sc
     before = names_here()
     expect run_command("search -i case -o {obstacle.typed} paid")
       == trouble_saying("\"{obstacle.typed}\": {obstacle.reason}")
-    expect names_here() == before and read_file("hits.txt") == "earlier\n"
+    expect names_here() == before and read_file("hits.txt") == earlier_list
   })
 }
 
@@ -133,7 +135,7 @@ test "a search that meets damage partway saves nothing" with scenarios {
     before = names_here()
     expect run_command("search -i case {options} -o {typed} a")
       == trouble_saying("the index is damaged, so build it again")
-    expect names_here() == before and read_file("hits.txt") == "earlier\n"
+    expect names_here() == before and read_file("hits.txt") == earlier_list
   })
 }
 
@@ -145,7 +147,7 @@ test "nor does one that fills the disk" with scenarios {
     before = names_here()
     expect run_command("{long_search} -o {typed}")
       == trouble_saying("\"{typed}\": the disk is full")
-    expect names_here() == before and read_file("hits.txt") == "earlier\n"
+    expect names_here() == before and read_file("hits.txt") == earlier_list
   })
 }
 
@@ -254,18 +256,18 @@ test "nor an empty document that has been moved" with scenarios {
 }
 
 test "an earlier list that's only like a document is replaced" with scenarios {
-  long = "Paid. ".repeat(2000)
+  long = "a:0: [{"Paid. ".repeat(2000)}]"
   (typed, earlier) = each(
-    ("lists/1.txt", "earlier\n"),
-    ("lists/notes", "earlier\n"),
-    ("add/1.txt", "earlier\n"),
-    ("d/new", "earlier\n"),
+    ("lists/1.txt", earlier_list),
+    ("lists/notes", earlier_list),
+    ("add/1.txt", earlier_list),
+    ("d/new", earlier_list),
     ("hits.txt", ""),
-    ("hits.txt", "3\n"),
-    ("hits.txt", "{long}?"),
+    ("hits.txt", "4\n"),
+    ("hits.txt", "{long}?\n"),
   )
   with_case(() => {
-    for (name, text) in [("notes", ""), ("d/three", "3\n"), ("d/long", "{long}!")] {
+    for (name, text) in [("notes", ""), ("d/three", "3\n"), ("d/long", "{long}!\n")] {
       write_file(name, text)
     }
 
@@ -273,5 +275,40 @@ test "an earlier list that's only like a document is replaced" with scenarios {
     write_file(typed, earlier)
     expect run_command("search -i case -c -o {typed} paid") == printing("found 1 match\n")
     expect read_file(typed) == "1\n"
+  })
+}
+
+fn not_a_list(typed: Str) -> CommandResult { refusal(typed, "a file that doesn't read as a list") }
+
+test "a file is replaced only if it reads as a list, and isn't a document's text" with scenarios {
+  files: List<(Str, [u8])> = [
+    ("d/1.txt", "Invoice AB-1042 paid"),
+    ("d/card.txt", "4417\n"),
+    ("memo.txt", "Call the bank.\n"),
+    ("moved.txt", "4417\n"),
+    ("marked.txt", "d/1.txt:8: Invoice [AB-1042] paid\nAsk the bank.\n"),
+    ("old.txt", "gone/9.txt:120: an [old] list\ngone/a:b.txt:0: [old]\n"),
+  ]
+  scenarios.run(main.main, autostart: false, files: files, () => {
+    expect run_command("build -i case d") == printing("indexed 25 bytes in 2 documents\n")
+    expect run_command("search -i case -o memo.txt AB-1042") == not_a_list("memo.txt")
+    expect run_command("search -i case -o moved.txt AB-1042")
+      == refusal("moved.txt", "the document \"d/card.txt\"")
+    expect run_command("search -i case -o marked.txt AB-1042") == not_a_list("marked.txt")
+    expect run_command("search -i case -o old.txt AB-1042") == printing("found 1 match\n")
+    expect run_command("build -i case2 memo.txt moved.txt marked.txt old.txt")
+      == printing("indexed 102 bytes in 4 documents\n")
+    expect run_command("search -i case -o case2/suffixes.idx AB-1042")
+      == not_a_list("case2/suffixes.idx")
+  })
+}
+
+test "a document that has been edited is refused by its full path too" with scenarios {
+  with_case(() => {
+    write_file("a.txt", "paid\n")
+    _ = run_command("build -i case a.txt")
+    write_file("a.txt", "paid\nin cash\n")
+    expect run_command("search -i case -o /here/a.txt paid") == not_a_list("/here/a.txt")
+    expect read_file("a.txt") == "paid\nin cash\n"
   })
 }

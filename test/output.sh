@@ -25,7 +25,7 @@ odd=$(printf 'lists/caf\351 1')
 ln -s "$odd" latest
 for path in "$odd" "$top/$odd" "dump/../$odd" latest; do
   rm -f "$odd"
-  echo earlier > "$odd"
+  echo 'a:0: [earlier]' > "$odd"
   test "$("$PROGRAM" search -i case -m 64K --output="$path" a)" = 'found 400,000 matches'
   cmp printed "$odd"
   test -n "$(find "$odd" -perm 600)"
@@ -40,7 +40,7 @@ test -p pipe
 cmp original dump/long
 
 # Whenever it's killed, the list is whole. The next save clears up after it.
-echo earlier > earlier
+echo 'a:0: [earlier]' > earlier
 for delay in 0.002 0.005 0.01 0.02 0.05 0.1; do
   cp earlier lists/hits
   "$PROGRAM" search -i case -o lists/hits a > out &
