@@ -5,6 +5,9 @@ import server/scenarios {
   CommandResult, check_all_or_nothing, check_concurrent, main_host, read_file, read_file_bytes,
   run_command, write_file,
 }
+import sim
+import system
+import ./helpers { Marks, NearList, is_plain_list, marks_text }
 import ./main
 
 const earlier_list = "d/0.txt:3: an [earlier] list\n"
@@ -310,5 +313,85 @@ test "a document that has been edited is refused by its full path too" with scen
     write_file("a.txt", "paid\nin cash\n")
     expect run_command("search -i case -o /here/a.txt paid") == not_a_list("/here/a.txt")
     expect read_file("a.txt") == "paid\nin cash\n"
+  })
+}
+
+test "whatever a file holds, it's replaced if and only if it reads as a list" (near: NearList)
+    with scenarios {
+  earlier = near.bytes()
+  with_case(() => {
+    write_file("hits.txt", earlier)
+    result = run_command("search -i case -c -o hits.txt paid")
+    if is_plain_list(earlier) {
+      expect result == printing("found 1 match\n") and read_file("hits.txt") == "1\n"
+    } else {
+      expect result == not_a_list("hits.txt") and read_file_bytes("hits.txt") == earlier
+    }
+  })
+}
+
+test "a copy of any document is refused, unless it's empty" (near: NearList) with scenarios {
+  text = near.bytes()
+  with_case(() => {
+    for name in ["d/3.txt", "copy"] { write_file(name, text) }
+    _ = run_command("build -i case d")
+    result = run_command("search -i case -c -o copy paid")
+    if text.is_empty() {
+      expect result == printing("found 1 match\n")
+    } else {
+      expect result == refusal("copy", "the document \"d/3.txt\"")
+      expect read_file_bytes("copy") == text
+    }
+  })
+}
+
+test "any list that's saved reads as one, and can be replaced" (
+  name: Marks,
+  before: Marks,
+  after: Marks,
+) with scenarios {
+  with_case(() => {
+    write_file("odd/{system.decode_file_name(marks_text(name))}.", concat([
+      marks_text(before),
+      "x\ny",
+      marks_text(after),
+    ]))
+    _ = run_command("build -i case odd")
+    for search in ["x", "-C 0 'x\ny'", "-l 'X Y'", "']'", "-c x", "zebra", "-c zebra", "x"] {
+      expect run_command("search -i case -o hits.txt {search}").stderr == ""
+      expect read_file_bytes("hits.txt") is some(saved) and is_plain_list(saved)
+    }
+  })
+}
+
+table Arrival | typed: Str | text: Str {
+  note_added  | "hits.txt" | "d/0.txt:3: an [earlier] list\nAsk the bank.\n"
+  same_size   | "hits.txt" | "d/0.txt:3: an (earlier) list\n"
+  new_file    | "new"      | "Ask the bank.\n"
+  document    | "new"      | "4417\n"
+}
+
+test "nor is a file lost that's written while the search runs" with scenarios {
+  set_time_limit(120s)
+  (arrival, last_operation) = (each(Arrival.all), 60)
+  operation = each(1..=last_operation)
+  with_case(() => {
+    write_file("d/card", "4417\n")
+    _ = run_command("build -i case d")
+    (result, was_listed) = sim.pause_at_file_operation(
+      operation,
+      1m,
+      () => run_command("search -i case -c -o {arrival.typed} paid"),
+      _ => {
+        is_listed = names_here().any(name => read_file(name) == "1\n")
+        write_file(arrival.typed, arrival.text)
+        is_listed
+      },
+    )
+
+    if operation == last_operation { expect was_listed is none and result.exit_code == 0 }
+    if was_listed == false {
+      expect result.exit_code == 2 and read_file(arrival.typed) == arrival.text
+    }
   })
 }
