@@ -22,6 +22,8 @@ None.
 11. A saved list is, byte for byte, what the same search would have printed.
 12. A search that fails or is killed leaves my earlier list or the whole new one under that name,
     never part of one.
+13. A saved search never replaces a file that doesn't read as a list, and any list that it saves
+    reads as one.
 
 ## Other rules
 - A document is a file: one that's named, or one that's anywhere below a named folder.
@@ -62,10 +64,12 @@ None.
 - A search that meets damage partway has printed its earlier matches, and exits with 2. With
   `--output`, it prints and saves nothing.
 - `--output` follows a link, which stays a link. It refuses a folder, a pipe, a device, a file that
-  I may not write, the index that's being searched, and any of that index's documents.
+  I may not read or write, the index that's being searched, and any of that index's documents.
 - An index doesn't say which folder it was built from. So `--output` takes a file for a document if
   it's typed as that was, if its full path ends with the document's folder and name, or if it has
-  just the text that was indexed. A file that's empty or just a number needs the same last name too.
+  just the text that was indexed. An empty file needs the same last name too.
+- In a file that reads as a list, a name is at least one byte, and may have colons in it. An offset
+  is one or more digits.
 - To replace a file, `--output` reads every document's name, so it may meet damage that the search
   alone wouldn't.
 - A saved list that a later build has indexed is one of that index's documents, so a search of that

@@ -46,7 +46,7 @@ data SearchOptions {
   context: Size = 40,  // how many bytes to show on each side
   count: Bool,         // print only the number of occurrences
   loose: Bool,         // match any case, white space, quotes and dashes
-  output: cli.File?,   // save the results in this file, in place of any that's there
+  output: cli.File?,   // save the results in this file, in place of an earlier list
 }
 
 Options is cli.Cli {
@@ -234,8 +234,8 @@ fn print_or_save(typed: Str, options: SearchOptions, folder: Path, room: Room) -
     results.save,
     Unfinished.add,
   ]
-  claim before results.save(path, _) {
-    options.output is not none and originals.protect(folder, path) returned _
+  claim before results.save(_, index_folder, _) {
+    options.output is not none and index_folder.bytes == folder.bytes
   }
 
   // The earlier list is replaced only once the search has ended well.
@@ -248,8 +248,7 @@ fn print_or_save(typed: Str, options: SearchOptions, folder: Path, room: Room) -
 
   var count = 0
   if options.output is some(file) {
-    originals.protect(folder, file.path())
-    results.save(file.path(), list => {
+    results.save(file.path(), folder, list => {
       count = report_matches(typed, options, folder, room, list)
     })
 
@@ -297,10 +296,10 @@ fn main() -> u8 {
       OwnIndex(e) =>
         io.report(trouble, "{tool}: the index can't be among its documents, but it's in {e.name}")
       Original(e) => {
-        what: LogLine = if e.document is some(name) {
-          "the document {quote_whole(name)}"
-        } else {
-          "the index"
+        what: LogLine = match e.kind {
+          :index => "the index"
+          :document(name) => "the document {quote_whole(name)}"
+          :not_a_list => "a file that doesn't read as a list"
         }
 
         io.report(trouble, "{tool}: {quote_whole(e.path)}: saving there would replace {what}")

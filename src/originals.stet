@@ -1,4 +1,5 @@
-// Keeps a saved list from replacing the index that's searched, or one of its documents.
+// Keeps a saved list from replacing anything but an earlier list. Even a file that reads as one may
+// be a document of the index that's searched.
 //
 // An index has its documents' names as they were typed, but not the folder that they were typed in,
 // and a search may not look at them. So a document is known by its name or by its text.
@@ -9,18 +10,19 @@ import system
 import ./blocks { content_bytes }
 import ./index { Document, Index }
 import ./layout { index_file }
+import ./list_form { Progress }
 
-const max_count_bytes = 20
+// What's at `path`, that a list mustn't replace.
+pub data Original { path: Text, kind: Kind }
+pub type Kind = index | document(Text) | not_a_list
 
-// The file at `path` is this document, or the index if that's none.
-pub data Original { path: Text, document: Text? }
+// Fails unless a list may replace `file`, which is at `path`. `folder` is the index's.
+pub fn protect(folder: Path, path: Path, file: io.File) {
+  claim if succeeds { reads_as_list(file) returned true }
 
-// Fails if saving to `path` would replace an original. `folder` is the index's.
-pub fn protect(folder: Path, path: Path) {
-  stat = io.stat(path) else return
-  if stat.kind != :file { return }
-  if io.is_same_file(path, index_file(folder)) {
-    fail Original { path: path.display(), document: none }
+  stat = file.stat()
+  if io.stat(index_file(folder)) is some(searched) and searched.is_same_file(stat) {
+    fail Original { path: path.display(), kind: :index }
   }
 
   typed = system.raw_name_bytes(path.display())
@@ -32,12 +34,23 @@ pub fn protect(folder: Path, path: Path) {
     is_namesake = last_name(name) == last_name(typed) or last_name(name) == last_name(real)
     is_original = (is_namesake and could_name(name, typed, real))
       or (document.end - document.start == stat.size
-        and (is_namesake or not is_bare(path, stat.size))
-        and has_text(path, edit index, document))
+        and (is_namesake or stat.size > 0)
+        and has_text(file, edit index, document))
     if is_original {
-      fail Original { path: path.display(), document: system.decode_file_name(name) }
+      fail Original { path: path.display(), kind: :document(system.decode_file_name(name)) }
     }
   }
+
+  if not reads_as_list(file) { fail Original { path: path.display(), kind: :not_a_list } }
+}
+
+fn reads_as_list(file: io.File) -> Bool {
+  var progress = Progress.nothing, at: Size = 0
+  while progress != :no_list and file.next_at(edit at) is some(piece) {
+    progress = progress.after(piece)
+  }
+
+  progress.is_list()
 }
 
 fn last_name(path: [u8]) -> [u8] { path.cut_last('/').1 else path }
@@ -54,13 +67,7 @@ fn could_name(name: [u8], typed: [u8], real: [u8]) -> Bool {
   ending.size > 1 and names_in(real).last_items(ending.size) == ending
 }
 
-// A list that's empty or just a count may well have some document's text by chance.
-fn is_bare(path: Path, size: Int) -> Bool {
-  size <= max_count_bytes and io.read(path).trim_end().all(byte => byte.is_digit())
-}
-
-fn has_text(path: Path, edit index: Index, document: Document) -> Bool {
-  file = io.open(path)
+fn has_text(file: io.File, edit index: Index, document: Document) -> Bool {
   for start in document.start..document.end by content_bytes {
     text = index.text(document, start, min(start + content_bytes, document.end))
     if file.read_exact(start - document.start, text.size) != text { return false }

@@ -39,6 +39,11 @@ test -p pipe
 (cd dump && refused long)
 cmp original dump/long
 
+# A long list is read to its end.
+echo 'Ask the bank.' | cat printed - > marked
+refused marked
+test "$(tail -n 1 marked)" = 'Ask the bank.'
+
 # Whenever it's killed, the list is whole. The next save clears up after it.
 echo 'a:0: [earlier]' > earlier
 for delay in 0.002 0.005 0.01 0.02 0.05 0.1; do
