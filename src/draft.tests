@@ -77,3 +77,10 @@ test "a save removes what any number of killed ones left, and nothing else" {
   save("index", "file", 1, _ => {})
   expect Fs.files.keys().sorted() == before
 }
+
+test "a file that's made private during a save stays so" {
+  io.save("file", "old")
+  file_details.chmod("file", 0o644)
+  save(".", "file", 1, _ => file_details.chmod("file", 0o600))
+  expect file_details.metadata("file", true)?.mode == 0o600
+}

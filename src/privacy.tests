@@ -63,14 +63,14 @@ test "a new index, its new folders and its temporary files are private, whatever
     == [0o777, 0o700, 0o700]
 }
 
-test "an index that replaces another has the old one's mode throughout, and its folder keeps its" {
+test "an index that replaces another is private until it has the old one's mode" {
   write_documents()
   Fs.write_file("case/suffixes.idx", "old")
   mode = each(0o600, 0o640, 0o666)
   file_details.chmod("case/suffixes.idx", mode)
   file_details.chmod("case", 0o755)
   Fs.default_umask = each(0, 0o077)
-  expect modes_during("build -i case -m 64K dump") == ([mode], [0o600])
+  expect modes_during("build -i case -m 64K dump") == ([0o600], [0o600])
   expect (mode_of("case"), mode_of("case/suffixes.idx")) == (0o755, mode)
   expect Log.lines == []
 }
