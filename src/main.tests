@@ -449,6 +449,46 @@ test "whatever is moved during a build, it fails or has each document once" with
   })
 }
 
+fn mode_of(name: Str) -> Int? {
+  main_host().run_function(() => file_details.metadata("index/{name}", false)?.mode)
+}
+
+test "whenever an index's mode is changed during a rebuild, no text is shared too soon"
+    with scenarios {
+  set_time_limit(120s)
+  ((from, to), last_operation) = (each((0o644, 0o600), (0o600, 0o640), (0o666, 0o440)), 100)
+  operation = each(1..=last_operation)
+  with_tool(() => {
+    _ = run_command("build -i index -m 64K c")
+    whole = read_file_bytes("index/suffixes.idx")
+    _ = run_command("build -i index -m 64K dump/a")
+    main_host().run_function(() => file_details.chmod("index/suffixes.idx", from))
+    (built, was_whole) = sim.pause_at_file_operation(
+      operation,
+      1m,
+      () => run_command("build -i index -m 64K c"),
+      _ => {
+        names = main_host().run_function(() => io.list_names("index"))
+        for name in names {
+          if name == "suffixes.idx" or mode_of(name) == 0o600 { continue }
+          expect read_file_bytes("index/{name}") is some(text)
+            and (text.is_empty() or text == whole)
+        }
+
+        main_host().run_function(() => file_details.chmod("index/suffixes.idx", to))
+        names.any(name => read_file_bytes("index/{name}") == whole)
+      },
+    )
+
+    if operation == last_operation { expect was_whole is none and mode_of("suffixes.idx") == from }
+    if built.exit_code != 0 {
+      expect to == 0o440 and built == trouble_saying("\"index/suffixes.idx\": access is denied")
+    }
+
+    if was_whole == false { expect mode_of("suffixes.idx") == to }
+  })
+}
+
 test "a full disk or an unreadable folder stops a build, and leaves the old index" with scenarios {
   with_tool(() => {
     write_file("dump/long", repetitive_text(6000))
