@@ -17,7 +17,7 @@ None.
    this doesn't cover a forged index. No command checks for one, since I can build again.
 8. If anything that a build reads back isn't what it wrote, it saves the right index or none, and my
    old one stays whole.
-9. Nobody else can read my text in a file that this program made, unless I've shared that index.
+9. Nobody else can read my text in a file that this program made, unless I'm sharing that index.
 10. An error about a document gives the path by which I can find it.
 11. A saved list is, byte for byte, what the same search would have printed.
 12. A search that fails or is killed leaves my earlier list or the whole new one under that name,
@@ -52,8 +52,10 @@ None.
 - If the disk spoils a block that the build doesn't read again, such as one of the finished array,
   the build succeeds. A search that needs that block says that the index is damaged.
 - A build replaces the whole index. It's refused if the index would be among its own documents.
-- An index that replaces another gets the permissions that the old one had when the build began, and
-  so does the unfinished index.
+- With the old index's permissions, a new one gets its group, access list and extended attributes,
+  and its owner if I'm root. If the old one is removed during the build, the new one is private.
+- A build is refused if the old index is write-protected when it begins, or has a group with rights
+  of its own that I can't give to the new one.
 - A search shows the text as it was when the index was built. An empty fragment is refused.
 - In a match's line, tabs and line breaks in the text are shown as spaces. Other control characters,
   and bytes that aren't UTF-8, are shown as `\xhh`. A character that the context cuts is left out.

@@ -7,12 +7,13 @@
 must only panic explicitly
 
 import crc
-import file_changes { SaveOptions }
+import file_changes
 import file_details { resolve_inside_text }
 import io
 import system { FileId }
 import tasks
 import ./blocks { Misread, block_bytes, checksum, checksum_bytes, content_bytes }
+import ./permissions
 import ./seams { Seams }
 
 const max_content_bytes = content_bytes << 43  // No index is as large, and offsets fit a Size.
@@ -23,7 +24,8 @@ pub type Draft { file: FileId, path: Path, stamp: u32 = 0, stored: List<u8> }
   where stored.size >= block_bytes
 
 // Saves what `fill` writes, up to `blocks_at_once` in a call. Whatever fails, the file is the old
-// one or the whole new one. From its first byte, it has the old one's permissions, or is private.
+// one or the whole new one. It's private until it's whole, and then gets the permissions that the
+// old one has.
 pub fn save<R: Owned, E>(
   folder: Path,
   name: Str,
@@ -35,10 +37,17 @@ pub fn save<R: Owned, E>(
   Seams.restart()
   target = follow_link(folder, name)
   remove_leftovers(folder, target)
-  (opened, options) = (io.Folder.open_to_edit(folder), SaveOptions { mode: 0o600 })
-  file_changes.with_uncommitted_file_in(opened, target, options, pending => {
+  opened = io.Folder.open_to_edit(folder)
+  file_changes.with_uncommitted_file_in(opened, target, permissions.private, pending => {
+    permissions.check_replaceable(opened, target, pending)
     stored = List.filled(Int(blocks_at_once) * block_bytes, u8(0))
-    filled = fill(Draft { file: pending.file, path: "{folder}/{name}", stored })
+    blank = Draft { file: pending.file, path: "{folder}/{name}", stored }
+    filled = fill(blank)
+
+    // This may take long, so it comes before the permissions are read. It leaves the commit only
+    // those to sync.
+    blank.sync()
+    permissions.inherit(opened, target, pending)
     pending.commit()
     filled
   })
@@ -258,13 +267,15 @@ pub fn Draft.sync_during<E>(self, work: fn() fails E | io.Error) {
     return work()
   }
 
-  _ = tasks.all(work, () => {
-    match Disk.sync_yielding(@file, false) {
-      :done => {}
-      :failed(reason) => fail io.error(@path, reason)
-      else => fail io.error(@path, :canceled)
-    }
-  })
+  _ = tasks.all(work, () => @sync())
+}
+
+fn Draft.sync(self) {
+  match Disk.sync_yielding(@file, false) {
+    :done => {}
+    :failed(reason) => fail io.error(@path, reason)
+    else => fail io.error(@path, :canceled)
+  }
 }
 
 fn Draft.store(self, at: Int, bytes: [u8]) {

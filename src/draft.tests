@@ -2,6 +2,7 @@ import cores
 import file_details
 import random
 import system { FakeDisk }
+import unix { FileControl, FileInfo }
 
 with Fs, Disk, FileInfo, FileControl = FakeDisk.new()
 
@@ -83,4 +84,36 @@ test "a file that's made private during a save stays so" {
   file_details.chmod("file", 0o644)
   save(".", "file", 1, _ => file_details.chmod("file", 0o600))
   expect file_details.metadata("file", true)?.mode == 0o600
+}
+
+test "a save gives the file the owner, group and attributes that the old one has by then" {
+  io.save("file", "old")
+  save(".", "file", 1, _ => {
+    earlier = io.open_to_write("file")
+    expect FileControl.set_attribute(earlier.handle, "user.tag", "red") == :done
+    file_details.set_metadata(earlier, mode: 0o440, user: 7, group: 8)
+  })
+
+  saved = file_details.metadata("file", true) else panic("it's missing")
+  expect (saved.size, saved.mode, saved.user, saved.group) == (0, 0o440, 7, 8)
+  expect FileInfo.get_attribute(io.open("file").handle, "user.tag") == :ok(copy "red".bytes)
+}
+
+test "a file that's removed during a save isn't shared any more" {
+  io.save("file", "old")
+  file_details.chmod("file", 0o644)
+  save(".", "file", 1, _ => io.remove("file"))
+  expect file_details.metadata("file", true)?.mode == 0o600
+}
+
+test "one that's write-protected, or whose group can't be kept, is refused before any work" {
+  (mode, group) = each((0o400, 5), (0o640, 8))
+  io.save("file", "old")
+  file_details.set_metadata(io.open_to_write("file"), mode: mode, user: 5, group: group)
+  file_details.chown("/here", 5, 5)
+  Fs.user = 5
+  Fs.group = 5
+  var has_begun = false
+  expect save(".", "file", 1, _ => { has_begun = true }) fails io.Error { reason: :denied, .. }
+  expect not has_begun and io.read_text("file") == "old"
 }

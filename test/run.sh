@@ -90,6 +90,22 @@ umask 077
 expect_exit 0 build -i cases latin1
 expect_mode cases/suffixes.idx 664
 
+# A rebuild is private while it runs, and ends with the mode that the old index has by then. This
+# one is held up by its log, which nobody reads until the mode has changed.
+mkdir links
+(cd links && ln -s $(seq -f '/nowhere/%0100g' 2000) .)
+mkfifo log
+"$PROGRAM" build -i cases latin1 links > out 2> log &
+{
+  read -r _
+  expect_mode cases/.suffixes.idx.* 600
+  chmod 640 cases/suffixes.idx
+  cat > err
+} < log
+wait $!
+expect_mode cases/suffixes.idx 640
+test "$(ls -A cases | tr '\n' ' ')" = 'new suffixes.idx '
+
 # Output that can't be written is an error like any other.
 if [ -c /dev/full ]; then
   ln -sf /dev/full out
