@@ -53,9 +53,10 @@ test "an early sync that fails stops the save" {
   io.save("file", "old")
   expect save(".", "file", 16, blank => {
     var file = copy blank
-    file.write(min_early_sync_bytes, "new")
+    file.write(min_early_sync_bytes, List.filled(2 * content_bytes, u8(1)))
     Disk.sync_yielding.answer_next(:failed(:full))
     blank.sync_during(() => file.write(0, "new"))
+    panic("the failure was ignored")
   }) fails io.Error { reason: :full, .. }
 
   expect io.read_text("file") == "old"
