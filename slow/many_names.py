@@ -12,7 +12,8 @@ EXTRA = 5 * MIB
 
 def peak_of(budget, sources):
     command = [os.environ["PROGRAM"], "build", "-i", "case", "-m", str(budget), *sources]
-    subprocess.run(["time", "-o", "peak", "-f", "%M", *command], check=True, stdout=subprocess.DEVNULL)
+    timed = ["time", "-o", "peak", "-f", "%M", *command]
+    subprocess.run(timed, check=True, stdout=subprocess.DEVNULL)
     with open("peak") as file:
         return int(file.read()) << 10
 
@@ -32,9 +33,14 @@ def measure(count, name_size, budgets):
     results = []
     for budget in budgets:
         label = f"{count} names of {name_size} bytes, with {budget >> 10}K"
-        names = sum(800 + 10 * len(path) for path in paths)
-        allowed = max(budget, names + min(budget, 4 * MIB)) + EXTRA
-        results.append(is_within(f"{label}, one by one", peak_of(budget, paths), allowed))
+        allowed = budget + count * (70 + name_size) + EXTRA
+        results.append(is_within(f"{label}, as a folder", peak_of(budget, ["dump"]), allowed))
+
+        # The system limits the size of a command line.
+        if sum(len(path) + 9 for path in paths) < 0.95 * os.sysconf("SC_ARG_MAX"):
+            names = sum(800 + 10 * len(path) for path in paths)
+            allowed = max(budget, names + min(budget, 4 * MIB)) + EXTRA
+            results.append(is_within(f"{label}, one by one", peak_of(budget, paths), allowed))
     return all(results)
 
 
@@ -44,4 +50,6 @@ def in_new_folder(*case):
         return measure(*case)
 
 
-sys.exit(0 if in_new_folder(40_000, 9, [16 * MIB]) else 1)
+BUDGETS = [64 << 10, 16 * MIB, 48 * MIB]
+CASES = [(10_000, 9), (40_000, 9), (95_000, 5), (16_000, 90), (7000, 250), (100_000, 90)]
+sys.exit(0 if all([in_new_folder(*case, BUDGETS) for case in CASES]) else 1)
