@@ -1,7 +1,11 @@
 # Notes
 
 ## Open questions
-None.
+- May the program read any file, in return for less memory? About half of what a named file costs is
+  the runtime's list of what may be read (`may read args` in package.stet), which is made before
+  the program starts. With `may read anything`, 40,000 named files took 22 MiB with `-m 16M` or
+  `-m 64K`, against 41 and 38 now. I kept the list, since it's what stops a hostile dump from
+  leading a bug to your other files.
 
 ## Rules that must always hold
 1. A search finds every occurrence of my fragment, once each, even where they overlap. A loose one
@@ -91,5 +95,6 @@ None.
 - A killed build may leave a hidden, unfinished index, which the next build there removes. That also
   removes any unfinished file that another Stet program has abandoned in the same folder.
 - Positions have 42 bits, so the names and the text together have to be under 4 TiB.
+- What named files take comes out of a build's budget in whole MiB, so a few hundred change nothing.
 - A budget is a ceiling. A build uses only what its dump can gain from, and at most about 130M a
   core.

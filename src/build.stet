@@ -22,7 +22,7 @@ pub data OwnIndex { name: Text }
 
 // Makes or replaces the index in `folder`, and returns its layout.
 pub fn build(
-  sources: [Source],
+  take sources: List<Source>,
   folder: Path,
   scratch_folder: Path,
   plan: Plan,
@@ -31,6 +31,7 @@ pub fn build(
   io.make_folders(folder)
   draft.save(folder, index_name, u16(plan.piece_bytes.ceil_div(block_bytes)), blank => {
     var (index, layout, position_sum) = write_documents(sources, blank, scratch_folder, plan)
+    sources = []  // There may be thousands, and the sort can use their memory.
     total = layout.total_bytes()
     index.write(total - trailer_bytes, layout.trailer())
 

@@ -88,18 +88,25 @@ fn parse_budget(size: Str) -> MemoryBytes? {
 }
 
 fn run_build(
-  documents: Documents,
+  take documents: Documents,
   options: BuildOptions,
   folder: Path,
   scratch_folder: Path,
   memory: MemoryBytes,
 ) {
-  sources = documents.map(document => Source { path: document.path(), name: document.text() })
+  sort_memory = plan.memory_left(memory, documents.sum(named => plan.name_bytes(named.text().size)))
+  var sources = List<Source>()
+  sources.reserve_exact(documents.size)
+  for named in take documents {
+    sources.push(Source { path: named.path(), name: named.text() })
+  }
+
   for source in sources {
     if io.is_within(index_file(folder), source.path) { fail OwnIndex { name: source.name } }
   }
 
-  layout = build.build(sources, folder, scratch_folder, Plan.of(memory, cores.count()), round => {
+  buffers = Plan.of(sort_memory, cores.count())
+  layout = build.build(sources, folder, scratch_folder, buffers, round => {
     if options.verbose {
       Log.line("after step {round.depth}: {round.tied} tied, {round.carried} settled and carried")
     }
@@ -266,7 +273,7 @@ fn run() -> u8 {
     else fail cli.invalid(tool, "--memory takes a size of at least 64K, such as 512M or 2G")
   folder = options.index.path()
   scratch_folder = options.scratch?.path() else folder
-  match options.command {
+  match take options.command {
     :build(documents, how) => run_build(documents, how, folder, scratch_folder, memory)
     :search(fragment, how) => {
       room = Room { memory: memory - memory / 4, plan: Plan.of(memory, 1), folder: scratch_folder }

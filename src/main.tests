@@ -53,6 +53,18 @@ test "the index is the same for every budget" with scenarios {
   })
 }
 
+test "and for a folder's files that are named one by one, which take some of the budget"
+    with scenarios {
+  set_time_limit(120s)
+  with_tool(() => {
+    names = List.filled_by(500, number => "many/{number.zero_pad(200)}")
+    for number, name in names { write_file(name, "doc {number}") }
+    expect run_command("build -i folder -m 5M many").exit_code == 0
+    expect run_command("build -i named -m 5M {names.join(" ")}").exit_code == 0
+    expect read_file_bytes("named/suffixes.idx") == read_file_bytes("folder/suffixes.idx")
+  })
+}
+
 test "--verbose reports each round" with scenarios {
   with_tool(() => {
     write_file("run", "a".repeat(28))

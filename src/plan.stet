@@ -14,6 +14,23 @@ pub const usual_fan_out = 256  // Fewer buckets at once would be no quicker.
 
 pub type MemoryBytes = Int where min_bytes <= it <= 1 << 56
 
+const min_sort_bytes = 4 << 20  // With less, a sort is several times slower.
+
+// The memory that a path of this size takes on the command line, by slow/many_names.py. Nearly all
+// of it goes before main starts, as the runtime reads the arguments and lists what may be read.
+pub fn name_bytes(path_size: Size) -> Int { 800 + 10 * path_size }
+
+// What a build may sort in, once the command line's names have taken `names_bytes`. That counts in
+// whole MiB, so that a few names change no plan.
+pub fn memory_left(budget: MemoryBytes, names_bytes: Size) -> MemoryBytes {
+  claim min(budget, min_sort_bytes) <= result <= budget
+  claim result <= min_sort_bytes or result + names_bytes < budget + (1 << 20)
+  claim result + names_bytes >= budget
+  claim if names_bytes < 1 << 20 { result == budget }
+
+  max(budget - (names_bytes - names_bytes % (1 << 20)), min(budget, min_sort_bytes))
+}
+
 // What each of the `workers` may hold: a window or a batch's records, the batch's handles, a page
 // for each of `fan_out` buckets and a few more, and two pieces of the index.
 pub data Plan {
