@@ -83,6 +83,13 @@ test "a build that can't read a document leaves the old index" with scenarios {
   })
 }
 
+test "a document in a missing folder is reported as missing" with scenarios {
+  with_tool(() => {
+    expect run_command("build -i case dmup/mail")
+      == trouble_saying("\"dmup/mail\": no such file or folder")
+  })
+}
+
 test "an error about a file in a folder says which folder" with scenarios {
   with_tool(() => {
     for name in ["d/sub/x", "e/sub/x"] { write_file(name, "text") }
