@@ -90,6 +90,37 @@ test "a document in a missing folder is reported as missing" with scenarios {
   })
 }
 
+test "so is any path, however much of it is missing" with scenarios {
+  // `usb` is a link to a drive that isn't plugged in.
+  start = each("dmup", "dump/gone", "/media/usb", "../here/dmup", "usb")
+  path = start + each("", "/mail", "/mail/2026/a.txt", "/mail/")
+  missing = trouble_saying("\"{path}\": no such file or folder")
+  with_tool(() => {
+    main_host().run_function(() => {
+      file_details.make_symlink("/media/usb/dump", "usb")
+      file_details.make_symlink("a", "dump/left_out")
+      file_details.make_folder("locked", 0o500)
+    })
+
+    _ = run_command("build -i index c")
+    for folder in ["index", "new/index", "locked/index"] {
+      expect run_command("build -i {folder} dump {path} c") == missing
+    }
+
+    expect run_command("build -i index --scratch {path} c") == missing
+    expect run_command("search -i index -o {path} a") == missing
+    expect run_command("search -i {path} a").stderr.ends_with("idx\": no such file or folder\n")
+  })
+}
+
+test "but one that may not be looked at is reported as forbidden" with scenarios {
+  path = each("locked", "locked/x", "locked/gone/x")
+  with_tool(() => {
+    main_host().run_function(() => file_details.make_folder("locked", 0))
+    expect run_command("build -i index {path}") == trouble_saying("\"{path}\": access is denied")
+  })
+}
+
 test "an error about a file in a folder says which folder" with scenarios {
   with_tool(() => {
     for name in ["d/sub/x", "e/sub/x"] { write_file(name, "text") }
