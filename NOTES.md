@@ -50,6 +50,8 @@
   device inside a folder is left out, with a line on standard error.
 - A build fails if a file or folder can't be read, or a file changes while it's read. It also fails
   if a file in a named folder is added, removed or moved before all the documents have been read.
+- A build looks for all that's named before it reads any. A path is reported as missing however much
+  of it is, and so is a link to one.
 - If something that a command wrote doesn't read back, it says so, names the index or the scratch
   folder, and exits with 2. A build whose suffix array comes out with the wrong positions exits with
   2 too. Neither saves anything.

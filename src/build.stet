@@ -28,7 +28,14 @@ pub fn build(
   plan: Plan,
   on_round: fn(Round),
 ) -> Layout {
-  io.make_folders(folder)
+  // A source may be a link to this folder, so it's made first. If it can't be, a missing source is
+  // the likelier reason, as when both are on a drive that isn't plugged in.
+  io.make_folders(folder) catch failure {
+    dump.look_for(sources)
+    fail failure
+  }
+
+  dump.look_for(sources)
   draft.save(folder, index_name, u16(plan.piece_bytes.ceil_div(block_bytes)), blank => {
     var (index, layout, position_sum) = write_documents(sources, blank, scratch_folder, plan)
     sources = []  // There may be thousands, and the sort can use their memory.

@@ -102,7 +102,7 @@ fn run_build(
   }
 
   for source in sources {
-    if io.is_within(index_file(folder), source.path) { fail OwnIndex { name: source.name } }
+    if source.would_hold(index_file(folder)) { fail OwnIndex { name: source.name } }
   }
 
   buffers = Plan.of(sort_memory, cores.count())

@@ -108,7 +108,8 @@ test "so is any path, however much of it is missing" with scenarios {
     }
 
     expect run_command("build -i index --scratch {path} c") == missing
-    expect run_command("search -i index -o {path} a") == missing
+    expect run_command("search -i index -o {path}/hits a")
+      == trouble_saying("\"{path}/hits\": no such file or folder")
     expect run_command("search -i {path} a").stderr.ends_with("idx\": no such file or folder\n")
   })
 }

@@ -80,7 +80,14 @@ pub fn save<E>(path: Path, index_folder: Path, fill: fn(Unfinished) fails E | io
 
   options = SaveOptions { mode: 0o600, overwrite: :any_file }
   var stage = Stage.saving
-  target = file_details.resolve_link(path) catch e { fail io.error(path, e.reason) }
+  target = file_details.resolve_link(path) catch e {
+    // A link into a missing folder is denied too.
+    fail io.error(
+      path,
+      if e.reason is :denied and io.stat(path) is none { :missing } else { e.reason },
+    )
+  }
+
   file_details.with_parent(target, (folder, name) => {
     if name.is_empty() { fail io.error(path, :is_folder) }
     place = Place { folder, name, path }

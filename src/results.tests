@@ -95,7 +95,7 @@ test "a list is saved wherever its path leads, and a link stays a link" with sce
 
 table Obstacle | typed: Str     | reason: Str {
   no_folder    | "./gone//new"  | "no such file or folder"
-  link_to_none | "astray"       | "access is denied"  // std follows no link into a missing folder
+  link_to_none | "astray"       | "no such file or folder"
   folder       | "d"            | "it's a folder"
   folder_slash | "d/"           | "it's a folder"
   below_file   | "hits.txt/new" | "it isn't a folder"

@@ -37,6 +37,13 @@ expect_exit 2 build -i other dump/pipe
 expect_exit 2 build -i shortcut/index dump
 test "$(ls -A index)" = suffixes.idx
 
+# A missing folder is only missing, though the program's limits don't list it.
+ln -s /no/such/drive usb
+for path in dmup/mail /no/such/drive/dump usb/mail; do
+  expect_exit 2 build -i index "$path"
+  test "$(cat err)" = "suffix-index: \"$path\": no such file or folder"
+done
+
 # If the index is a link within its folder, a build replaces the file that it leads to.
 mv other/suffixes.idx other/kept
 for target in kept "$PWD/other/kept"; do
