@@ -1,4 +1,5 @@
 // These tests run the real main on a simulated machine.
+import file_changes { SaveOptions }
 import file_details
 import io
 import server/scenarios {
@@ -393,5 +394,31 @@ test "nor is a file lost that's written while the search runs" with scenarios {
     if was_listed == false {
       expect result.exit_code == 2 and read_file(arrival.typed) == arrival.text
     }
+  })
+}
+
+// Returns the names of the unfinished lists that this many searches have, when they save at once.
+fn unfinished_names(name: Str, count: Size) -> List<Text> {
+  main_host().run_function(() => {
+    io.make_folders("empty")
+    names_during(io.Folder.open_to_edit("empty"), name, count)
+  })
+}
+
+fn names_during(folder: io.Folder, name: Str, count: Size) -> List<Text> {
+  if count == 0 {
+    return folder.list_names().sorted_by(hidden => (hidden.size, hidden[..]))
+  }
+
+  file_changes.with_uncommitted_file_in(folder, name, SaveOptions {}, _ => {
+    names_during(folder, name, count - 1)
+  })
+}
+
+test "a save removes both lists that two killed searches left" with scenarios {
+  with_case(() => {
+    for hidden in unfinished_names("hits.txt", 2) { write_file("lists/{hidden}", "d/1.txt:20: ") }
+    expect run_command("search -i case -o lists/hits.txt paid") == printing("found 1 match\n")
+    expect main_host().run_function(() => io.list_names("lists")) == ["hits.txt"]
   })
 }
