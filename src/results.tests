@@ -422,3 +422,59 @@ test "a save removes both lists that two killed searches left" with scenarios {
     expect main_host().run_function(() => io.list_names("lists")) == ["hits.txt"]
   })
 }
+
+type Fate = killed | finished | running
+type Fates = List<Fate> where it.size <= 12
+
+table Saved   | name: Str {
+  plain       | "hits"
+  like_hidden | ".hits-2.saving~-3"
+  not_ascii   | "Café 1"
+  longest     | longest_name
+}
+
+const longest_name: Text = "n".repeat(255)
+
+test "whatever became of the searches before it, a save removes just the killed ones' lists" (
+  fates: Fates,
+  saved: Saved,
+  is_linked: Bool,
+) with scenarios {
+  with_case(() => {
+    (name, hidden) = (saved.name, unfinished_names(saved.name, fates.size))
+    var kept: List<Text> = [".hits.saving~", ".hidden", "tmp-1-2-3-4"]
+    for other in ["hits.txt", "{name.first_bytes(254)}x"] {
+      kept.append(unfinished_names(other, 2))
+    }
+
+    for place, fate in fates {
+      if fate != :finished { write_file("lists/{hidden[place]}", "part") }
+      if fate == :running { kept.push(hidden[place]) }
+    }
+
+    for other in kept { write_file("lists/{other}", "part") }
+    main_host().run_function(() => {
+      file_details.make_symlink(system.any_path("lists/{name}"), "latest")
+      _running = hidden.filter(unfinished => kept.has(unfinished)).map(in_use)
+      typed: Text = if is_linked { "latest" } else { "'lists/{name}'" }
+      expect run_command("search -i case -o {typed} paid") == printing("found 1 match\n")
+      expect io.list_names("lists") == (kept + [name]).sorted()
+      expect kept.all(other => io.read_text("lists/{other}") == "part")
+    })
+  })
+}
+
+// Holds a file as a running save does.
+fn in_use(name: Text) -> io.File {
+  file = io.open_to_write("lists/{name}")
+  expect Disk.lock(file.handle, system.in_use_byte, 1, :exclusive) == :done
+  file
+}
+
+test "two searches that clear up at once don't disturb each other" with scenarios {
+  set_time_limit(120s)
+  with_case(() => {
+    for hidden in unfinished_names("hits.txt", 3) { write_file(hidden, "part") }
+    check_concurrent("search -i case -o hits.txt AB-1042", "search -i case -o hits.txt -l lose")
+  })
+}
