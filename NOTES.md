@@ -86,7 +86,9 @@
   has the new list but may not keep it.
 - The `found` line writes its number as a build's line does, as in `found 1,506 matches`.
 - A build or a save that can't print its last line exits with 2, with its whole new file in place.
-- A killed search may leave a hidden, unfinished list, which the next save under that name removes.
+- A killed search may leave a hidden, unfinished list. The next save under that name removes every
+  one of mine as it begins, and leaves a running search's and any other file. It may miss some if
+  over 100 searches were saving under that name at once, or on a Linux without /proc.
 - A search needs the temporary file only if its matches don't fit in memory. On a read-only disk,
   that takes `--scratch`.
 - A build always makes temporary files, one for each core that it uses.

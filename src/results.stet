@@ -5,6 +5,7 @@ import file_changes { SaveOptions }
 import file_details
 import io
 import system { FileId, FileTime }
+import ./leftovers
 import ./originals
 
 // The whole new list has its name, but the disk failed as it was asked to keep that.
@@ -97,6 +98,7 @@ pub fn save<E>(path: Path, index_folder: Path, fill: fn(Unfinished) fails E | io
     file_changes.with_uncommitted_file_in(folder, name, options, pending => {
       // By itself, :any_file would replace a file that's write-protected.
       if pending.replaces is not none { _ = io.open_to_write(path, create: false) }
+      leftovers.remove(folder, pending.file)
 
       stage = :reading
       fill(Unfinished { file: pending.file, path })

@@ -374,7 +374,7 @@ table Arrival | typed: Str | text: Str {
 
 test "nor is a file lost that's written while the search runs" with scenarios {
   set_time_limit(120s)
-  (arrival, last_operation) = (each(Arrival.all), 60)
+  (arrival, last_operation) = (each(Arrival.all), 160)
   operation = each(1..=last_operation)
   with_case(() => {
     write_file("d/card", "4417\n")

@@ -56,3 +56,12 @@ for delay in 0.002 0.005 0.01 0.02 0.05 0.1; do
 done
 "$PROGRAM" search -i case -o lists/hits a > out
 test "$(ls -A lists)" = hits
+
+# It also clears up after searches that were saving at once, but not after those for another name.
+other=.hits.txt.63d57bea085c48bd-2.saving~
+for number in 2 3 90 150; do echo part > "lists/.hits.732dfbcc9b0cf0bb-$number.saving~"; done
+echo part > "lists/$other"
+"$PROGRAM" search -i case -o lists/hits a > out 2> err
+rm lists/hits
+test "$(ls -A lists)" = "$other"
+test ! -s err
