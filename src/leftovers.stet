@@ -23,12 +23,14 @@ pub fn remove(folder: io.Folder, own: OpenFile) {
     :failed(reason) => fail folder.error("", reason)
   }
 
-  var number = 1, last_taken = 0
-  while number <= last_taken + max_free_names {
+  var number = 1, free_names = 0
+  while free_names < max_free_names {
     name = if number == 1 { "{stem}{ending}" } else { "{stem}-{number}{ending}" }
     if folder.stat(name) is some(stat) {
-      last_taken = number
       if stat.kind == :file { remove_unless_in_use(folder, name) }
+      free_names = 0
+    } else {
+      free_names += 1
     }
 
     number += 1
