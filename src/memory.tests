@@ -117,3 +117,12 @@ test "a saved list may be far larger than the budget" {
   expect search_within(64 << 10, "-o hits --scratch nowhere {arguments}") == 2
   expect Log.lines.join("").contains("nowhere") and io.read("hits") == printed
 }
+
+test "so may one line of the list that it replaces" {
+  io.save("dump", "a")
+  build_within(64 << 10)
+  long = "x".repeat(2 * search_extra_bytes)
+  is_list = each(true, false)
+  io.save("hits", "{long}:0: {long}[{long}{if is_list { "]" } else { "" }}{long}\n")
+  expect search_within(64 << 10, "-o hits a") == if is_list { 0 } else { 2 }
+}

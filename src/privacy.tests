@@ -97,3 +97,13 @@ test "a saved list is private throughout, even if the one that it replaces wasn'
   expect modes_during("search -i case -o hits x") == ([0o600], [])
   expect mode_of("hits") == 0o600
 }
+
+test "an index and a list can be replaced on a disk that has no modes" {
+  Fs.fixed_mode = 0o755
+  Fs.write_file("dump", "text")
+  for arguments in ["build -i case dump", "search -i case -o hits x"] {
+    for _ in 0..2 { _ = modes_during(arguments) }
+  }
+
+  expect Fs.files.keys().sorted() == ["case/suffixes.idx", "dump", "hits"]
+}
