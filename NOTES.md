@@ -16,7 +16,8 @@
 4. A build or a search keeps to the memory that I allow, apart from the few extras that README.md
    lists, however much text there is. A search's answer is the same for any budget.
 5. A settled position is carried into a later round only while another still needs its rank.
-6. My documents are never changed, and a build that fails or is killed leaves my old index whole.
+6. My documents are never changed, within README.md's limits for a saved search, and a build that
+   fails or is killed leaves my old index whole.
 7. A damaged index gives me an error, and never a wrong answer. Damage is what a checksum shows, so
    this doesn't cover a forged index. No command checks for one, since I can build again.
 8. If anything that a build reads back isn't what it wrote, it saves the right index or none, and my
