@@ -187,7 +187,11 @@ fn Draft.write_blocks(edit self, start: Size, content: [u8]) {
 
       // With only one block, `part` is all of the content.
       prove if content.size <= content_bytes { block_from == start and at == 0 and part == content }
+
+      // Its checksum has just been stored after it.
       prove @stored.load_le32(at + part.size) == checksum(@stamp, block_from / content_bytes, part)
+
+      // So that's the checksum of the content.
       prove if content.size <= content_bytes {
         checksum(@stamp, block_from / content_bytes, part)
           == checksum(@stamp, start / content_bytes, content)

@@ -173,11 +173,11 @@ pub proof fn lies_between(contents: Contents, low: Int, rank: Int, high: Int, si
 
   // Cut to `size`, it lies between two equal strings.
   cutting_keeps_order(first, middle, size)
-  cutting_keeps_order(middle, last, size)
+  cutting_keeps_order(middle, last, size)  // and the same from above
 
   // So what comes next decides both orders.
   less_past(middle, first, size)
-  less_past(last, middle, size)
+  less_past(last, middle, size)  // and the same from above
 }
 
 proof fn prefix_shows_a_match(contents: Contents, fragment: [u8], size: Size, rank: Int) {
