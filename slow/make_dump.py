@@ -1,4 +1,6 @@
-"""Writes a dump like the one that TICKET.md describes, and a list of rare fragments that are in it.
+"""Writes a dump of prose and mail, and a list of 500 rare fragments that are in it.
+
+Some documents are copies, replies quote earlier mail, and a few footers come up again and again.
 
 Usage: make_dump.py FOLDER [MB]. It makes FOLDER/dump and FOLDER/fragments.
 """

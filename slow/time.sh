@@ -1,6 +1,6 @@
 #!/bin/sh
-# Times TICKET.md's load. Set PROGRAM to the built program's full path, and pass a folder that
-# make_dump.py has filled.
+# Times a build with -m 16M, and then exact and loose searches for 500 rare fragments and a common
+# one. Set PROGRAM to the built program's full path, and pass a folder that make_dump.py has filled.
 set -eu
 cd "$1"
 export PROGRAM

@@ -38,10 +38,10 @@ pub spec fn content_of(stored: [u8]) -> [u8] {
     .map(at => stored.get(at / content_bytes * block_bytes + at % content_bytes) else 0)
 }
 
-data Block { number: Int, content: List<u8> }
+data CachedBlock { number: Int, content: List<u8> }
 
 // `size` doesn't count the checksums. A block can be cached only in the slot that its number picks.
-pub type Reader { pub readonly size: Size, file: io.File, stamp: u32, cache: List<Block> }
+pub type Reader { pub readonly size: Size, file: io.File, stamp: u32, cache: List<CachedBlock> }
   where cache.size == cache_slots
 
 pub spec fn Reader.name(self) -> Str { @file.name }
@@ -63,7 +63,12 @@ pub fn Reader.open(path: Path) -> Reader {
   stored = file.size()
   size = Size.of(stored - stored.ceil_div(block_bytes) * checksum_bytes) else fail Damaged {}
   stamp = read_stamp(file, size)
-  Reader { size, file, stamp, cache: List.filled(cache_slots, Block { number: -1, content: [] }) }
+  Reader {
+    size,
+    file,
+    stamp,
+    cache: List.filled(cache_slots, CachedBlock { number: -1, content: [] }),
+  }
 }
 
 // Damage to the first block would give another stamp, so the last block has to agree.
@@ -100,7 +105,7 @@ pub fn Reader.read(edit self, start: Size, size: Size) -> List<u8> {
   bytes
 }
 
-fn read_block(file: io.File, stamp: u32, number: Size, file_content_bytes: Size) -> Block {
+fn read_block(file: io.File, stamp: u32, number: Size, file_content_bytes: Size) -> CachedBlock {
   require number * content_bytes < file_content_bytes
   claim if succeeds { result.number == number }
   claim every stored: List<u8> {
@@ -113,5 +118,5 @@ fn read_block(file: io.File, stamp: u32, number: Size, file_content_bytes: Size)
   var content = file.read_exact(number * block_bytes, size + checksum_bytes) else fail Damaged {}
   if content.load_le32(size) != checksum(stamp, number, content[..size]) { fail Damaged {} }
   content.truncate(size)
-  Block { number, content }
+  CachedBlock { number, content }
 }

@@ -161,7 +161,7 @@ pub fn plain_suffixes(documents: [List<u8>]) -> List<Suffix> {
   suffixes.sorted_by(suffix => (suffix.text, suffix.position))
 }
 
-// The plain version of a loose match, from the ticket's words. It shares nothing with pattern.stet.
+// The plain version of a loose match, from README.md's rules. It shares nothing with pattern.stet.
 pub fn is_white_space(character: Char) -> Bool {
   character is ' ' | '\t' | '\n' | '\u{b}' | '\u{c}' | '\r' | '\u{a0}'
 }
@@ -235,7 +235,7 @@ pub fn fragments_in(text: [u8]) -> List<Text> {
   fragments.keys()
 }
 
-// The plain version of "reads as a list", from the ticket's words.
+// The plain version of "reads as a list", from README.md's rules.
 pub fn is_plain_list(file: [u8]) -> Bool {
   if file.is_empty() { return true }
   lines = file.strip_suffix("\n") else return false

@@ -13,12 +13,12 @@ must only panic explicitly
 
 import ./fields { Position }
 
-pub const index_name = "suffixes.idx"
+pub const index_name: Literal = "suffixes.idx"
 pub const magic = "suffix-index 1\n"
 pub const trailer_bytes = 24
 pub const table_row_bytes = 16
 
-pub fn index_file(folder: Path) -> Path { "{folder}/suffixes.idx" }
+pub fn index_file(folder: Path) -> Path { "{folder}/{index_name}" }
 
 pub data Layout { documents_end: Position, document_count: Position, suffix_count: Position }
 

@@ -4,7 +4,7 @@
 must only panic explicitly
 
 // What has been read so far. A name may have anything in it, so it ends at the first `:12: `.
-pub type Progress =
+pub type Reading =
   | nothing
   | digits  // which may be a count, or the start of the first name
   | count
@@ -18,7 +18,7 @@ pub type Progress =
   | whole_lines
   | no_list
 
-table step(progress: Progress, byte: u8) -> Progress {
+table step(reading: Reading, byte: u8) -> Reading {
   :count or :no_list                 | _         => :no_list
   :digits                            | '\n'      => :count
   :closed                            | '\n'      => :whole_lines
@@ -27,7 +27,7 @@ table step(progress: Progress, byte: u8) -> Progress {
   :nothing or :whole_lines           | _         => :name
   :text                              | '['       => :opened
   :opened                            | ']'       => :closed
-  :text or :opened or :closed        | _         => progress
+  :text or :opened or :closed        | _         => reading
   :colon or :offset or :second_colon | '0'..='9' => :offset
   :offset                            | ':'       => :second_colon
   :second_colon                      | ' '       => :text
@@ -35,22 +35,22 @@ table step(progress: Progress, byte: u8) -> Progress {
   _                                  | _         => :name
 }
 
-pub fn Progress.after(self, piece: [u8]) -> Progress {
-  var progress = self, rest = piece
+pub fn Reading.after(self, piece: [u8]) -> Reading {
+  var reading = self, rest = piece
   loop {
     line_size = rest.find_or_end('\n')
-    progress = progress.within_line(rest[..line_size])
-    if line_size == rest.size { return progress }
-    progress = step(progress, '\n')
+    reading = reading.within_line(rest[..line_size])
+    if line_size == rest.size { return reading }
+    reading = step(reading, '\n')
     rest = rest[line_size + 1..]
   }
 }
 
-fn Progress.within_line(self, part: [u8]) -> Progress {
-  var progress = self, at: Size = 0
+fn Reading.within_line(self, part: [u8]) -> Reading {
+  var reading = self, at: Size = 0
   while at < part.size {
     // Most bytes would change nothing.
-    at += match progress {
+    at += match reading {
       :name => part[at..].find(':') else break
       :text => part[at..].find('[') else break
       :opened => part[at..].find(']') else break
@@ -58,11 +58,11 @@ fn Progress.within_line(self, part: [u8]) -> Progress {
       else => 0
     }
 
-    progress = step(progress, part[at])
+    reading = step(reading, part[at])
     at += 1
   }
 
-  progress
+  reading
 }
 
-pub fn Progress.is_list(self) -> Bool { self is :nothing | :count | :whole_lines }
+pub fn Reading.is_list(self) -> Bool { self is :nothing | :count | :whole_lines }

@@ -2,7 +2,7 @@ import ./helpers { Mark, NearList, Sample, is_plain_list }
 
 fn agrees_wherever_cut(file: [u8]) {
   for cut in 0..=file.size {
-    expect Progress.nothing.after(file[..cut]).after(file[cut..]).is_list() == is_plain_list(file)
+    expect Reading.nothing.after(file[..cut]).after(file[cut..]).is_list() == is_plain_list(file)
   }
 }
 
@@ -26,7 +26,7 @@ test "so it does for every small change to a list" {
   }
 }
 
-fn is_list(file: Str) -> Bool { Progress.nothing.after(file).is_list() }
+fn is_list(file: Str) -> Bool { Reading.nothing.after(file).is_list() }
 
 expect is_list(each("", "0\n", "a:b.txt:0: [old]\n", "7:7: ] [ ] [\n", "::1:2: []\n"))
 

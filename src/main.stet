@@ -32,10 +32,11 @@ data Options {
 }
 
 type Command =
-  | build(documents: Documents, BuildOptions)  // index these files, and all that's in these folders
+  // index these files, and all that's in these folders
+  | build(documents: NamedPaths, BuildOptions)
   | search(fragment: Fragment, SearchOptions)  // print each occurrence, with its context
 
-type Documents = List<cli.File> where it.size > 0
+type NamedPaths = List<cli.File> where it.size > 0
 type Fragment = Text where it.size > 0, "can't be empty"
 
 data BuildOptions {
@@ -88,7 +89,7 @@ fn parse_budget(size: Str) -> MemoryBytes? {
 }
 
 fn run_build(
-  take documents: Documents,
+  take documents: NamedPaths,
   options: BuildOptions,
   folder: Path,
   scratch_folder: Path,

@@ -10,7 +10,7 @@ import system
 import ./blocks { content_bytes }
 import ./index { Document, Index }
 import ./layout { index_file }
-import ./list_form { Progress }
+import ./list_form { Reading }
 
 // What's at `path`, that a list mustn't replace.
 pub data Original { path: Text, kind: Kind }
@@ -45,12 +45,12 @@ pub fn protect(folder: Path, path: Path, file: io.File) {
 }
 
 fn reads_as_list(file: io.File) -> Bool {
-  var progress = Progress.nothing, at: Size = 0
-  while progress != :no_list and file.next_at(edit at) is some(piece) {
-    progress = progress.after(piece)
+  var reading = Reading.nothing, at: Size = 0
+  while reading != :no_list and file.next_at(edit at) is some(piece) {
+    reading = reading.after(piece)
   }
 
-  progress.is_list()
+  reading.is_list()
 }
 
 fn last_name(path: [u8]) -> [u8] { path.cut_last('/').1 else path }

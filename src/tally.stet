@@ -1,5 +1,6 @@
 // Counts through a round's pairs, to give each its new rank. A *group* is the stops that had one
 // rank before the round, and a new rank is the group's plus the number of its pairs that are lower.
+
 // A stop's rank, and that of the stop that's the round's depth further on.
 pub data Pair { group: Int, later_rank: Int }
 

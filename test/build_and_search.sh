@@ -1,5 +1,5 @@
 #!/bin/sh
-# Tries the built program, $PROGRAM, on a real disk. It runs in an empty folder.
+# Tries the builds and searches of $PROGRAM on a real disk. It runs in an empty folder.
 set -eu
 
 # Runs the program, saves what it prints in the files out and err, and checks its exit code.
