@@ -7,7 +7,7 @@ import io
 import ./blocks { Misread }
 import ./draft { Appender, Draft }
 import ./fields { Position }
-import ./layout { Layout, magic }
+import ./layout { Layout, first_mark, magic, table_row }
 
 // The names and the text come to more than positions can reach, which is 4 TiB.
 pub type TooMuchText {}
@@ -39,12 +39,11 @@ pub fn Documents.new(take blank: Draft, edit table: Spool) -> Documents {
 
   var head = Appender.new(blank)
   head.add(magic)
-  first_mark = u64(magic.size).le_bytes()
-  table.add(first_mark)
+  table.add(first_mark())
   Documents {
     head,
     layout: Layout { documents_end: magic.size, document_count: 0, suffix_count: 0 },
-    table_checksum: crc.crc32c(0, first_mark),
+    table_checksum: crc.crc32c(0, first_mark()),
   }
 }
 
@@ -65,7 +64,8 @@ pub fn Documents.add(edit self, name: [u8], file: io.File, edit piece: [u8], edi
       and @layout.documents_end == @head.content.size
   }
 
-  // The table gains one row, which is that span.
+  // The table gains one row, which is that span. The claim spells the format out for itself, so
+  // that a slip in layout.stet can't change both.
   claim Spool.add.calls.size <= 1
   claim if succeeds {
     last Spool.add(_, row) returned _
@@ -78,9 +78,9 @@ pub fn Documents.add(edit self, name: [u8], file: io.File, edit piece: [u8], edi
   start = next_position(@head)
   file.fail_if_changed(() => copy_text(file, edit piece, edit @head))
   end = next_position(@head)
-  marks = u64(start).le_bytes()[..] + u64(end).le_bytes()
-  table.add(marks)
-  @table_checksum = crc.crc32c(@table_checksum, marks)
+  new_row = table_row(start, end)
+  table.add(new_row)
+  @table_checksum = crc.crc32c(@table_checksum, new_row)
   @layout = Layout {
     documents_end: end,
     document_count: Position.of(@layout.document_count + 1) else fail TooMuchText {},

@@ -3,7 +3,9 @@ must only panic explicitly
 
 import io
 import ./blocks { Damaged, content_bytes, content_of }
-import ./layout { Layout, index_file, magic, read_position, table_row_bytes, trailer_bytes }
+import ./layout {
+  Layout, index_file, magic, mark_bytes, read_position, read_row, table_row_bytes, trailer_bytes,
+}
 import ./fields { Position }
 import ./meaning { Contents }
 
@@ -143,10 +145,9 @@ pub fn Index.document(edit self, number: Position) -> Document {
     }
   }
 
-  row = @file.read(@layout.documents_end + number * table_row_bytes, 8 + table_row_bytes)
-  name_start = read_position(row, 0) else fail Damaged {}
-  start = read_position(row, 8) else fail Damaged {}
-  end = read_position(row, 16) else fail Damaged {}
+  marks = @file.read(@layout.row_start(number) - mark_bytes, mark_bytes + table_row_bytes)
+  name_start = read_position(marks, 0) else fail Damaged {}
+  (start, end) = read_row(marks[mark_bytes..]) else fail Damaged {}
   if not (name_start <= start <= end <= @layout.documents_end) { fail Damaged {} }
   Document { name_start, start, end }
 }

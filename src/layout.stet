@@ -16,7 +16,8 @@ import ./fields { Position }
 pub const index_name: Literal = "suffixes.idx"
 pub const magic = "suffix-index 1\n"
 pub const trailer_bytes = 24
-pub const table_row_bytes = 16
+pub const mark_bytes = 8  // A mark is one of the table's numbers.
+pub const table_row_bytes = 2 * mark_bytes
 
 pub fn index_file(folder: Path) -> Path { "{folder}/{index_name}" }
 
@@ -30,7 +31,13 @@ pub fn Layout.position_bytes(self) -> Int {
   max(u64(@documents_end).bit_width().ceil_div(8), 1)
 }
 
-pub fn Layout.array_start(self) -> Size { @documents_end + 8 + @document_count * table_row_bytes }
+// Where a document's row of the table is. The mark just before it is where the document's name
+// starts, since that's either the table's first mark or the end of the text before.
+pub fn Layout.row_start(self, number: Position) -> Size {
+  @documents_end + mark_bytes + number * table_row_bytes
+}
+
+pub fn Layout.array_start(self) -> Size { @row_start(@document_count) }
 
 pub fn Layout.total_bytes(self) -> Size {
   @array_start() + @suffix_count * @position_bytes() + trailer_bytes
@@ -52,6 +59,21 @@ pub fn Layout.from_trailer(bytes: [u8]) -> Layout? {
     document_count: try read_position(bytes, 8),
     suffix_count: try read_position(bytes, 16),
   }
+}
+
+// What the table starts with. The first name comes just after the magic.
+pub fn first_mark() -> [u8; mark_bytes] { u64(magic.size).le_bytes() }
+
+// The row for a document whose text starts and ends here.
+pub fn table_row(start: Position, end: Position) -> List<u8> {
+  claim result.size == table_row_bytes and read_row(result) == (start, end)
+
+  u64(start).le_bytes()[..] + u64(end).le_bytes()
+}
+
+// Returns where a row's text starts and ends, or none if either is out of range.
+pub fn read_row(row: [u8]) -> (Position, Position)? {
+  (try read_position(row, 0), try read_position(row, mark_bytes))
 }
 
 // Reads one of the numbers in the table or the trailer. Returns none if it's out of range.

@@ -3,7 +3,7 @@ must only panic explicitly
 
 import ./draft { Draft }
 import ./fields { Position }
-import ./layout { Layout, read_position, table_row_bytes }
+import ./layout { Layout, read_row, table_row_bytes }
 import ./plan { Plan }
 
 pub const lookahead = 24
@@ -110,10 +110,7 @@ fn PassageReader.load_rows(edit self, first: Size, most: Size) -> ignorable Size
   claim if succeeds { result <= most }
 
   count = min(most, @layout.document_count - first)
-  @index.read(
-    @layout.documents_end + 8 + first * table_row_bytes,
-    edit @rows[..count * table_row_bytes],
-  )
+  @index.read(@layout.row_start(first), edit @rows[..count * table_row_bytes])
   count
 }
 
@@ -122,8 +119,7 @@ fn PassageReader.row(self, row: Size) -> (Position, Position) {
   require row < rows_at_once
   claim 1 <= result.0 <= result.1 <= @layout.documents_end
 
-  bytes = @rows.chunk(row, table_row_bytes)
-  if (read_position(bytes, 0), read_position(bytes, 8)) is (some(start), some(end))
+  if read_row(@rows.chunk(row, table_row_bytes)) is some((start, end))
       and 1 <= start <= end <= @layout.documents_end {
     return (start, end)
   }
