@@ -27,6 +27,12 @@ pub spec fn Fields.stored(self, record: [u8], field: Int) -> Int {
   big_endian(record[@width * field..@width * (field + 1)])
 }
 
+// Whether a record's first fields have these values.
+pub spec fn Fields.packs(self, record: [u8], values: [Int]) -> Bool {
+  @width * values.size <= record.size
+    and every field in 0..values.size { @stored(record, field) == values[field] }
+}
+
 // Sets a field, and overwrites up to 7 bytes after it.
 pub inline fn Fields.put(self, edit record: [u8], field: u8, value: Int) {
   require value >> (8 * @width) == 0

@@ -11,7 +11,7 @@ import ./fields { Fields }
 import ./layout { Layout }
 import ./pages { Chain, Scratch, record_count }
 import ./prefixes { Tail, prefix_record_bytes, stem_bytes }
-import ./rounds { Entry, entry_fields }
+import ./record_types { Entry, Follower, entry_fields }
 import ./sorting
 import ./windows { Binner, Bins }
 
@@ -86,9 +86,7 @@ fn Ranker.rank_records(
 ) {
   sort(records, edit handles, stem_bytes, first_rank, (edit cluster, rank) => {
     if are_followers(records, cluster) {
-      for handle in cluster {
-        @followers.add(scratch, [Tail.read(records.at(handle)).position(), rank])
-      }
+      for handle in cluster { @add_follower(scratch, Tail.read(records.at(handle)), rank) }
     } else {
       sort(records, edit cluster, prefix_record_bytes, rank, (_, _) => {})
       for i, handle in cluster { @add_stop(scratch, Tail.read(records.at(handle)), rank + i) }
@@ -135,7 +133,7 @@ fn Ranker.rank_huge_cluster(
   var rank = copy array.rank
   if are_huge_followers(scratch, cluster) {
     drain(scratch, cluster, prefix_record_bytes, record => {
-      @followers.add(scratch, [Tail.read(record).position(), rank])
+      @add_follower(scratch, Tail.read(record), rank)
       array.add(Tail.read(record).position())
     })
   } else {
@@ -149,6 +147,10 @@ fn Ranker.rank_huge_cluster(
   }
 
   array.flush()
+}
+
+inline fn Ranker.add_follower(edit self, scratch: Scratch, tail: Tail, first_rank: Int) {
+  @followers.add(scratch, Follower { position: tail.position(), first_rank }.values())
 }
 
 // Takes a cluster's suffixes in the order of their tails. `place` is how many come before this one.

@@ -13,44 +13,20 @@
 //
 // If a stop is tied at depth 2d, then the one that's d steps on is tied at depth d. So a settled
 // stop that nobody needs in one round is needed in no later round, and is dropped for good.
-//
-// `rise` is how far the rounds have raised a stop's rank. The records' fields are:
-//   entry      key, rank, position, rise and below it a bit that's set if it's settled
-//   pair       rank, the rank `depth` steps on, the next round's key, position, rise
-//   outcome    position, rank, rise
 import ./batch { Batch }
 import ./buckets { Buckets, Dealer, Piler, Piles, drain }
 import ./crew { Jobs }
 import ./fields { Fields }
 import ./pages { Chain, Scratch, record_count }
+import ./record_types { Entry, Pair, StopOutcome, entry_fields, outcome_fields, pair_fields }
 import ./sorting { samples_per_bucket }
 import ./splitters { Splitters, choose_bounds }
-import ./tally { Pair, Tally, lower_in_group }
+import ./tally { RankPair, Tally, lower_in_group }
 import ./windows { Binner, Bins, Ranges }
-
-pub const entry_fields = 4
-const pair_fields = 5
-pub const outcome_fields = 3
 
 // What went into a round: the stops that were tied at `depth`, and the settled ones that were
 // carried in for their sake.
 pub data Round { depth: Int, tied: Int, carried: Int }
-
-pub data Entry { key: Int, rank: Int, position: Int, rise: Int = 0, is_settled: Bool }
-
-pub inline fn Entry.values(self) -> [Int; entry_fields] {
-  [@key, @rank, @position, 2 * @rise + Int(@is_settled)]
-}
-
-inline fn Entry.read(fields: Fields, record: [u8]) -> Entry {
-  Entry {
-    key: fields.get(record, 0),
-    rank: fields.get(record, 1),
-    position: fields.get(record, 2),
-    rise: fields.get(record, 3) / 2,
-    is_settled: fields.get(record, 3) % 2 == 1,
-  }
-}
 
 // Takes the stops' entries, whose keys are their positions, which are below `end`. Calls `on_round`
 // as each round starts its ranking. Returns an outcome for each stop that was tied.
@@ -65,9 +41,11 @@ pub fn settle(
   claim before rank_pairs(_, _, paired, _) { not pair_up called or last pair_up returned paired }
 
   outcomes = Piles.open(scratch.plan, fields, outcome_fields)
-  var entries =
-    rank_pairs(scratch, fields, Paired { pairs: [], carried: stops, key_end: end }, outcomes)
-  var depth = 1
+
+  // `pair_up` needs the entries in bins by their keys, with bounds for their ranks. `rank_pairs`
+  // does just that for entries that are carried, so the stops go through it with no pairs to rank.
+  unpaired = Paired { pairs: [], carried: stops, key_end: end }
+  var entries = rank_pairs(scratch, fields, unpaired, outcomes), depth = 1
   loop {
     paired = pair_up(scratch, fields, entries, depth)
     (tied, carried) = paired.counts(fields)
@@ -208,8 +186,16 @@ inline fn Pairing.join(edit self, scratch: Scratch, earlier: Sorted, later: Sort
 }
 
 inline fn Pairing.pair(edit self, scratch: Scratch, entry: Entry, later_rank: Int) {
-  pair = [entry.rank, later_rank, entry.key, entry.position, entry.rise]
-  @pairs.add_fields(scratch, @stage.splitters.bucket_of(u64(entry.rank)), @stage.fields, pair)
+  pair = Pair {
+    rank: entry.rank,
+    later_rank,
+    key: entry.key,
+    position: entry.position,
+    rise: entry.rise,
+  }
+
+  bucket = @stage.splitters.bucket_of(u64(pair.rank))
+  @pairs.add_fields(scratch, bucket, @stage.fields, pair.values())
 }
 
 inline fn Pairing.carry(edit self, scratch: Scratch, entry: Entry) {
@@ -270,7 +256,7 @@ fn Ranking.do_jobs(edit self, scratch: Scratch, worker: Size, paired: Paired) {
     } else {
       pairs = paired.pairs[job - paired.carried.size]
       sorting.each_record(scratch, worker, pairs, 2 * width, edit batch, pair => {
-        @add(scratch, pair)
+        @add(scratch, Pair.read(@fields, pair))
       })
     }
   }
@@ -278,26 +264,25 @@ fn Ranking.do_jobs(edit self, scratch: Scratch, worker: Size, paired: Paired) {
   batch.finish()
 }
 
-inline fn Ranking.add(edit self, scratch: Scratch, pair: [u8]) {
+inline fn Ranking.add(edit self, scratch: Scratch, pair: Pair) {
   // The stop's rank rises by the number of its group's pairs that are lower.
   claim if succeeds {
-    ranks = Pair { group: @fields.get(pair, 0), later_rank: @fields.get(pair, 1) }
+    ranks = RankPair { group: pair.rank, later_rank: pair.later_rank }
     lower = lower_in_group(@tally.pairs, ranks)
     @tally.pairs == old @tally.pairs + [ranks]
       and @held is some(entry)
       and entry.rank == ranks.group + lower
-      and entry.rise == @fields.get(pair, 4) + lower
+      and entry.rise == pair.rise + lower
       and entry.is_settled == not (old @tally.pairs).has(ranks)
   }
 
-  group = @fields.get(pair, 0)
-  is_tied = @tally.add(group, @fields.get(pair, 1))
+  is_tied = @tally.add(pair.rank, pair.later_rank)
   @release(scratch, is_tied)
   @held = Entry {
-    key: @fields.get(pair, 2),
-    rank: group + @tally.lower,
-    position: @fields.get(pair, 3),
-    rise: @fields.get(pair, 4) + @tally.lower,
+    key: pair.key,
+    rank: pair.rank + @tally.lower,
+    position: pair.position,
+    rise: pair.rise + @tally.lower,
     is_settled: not is_tied,
   }
 }
@@ -307,7 +292,8 @@ inline fn Ranking.release(edit self, scratch: Scratch, is_tied_with_next: Bool) 
   entry = Entry { ..held, is_settled: held.is_settled and not is_tied_with_next }
   @pass_on(scratch, entry)
   if entry.is_settled {
-    @outcomes.add(scratch, [entry.position, entry.rank, entry.rise])
+    outcome = StopOutcome { position: entry.position, rank: entry.rank, rise: entry.rise }
+    @outcomes.add(scratch, outcome.values())
   }
 }
 

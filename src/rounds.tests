@@ -40,7 +40,8 @@ fn expect_plain_answer(steps: [u8], start: Size) {
   var rounds = List<Round>(), outcomes = List<(Int, Int, Int)>()
   for pile in settle(scratch, fields, stops.close(), end, round => rounds.push(round)) {
     drain(scratch, pile, outcome_fields * fields.width, record => {
-      outcomes.push((fields.get(record, 0), fields.get(record, 1), fields.get(record, 2)))
+      outcome = StopOutcome.read(fields, record)
+      outcomes.push((outcome.position, outcome.rank, outcome.rise))
     })
   }
 

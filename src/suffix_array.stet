@@ -17,16 +17,16 @@
 import ./buckets { drain }
 import ./crew { Jobs }
 import ./draft { Draft }
-import ./fields { Fields }
+import ./fields { Fields, Width }
 import ./first_ranks
 import ./layout { Layout }
 import ./pages { Chain, Ledger, Pages, Scratch }
-import ./rounds { Round, outcome_fields }
+import ./record_types {
+  Follower, Placement, StopOutcome, follower_fields, outcome_fields, placement_fields,
+}
+import ./rounds { Round }
 import ./spares { Spares }
 import ./windows { Binner, Bins, Lot, Ranges, each_window, get_slot, set_slot, sum_slots }
-
-const follower_fields = 2  // position, first rank
-const place_fields = 2     // rank, position
 
 // Writes the suffix array into an index that has its documents and their table. Calls `on_round` as
 // each round starts its ranking. Returns the sum of the positions that it left in the array, which
@@ -46,7 +46,7 @@ pub fn write(
     outcomes = rounds.settle(scratch, fields, stops, layout.documents_end, on_round)
 
     ranks = Ranges.windows(layout.suffix_count, layout.position_bytes(), plan)
-    places = Bins.open(ranks.at_most(plan.fan_out), fields, place_fields)
+    places = Bins.open(ranks.at_most(plan.fan_out), fields, placement_fields)
     place_tied(scratch, fields, windows, followers, outcomes, places)
     fill_array(scratch, fields, ranks, places, index, layout)
   }
@@ -54,6 +54,10 @@ pub fn write(
 
 // Of some stops, the one with the highest position, and how far its rank rose.
 type LastStop { position: Int = -1, rise: Int = 0 }
+
+inline fn LastStop.of(outcome: StopOutcome) -> LastStop {
+  LastStop { position: outcome.position, rise: outcome.rise }
+}
 
 inline fn LastStop.note(edit self, stop: LastStop) {
   if stop.position > @position { self = stop }
@@ -108,10 +112,10 @@ fn bin_outcomes(
   found = crew.share(scratch.plan.workers, outcomes.size, worker => {
     var binner = bins.binner(scratch, worker), last = List.filled(ranges.count(), LastStop {})
     while Jobs.next() is some(job) {
-      drain(scratch, outcomes[job], outcome_fields * fields.width, outcome => {
-        (position, rise) = (fields.get(outcome, 0), fields.get(outcome, 2))
-        binner.add(scratch, [position, fields.get(outcome, 1), rise])
-        last[ranges.find(position)].note(LastStop { position, rise })
+      drain(scratch, outcomes[job], outcome_fields * fields.width, record => {
+        outcome = StopOutcome.read(fields, record)
+        binner.add(scratch, outcome.values())
+        last[ranges.find(outcome.position)].note(LastStop.of(outcome))
       })
     }
 
@@ -142,21 +146,17 @@ fn place_window(
 
   // A follower's slot has its first rank plus 1, and any other slot has 0.
   slots[..(window.end - window.start) * fields.width].fill(0)
-  drain(scratch, lots[0].records, follower_fields * fields.width, follower => {
-    set_slot(
-      edit slots,
-      fields.width,
-      fields.get(follower, 0) - window.start,
-      fields.get(follower, 1) + 1,
-    )
+  drain(scratch, lots[0].records, follower_fields * fields.width, record => {
+    follower = Follower.read(fields, record)
+    set_slot(edit slots, fields.width, follower.position - window.start, follower.first_rank + 1)
   })
 
   place_followers(scratch, fields, window, slots, window.start, last.rise, edit places)
-  drain(scratch, lots[1].records, outcome_fields * fields.width, outcome => {
-    (position, rise) = (fields.get(outcome, 0), fields.get(outcome, 2))
-    places.add(scratch, [fields.get(outcome, 1), position])
-    place_followers(scratch, fields, window, slots, position + 1, rise, edit places)
-    last.note(LastStop { position, rise })
+  drain(scratch, lots[1].records, outcome_fields * fields.width, record => {
+    outcome = StopOutcome.read(fields, record)
+    places.add(scratch, Placement { rank: outcome.rank, position: outcome.position }.values())
+    place_followers(scratch, fields, window, slots, outcome.position + 1, outcome.rise, edit places)
+    last.note(LastStop.of(outcome))
   })
 }
 
@@ -173,7 +173,7 @@ fn place_followers(
   for position in start..window.end {
     slot = get_slot(slots, fields.width, position - window.start)
     if slot == 0 { return }
-    places.add(scratch, [slot - 1 + rise, position])
+    places.add(scratch, Placement { rank: slot - 1 + rise, position }.values())
   }
 }
 
@@ -190,15 +190,12 @@ fn fill_array(
     var rough = index.rough(), file = copy index, sum: u64 = 0
     var memory = Spares.borrow(scratch.plan.window_buffer_bytes())
     while Jobs.next() is some(job) {
-      lots = [Lot { records: bins[job], field_count: place_fields }]
+      lots = [Lot { records: bins[job], field_count: placement_fields }]
       bin = places.ranges.part(job, windows.shift)
       each_window(scratch, worker, fields, bin, lots, edit memory, (window, parts, edit slots) => {
         size = (window.end - window.start) * width
         rough.read(start + window.start * width, edit slots[..size])
-        drain(scratch, parts[0].records, place_fields * fields.width, place => {
-          set_slot(edit slots, width, fields.get(place, 0) - window.start, fields.get(place, 1))
-        })
-
+        fill_slots(scratch, fields, parts[0].records, window.start, width, edit slots)
         file.write(start + window.start * width, slots[..size])
         sum +%= sum_slots(slots, width, window.end - window.start)
       })
@@ -210,4 +207,19 @@ fn fill_array(
   var total: u64 = 0
   for sum in sums { total +%= sum }
   total
+}
+
+// Puts each placement's position in the slot for its rank. The slots start at `first_rank`.
+fn fill_slots(
+  scratch: Scratch,
+  fields: Fields,
+  placements: Chain,
+  first_rank: Size,
+  width: Width,
+  edit slots: [u8],
+) {
+  drain(scratch, placements, placement_fields * fields.width, record => {
+    placement = Placement.read(fields, record)
+    set_slot(edit slots, width, placement.rank - first_rank, placement.position)
+  })
 }

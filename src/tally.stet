@@ -2,22 +2,22 @@
 // rank before the round, and a new rank is the group's plus the number of its pairs that are lower.
 
 // A stop's rank, and that of the stop that's the round's depth further on.
-pub data Pair { group: Int, later_rank: Int }
+pub data RankPair { group: Int, later_rank: Int }
 
-pub spec fn Pair.is_below(self, other: Pair) -> Bool {
+pub spec fn RankPair.is_below(self, other: RankPair) -> Bool {
   @group < other.group or (@group == other.group and @later_rank < other.later_rank)
 }
 
 // How many of the pairs are in this one's group, and below it.
-pub spec fn lower_in_group(pairs: [Pair], pair: Pair) -> Int {
+pub spec fn lower_in_group(pairs: [RankPair], pair: RankPair) -> Int {
   pairs.count(other => other.group == pair.group and other.later_rank < pair.later_rank)
 }
 
 pub type Tally {
-  last: Pair = Pair { group: -1, later_rank: -1 },
+  last: RankPair = RankPair { group: -1, later_rank: -1 },
   group_size: Int = 0,  // so far
   pub readonly lower: Int = 0,
-  pub readonly pairs: ProofOnly<List<Pair>> = proof_only([]),
+  pub readonly pairs: ProofOnly<List<RankPair>> = proof_only([]),
 }
   claim if @pairs.is_empty() { @last.group < 0 } else { @pairs.has(@last) }
   claim every pair in @pairs { not @last.is_below(pair) }
@@ -29,7 +29,7 @@ pub fn Tally.new() -> Tally { Tally {} }
 // Sets `lower` for the next pair, and returns whether it's tied with an earlier one. It checks that
 // the pairs come in order, so no later one can be lower.
 pub inline fn Tally.add(edit self, group: Size, later_rank: Size) -> Bool {
-  spec pair = Pair { group, later_rank }
+  spec pair = RankPair { group, later_rank }
   claim @pairs == old @pairs + [pair]
   claim every earlier in old @pairs { not pair.is_below(earlier) }
   claim @lower == lower_in_group(@pairs, pair)
@@ -43,7 +43,7 @@ pub inline fn Tally.add(edit self, group: Size, later_rank: Size) -> Bool {
   is_tied = is_in_group and later_rank == @last.later_rank
   if not is_in_group { @group_size = 0 }
   if not is_tied { @lower = @group_size }
-  @last = Pair { group, later_rank }
+  @last = RankPair { group, later_rank }
   @group_size += 1
   @pairs = proof_only(@pairs + [@last])
   is_tied
