@@ -13,7 +13,8 @@ import io
 import ./blocks { Misread }
 import ./plan { Plan }
 
-pub const link_bytes = 12
+const link_checksum_at = 8  // A page ends with the `link` and the `checksum` of the chain below it.
+pub const link_bytes = link_checksum_at + 4
 const size_bits = 16
 
 pub type Scratch { pub readonly plan: Plan, files: List<io.File> }
@@ -50,7 +51,7 @@ pub fn Scratch.peek(self, edit chain: Chain, edit into: [u8]) -> Size {
   @read(chain.link >> size_bits, chain.checksum, edit into[..size + link_bytes])
   chain = Chain {
     link: Int(into.load_le64(size)),
-    checksum: into.load_le32(size + 8),
+    checksum: into.load_le32(size + link_checksum_at),
     bytes: chain.bytes - size,
   }
 
@@ -95,9 +96,36 @@ fn Scratch.read(self, number: Size, checksum: u32, edit into: [u8]) {
   }
 }
 
-// One file's free pages. When `listed` has a page's worth of numbers, they move into a free page,
-// which is then `overflow`, along with the number and the checksum of the one before.
-type Space { page_count: Size = 0, listed: List<Int> = [], overflow: Int = -1, checksum: u32 = 0 }
+// One file's free pages. When `listed` has a page's worth of numbers, the whole list moves into a
+// free page. The list that follows it has that page as its `overflow`, and that page's checksum.
+type FreeList { overflow: Int = -1, checksum: u32 = 0, listed: List<Int> = [] }
+
+// Where a free list's fields are in its page. Each number takes a word.
+const word_bytes = 8
+const overflow_at = 0
+const checksum_at = word_bytes
+const listed_at = 2 * word_bytes
+
+fn FreeList.page_bytes(self) -> Int { listed_at + word_bytes * @listed.size }
+
+fn FreeList.to_page(self) -> List<u8> {
+  var page = List.filled(listed_at, u8(0))
+  page.store_le64(overflow_at, u64.wrap(@overflow))
+  page.store_le32(checksum_at, @checksum)
+  page.put_le64s(@listed, number => u64(number))
+  page
+}
+
+fn FreeList.from_page(page: [u8]) -> FreeList {
+  FreeList {
+    overflow: Int.wrap(page.load_le64(overflow_at)),
+    checksum: page.load_le32(checksum_at),
+    listed: page[listed_at..].load_le64s(number => Int(number)),
+  }
+}
+
+// One file's pages.
+type Space { page_count: Size = 0, free: FreeList = FreeList {} }
 
 // What the cores have to agree on: the free pages, and the chains that are being added to.
 pub port type Ledger { spaces: List<Space>, sets: List<List<Chain>> = [] }
@@ -132,7 +160,7 @@ pub fn Ledger.push(
   edit top = @sets[set][chain]
   var link = [u8(0); link_bytes]
   link.store_le64(0, u64(top.link))
-  link.store_le32(8, top.checksum)
+  link.store_le32(link_checksum_at, top.checksum)
   top = Chain {
     link: (number << size_bits) + size,
     checksum: crc.crc32c(records_checksum, link),
@@ -145,14 +173,12 @@ pub fn Ledger.push(
 // Prefers the worker's own file, but makes it longer only if no file has a free page.
 fn Ledger.allocate(edit self, scratch: Scratch, worker: Size) -> Size {
   for turn in 0..@spaces.size {
-    edit space = @spaces[(worker + turn) % @spaces.size]
-    if space.listed.pop() is some(number) { return number }
-    if space.overflow >= 0 {
+    edit free = @spaces[(worker + turn) % @spaces.size].free
+    if free.listed.pop() is some(number) { return number }
+    if free.overflow >= 0 {
       var page = List.filled(scratch.plan.page_bytes, u8(0))
-      scratch.read(space.overflow, space.checksum, edit page)
-      space.checksum = page.load_le32(8)
-      space.listed = page[16..].load_le64s(number => Int(number))
-      return replace(edit space.overflow, Int.wrap(page.load_le64(0)))
+      scratch.read(free.overflow, free.checksum, edit page)
+      return replace(edit free, FreeList.from_page(page)).overflow
     }
   }
 
@@ -161,14 +187,11 @@ fn Ledger.allocate(edit self, scratch: Scratch, worker: Size) -> Size {
 }
 
 pub fn Ledger.free(edit self, scratch: Scratch, number: Size) fails io.Error | Misread {
-  edit space = @spaces[number % @spaces.size]
-  if 8 * (space.listed.size + 2) < scratch.plan.page_bytes { return space.listed.push(number) }
+  edit free = @spaces[number % @spaces.size].free
+  if free.page_bytes() < scratch.plan.page_bytes { return free.listed.push(number) }
 
-  var page = List<u8>()
-  page.put_le_i64(space.overflow)
-  page.put_le64(u64(space.checksum))
-  page.put_le64s(space.listed, listed => u64(listed))
+  page = free.to_page()
   scratch.write(number, page)
-  space.listed.clear()
-  (space.overflow, space.checksum) = (number, crc.crc32c(0, page))
+  free.listed.clear()
+  (free.overflow, free.checksum) = (number, crc.crc32c(0, page))
 }
