@@ -7,6 +7,7 @@ import ./documents { Documents }
 import ./draft { Draft }
 import ./dump { Source }
 import ./fields { Fields }
+import ./index_saving
 import ./layout { Layout, index_name, trailer_bytes }
 import ./pages { Scratch }
 import ./plan { Plan }
@@ -36,7 +37,7 @@ pub fn build(
   }
 
   dump.look_for(sources)
-  draft.save(folder, index_name, u16(plan.piece_bytes.ceil_div(block_bytes)), blank => {
+  index_saving.save(folder, index_name, u16(plan.piece_bytes.ceil_div(block_bytes)), blank => {
     var (index, layout, position_sum) = write_documents(sources, blank, scratch_folder, plan)
     sources = []  // There may be thousands, and the sort can use their memory.
     total = layout.total_bytes()

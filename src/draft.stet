@@ -7,13 +7,10 @@
 must only panic explicitly
 
 import crc
-import file_changes
-import file_details { resolve_inside_text }
 import io
 import system { FileId }
 import tasks
 import ./blocks { Misread, block_bytes, checksum, checksum_bytes, content_bytes }
-import ./permissions
 import ./seams { Seams }
 
 const max_content_bytes = content_bytes << 43  // No index is as large, and offsets fit a Size.
@@ -23,50 +20,12 @@ const min_early_sync_bytes = 1 << 20  // For less, one more sync would cost more
 pub type Draft { file: FileId, path: Path, stamp: u32 = 0, stored: List<u8> }
   where stored.size >= block_bytes
 
-// Saves what `fill` writes, up to `blocks_at_once` in a call. Whatever fails, the file is the old
-// one or the whole new one. It's private until it's whole, and then gets the permissions that the
-// old one has.
-pub fn save<R: Owned, E>(
-  folder: Path,
-  name: Str,
-  blocks_at_once: u16,
-  fill: fn(Draft) -> R fails E | io.Error,
-) -> R {
+// Starts on an empty file, to write up to `blocks_at_once` in a call. `path` is for its failures.
+pub fn Draft.new(file: FileId, path: Path, blocks_at_once: u16) -> Draft {
   require blocks_at_once >= 1
 
   Seams.restart()
-  target = follow_link(folder, name)
-  remove_leftovers(folder, target)
-  opened = io.Folder.open_to_edit(folder)
-  file_changes.with_uncommitted_file_in(opened, target, permissions.private, pending => {
-    permissions.check_replaceable(opened, target, pending)
-    stored = List.filled(Int(blocks_at_once) * block_bytes, u8(0))
-    blank = Draft { file: pending.file, path: "{folder}/{name}", stored }
-    filled = fill(blank)
-
-    // This may take long, so it comes before the permissions are read. It leaves the commit only
-    // those to sync.
-    blank.sync()
-    permissions.inherit(opened, target, pending)
-    pending.commit()
-    filled
-  })
-}
-
-// An open folder's calls follow no links. If this is denied too, the save will say why.
-fn follow_link(folder: Path, name: Str) -> Text {
-  resolve_inside_text(folder, name, :follow) catch io.Error { reason: :denied, .. } { name }
-}
-
-// Removes the unfinished files that killed saves left beside `target`. A save itself would remove
-// only the first.
-fn remove_leftovers(folder: Path, target: Str) {
-  beside = match target.cut_last('/') {
-    (below, some(_)) => folder.inside(below) else panic("a resolved path is plain")
-    else => folder
-  }
-
-  _ = file_changes.remove_temps(beside)
+  Draft { file, path, stored: List.filled(Int(blocks_at_once) * block_bytes, u8(0)) }
 }
 
 fn stored_offset(offset: Size) -> Int {
@@ -274,7 +233,7 @@ pub fn Draft.sync_during<E>(self, work: fn() fails E | io.Error) {
   _ = tasks.all(work, () => @sync())
 }
 
-fn Draft.sync(self) {
+pub fn Draft.sync(self) {
   match Disk.sync_yielding(@file, false) {
     :done => {}
     :failed(reason) => fail io.error(@path, reason)

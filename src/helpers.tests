@@ -6,12 +6,13 @@ import ./build
 import ./draft { Appender, Draft }
 import ./dump { Source }
 import ./index { Index }
+import ./index_saving
 import ./layout { Layout }
 import ./plan { Plan }
 
 // Saves a file of checksummed blocks, a piece at a time.
 pub fn save_blocks(folder: Path, name: Str, content: [u8], piece_size: Int) {
-  draft.save(folder, name, 2, blank => {
+  index_saving.save(folder, name, 2, blank => {
     var appender = Appender.new(blank)
     for piece in content.chunks(piece_size) { appender.add(piece) }
     appender.finish(content.size).finish(content.size)
@@ -129,7 +130,7 @@ pub fn with_documents<E>(
   }
 
   suffix_count = documents.sum(document => document.size)
-  draft.save(".", "index", 1, blank => {
+  index_saving.save(".", "index", 1, blank => {
     var index = copy blank
     index.write(0, content + table)
     scene(index, Layout {

@@ -1,11 +1,8 @@
-// Removes the unfinished lists that killed searches left for one name.
-//
-// The limits allow a list's own name and the hidden ones that a save makes from it, but no other in
-// its folder. So that can't be listed, and `file_changes.remove_temps` would remove too much
-// anyway. But a save takes the first name that's free of STEM.saving~, STEM-2.saving~ and so on, so
-// these can be tried in turn.
+// Removes the unfinished files that killed builds and searches left. A save itself would remove
+// only the first.
 must only panic explicitly
 
+import file_changes
 import io
 import system { OpenFile }
 import unix { FileInfo }
@@ -15,8 +12,23 @@ const ending = ".saving~"
 // A longer run of free names can only come before a leftover if more saves than this ran at once.
 const max_free_names = 100
 
-// `own` is this save's unfinished list, which is in `folder`.
-pub fn remove(folder: io.Folder, own: OpenFile) {
+// Removes all that are beside `target`, which is the index's resolved path within `folder`.
+pub fn remove_indexes(folder: Path, target: Str) {
+  beside = match target.cut_last('/') {
+    (below, some(_)) => folder.inside(below) else panic("a resolved path is plain")
+    else => folder
+  }
+
+  _ = file_changes.remove_temps(beside)
+}
+
+// Removes those for one list's name. `own` is this save's unfinished list, which is in `folder`.
+//
+// The limits allow a list's own name and the hidden ones that a save makes from it, but no other in
+// its folder. So that can't be listed, and `file_changes.remove_temps` would remove too much
+// anyway. But a save takes the first name that's free of STEM.saving~, STEM-2.saving~ and so on, so
+// these can be tried in turn.
+pub fn remove_lists(folder: io.Folder, own: OpenFile) {
   stem = match FileInfo.real_path_of(own) {
     :ok(path) => stem_of(path)
     :failed(:unsupported | :invalid) => return  // The system can't say what it's called.

@@ -1,6 +1,7 @@
-// Gives a new file the permissions of the one that it replaces, once it's whole.
+// The permissions of a new index or list. Each starts private, and an index gets those of the one
+// that it replaces, once it's whole.
 //
-// A save that inherits them does so as it begins. So the new file inherits nothing, and at the end
+// A save that inherits them does so as it begins. So the new index inherits nothing, and at the end
 // it copies them from a *model*, which is a second save that's left empty and then dropped. Unlike
 // the old file, a model has been through std's checks, such as that nobody planted it.
 must only panic explicitly
@@ -14,11 +15,17 @@ import unix { FileControl, FileInfo }
 pub const private = SaveOptions { mode: 0o600, overwrite: :any_file }
 const inheriting = SaveOptions { mode: 0o600, overwrite: :read_only }
 
-// Fails before the work is done if the old file is write-protected, or its group can't be kept.
-pub fn check_replaceable(folder: io.Folder, name: Str, pending: PendingFile) {
+// Fails if the old file is write-protected. A save with `private` would replace it regardless.
+pub fn check_writable(folder: io.Folder, name: Str, pending: PendingFile) {
+  if pending.replaces is not none { _ = folder.open_to_write(name, create: false) }
+}
+
+// Fails now if `inherit` couldn't keep the old file's group, and not once all the work is done.
+pub fn check_inheritable(folder: io.Folder, name: Str, pending: PendingFile) {
   earlier = pending.replaces else return
-  _ = folder.open_to_write(name, create: false)
   if earlier.group != group_of(pending.file) {
+    // std refuses to begin a save that can't keep a group with rights of its own. So the way to ask
+    // is to begin a model, and drop it.
     with_uncommitted_file_in(folder, name, inheriting, _ => {})
   }
 }

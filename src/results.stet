@@ -98,7 +98,7 @@ pub fn save<E>(path: Path, index_folder: Path, fill: fn(Unfinished) fails E | io
     file_changes.with_uncommitted_file_in(folder, name, options, pending => {
       // By itself, :any_file would replace a file that's write-protected.
       if pending.replaces is not none { _ = io.open_to_write(path, create: false) }
-      leftovers.remove(folder, pending.file)
+      leftovers.remove_lists(folder, pending.file)
 
       stage = :reading
       fill(Unfinished { file: pending.file, path })
