@@ -1,12 +1,13 @@
 // Saves a search's output in a file.
 must only panic explicitly
 
-import file_changes { SaveOptions }
+import file_changes
 import file_details
 import io
 import system { FileId, FileTime }
 import ./leftovers
 import ./originals
+import ./permissions
 
 // The whole new list has its name, but the disk failed as it was asked to keep that.
 pub data Unconfirmed { cause: io.Error }
@@ -16,6 +17,10 @@ pub type Unfinished { file: FileId, path: Path }
 
 pub fn Unfinished.add(self, bytes: [u8]) {
   @file.write_at(@file.size(), bytes) catch reason { fail io.error(@path, reason) }
+}
+
+fn Unfinished.sync(self) {
+  @file.sync() catch reason { fail io.error(@path, reason) }
 }
 
 // The name that a list is to take, in the open folder that `path` leads to.
@@ -61,12 +66,15 @@ fn Place.check_changes(self, checked: Version?, index_folder: Path) {
   }
 }
 
-// While it's `reading`, a failure may be about the index or the temporary file.
-type Stage = saving | reading | renamed
+// Carries a failure of the search or of a check past the place where `save` changes the path. It
+// may be about the index or the temporary file.
+data ReadingFailure { cause: io.Error }
 
-// Saves what `fill` adds. Whatever fails, the file is the old one or the whole new one, and a
-// failure of the saving has `path` as it was typed. A list quotes the documents, so it's private
-// even if the old one wasn't, which `io.save_with` can't do.
+// Saves what `fill` adds. Whatever fails, the file is the old one or the whole new one. A list
+// quotes the documents, so it's private even if the old one wasn't, which `io.save_with` can't do.
+//
+// A failure of `fill` or of a check keeps its own path. Any other gets `path` as it was typed, and
+// is `Unconfirmed` if it comes after the rename.
 pub fn save<E>(path: Path, index_folder: Path, fill: fn(Unfinished) fails E | io.Error) {
   // What it replaces is checked first, and looked at again once the list is on the disk.
   claim before originals.protect(searched, _, _) { searched.bytes == index_folder.bytes }
@@ -79,41 +87,43 @@ pub fn save<E>(path: Path, index_folder: Path, fill: fn(Unfinished) fails E | io
       and after system.OpenFile.sync(_) returned _ { Place.check_changes returned _ }
   }
 
-  options = SaveOptions { mode: 0o600, overwrite: :any_file }
-  var stage = Stage.saving
-  target = file_details.resolve_link(path) catch e {
+  {
+    // std's failures name the folder, a link's target or the hidden file.
+    replace_file(path, index_folder, fill) catch io.Error(e) { fail io.error(path, e.reason) }
+  } catch ReadingFailure(e) {
+    fail e.cause
+  }
+}
+
+fn replace_file<E>(path: Path, index_folder: Path, fill: fn(Unfinished) fails E | io.Error) {
+  target = follow_link(path)
+  file_details.with_parent(target, (folder, name) => {
+    if name.is_empty() { fail io.error(path, :is_folder) }
+    place = Place { folder, name, path }
+    checked = place.check(index_folder) catch io.Error(cause) { fail ReadingFailure { cause } }
+    file_changes.with_uncommitted_file_in(folder, name, permissions.private, pending => {
+      permissions.check_writable(folder, name, pending)
+      leftovers.remove_lists(folder, pending.file)
+
+      list = Unfinished { file: pending.file, path }
+      fill(list) catch io.Error(cause) { fail ReadingFailure { cause } }
+      list.sync()
+      place.check_changes(checked, index_folder) catch io.Error(cause) {
+        fail ReadingFailure { cause }
+      }
+
+      pending.commit_unsynced()
+      io.sync_parent(target) catch e { fail Unconfirmed { cause: io.error(path, e.reason) } }
+    })
+  })
+}
+
+fn follow_link(path: Path) -> Path {
+  file_details.resolve_link(path) catch e {
     // A link into a missing folder is denied too.
     fail io.error(
       path,
       if e.reason is :denied and io.stat(path) is none { :missing } else { e.reason },
     )
-  }
-
-  file_details.with_parent(target, (folder, name) => {
-    if name.is_empty() { fail io.error(path, :is_folder) }
-    place = Place { folder, name, path }
-    stage = :reading
-    checked = place.check(index_folder)
-    stage = :saving
-    file_changes.with_uncommitted_file_in(folder, name, options, pending => {
-      // By itself, :any_file would replace a file that's write-protected.
-      if pending.replaces is not none { _ = io.open_to_write(path, create: false) }
-      leftovers.remove_lists(folder, pending.file)
-
-      stage = :reading
-      fill(Unfinished { file: pending.file, path })
-      pending.file.sync() catch reason { fail io.error(path, reason) }
-      place.check_changes(checked, index_folder)
-      stage = :saving
-      pending.commit_unsynced()
-      stage = :renamed
-      io.sync_parent(target)
-    })
-  }) catch io.Error(e) {
-    match stage {
-      :reading => fail e
-      :saving => fail io.error(path, e.reason)
-      :renamed => fail Unconfirmed { cause: io.error(path, e.reason) }
-    }
   }
 }
