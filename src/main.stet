@@ -16,7 +16,7 @@ import ./layout { index_file }
 import ./loose
 import ./meaning { Contents }
 import ./ordering { Room }
-import ./originals { Original }
+import ./originals { Irreplaceable }
 import ./pages { Scratch }
 import ./pattern { Pattern }
 import ./plan { MemoryBytes, Plan }
@@ -303,7 +303,7 @@ fn main() -> u8 {
       Garbled(_) => io.report(trouble, "{tool}: the new index came out wrong, so it wasn't saved")
       OwnIndex(e) =>
         io.report(trouble, "{tool}: the index can't be among its documents, but it's in {e.name}")
-      Original(e) => {
+      Irreplaceable(e) => {
         what: LogLine = match e.kind {
           :index => "the index"
           :document(name) => "the document {quote_whole(name)}"
