@@ -8,7 +8,7 @@ import ./draft { Draft }
 import ./dump { Source }
 import ./fields { Fields }
 import ./index_saving
-import ./layout { Layout, index_name, trailer_bytes }
+import ./layout { Layout, trailer_bytes }
 import ./pages { Scratch }
 import ./plan { Plan }
 import ./rounds { Round }
@@ -37,7 +37,7 @@ pub fn build(
   }
 
   dump.look_for(sources)
-  index_saving.save(folder, index_name, u16(plan.piece_bytes.ceil_div(block_bytes)), blank => {
+  index_saving.save(folder, u16(plan.piece_bytes.ceil_div(block_bytes)), blank => {
     var (index, layout, position_sum) = write_documents(sources, blank, scratch_folder, plan)
     sources = []  // There may be thousands, and the sort can use their memory.
     total = layout.total_bytes()

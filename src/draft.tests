@@ -11,7 +11,7 @@ test "pieces can be written in any order, and read back before the file is finis
   piece_size = each(1000, 4092, 9000)
   var starts = List.filled_by(content.size.ceil_div(piece_size), i => i * piece_size)
   rng.shuffle(edit starts)
-  save(".", "file", each(1, 3), blank => {
+  save(".", each(1, 3), blank => {
     var file = copy blank, read_back = List.filled(content.size - 7, u8(0))
     for start in starts { file.write(start, content[start..].first_items(piece_size)) }
     file.read(7, edit read_back)
@@ -19,7 +19,7 @@ test "pieces can be written in any order, and read back before the file is finis
     file.finish(content.size)
   })
 
-  var reader = blocks.Reader.open("file")
+  var reader = blocks.Reader.open("suffixes.idx")
   expect reader.read(0, reader.size) == content
 }
 
@@ -28,7 +28,7 @@ test "cores that share blocks can each read a rough part and replace it, in any 
   content = List.filled_by(14_000, _ => u8(rng.below(256)))
   parts = [(0, 1000), (1000, 3000), (3000, 9000), (9000, 12_276), (12_276, 14_000)]
   simulate(only: [], () => {
-    save(".", "file", 2, blank => {
+    save(".", 2, blank => {
       _ = cores.map(parts, ((start, end)) => {
         var rough = blank.rough()
         rough.write(start, content[start..end].reversed())
@@ -43,14 +43,14 @@ test "cores that share blocks can each read a rough part and replace it, in any 
       blank.finish(content.size)
     })
 
-    var reader = blocks.Reader.open("file")
+    var reader = blocks.Reader.open("suffixes.idx")
     expect reader.read(0, reader.size) == content
   })
 }
 
 test "an early sync that fails stops the save" {
-  io.save("file", "old")
-  expect save(".", "file", 16, blank => {
+  io.save("suffixes.idx", "old")
+  expect save(".", 16, blank => {
     var file = copy blank
     file.write(min_early_sync_bytes, List.filled(2 * content_bytes, u8(1)))
     Disk.sync_yielding.answer_next(:failed(:full))
@@ -58,5 +58,5 @@ test "an early sync that fails stops the save" {
     panic("the failure was ignored")
   }) fails io.Error { reason: :full, .. }
 
-  expect io.read_text("file") == "old"
+  expect io.read_text("suffixes.idx") == "old"
 }

@@ -10,9 +10,9 @@ import ./index_saving
 import ./layout { Layout }
 import ./plan { Plan }
 
-// Saves a file of checksummed blocks, a piece at a time.
-pub fn save_blocks(folder: Path, name: Str, content: [u8], piece_size: Int) {
-  index_saving.save(folder, name, 2, blank => {
+// Saves any content in checksummed blocks as a folder's index, a piece at a time.
+pub fn save_blocks(folder: Path, content: [u8], piece_size: Int) {
+  index_saving.save(folder, 2, blank => {
     var appender = Appender.new(blank)
     for piece in content.chunks(piece_size) { appender.add(piece) }
     appender.finish(content.size).finish(content.size)
@@ -52,7 +52,7 @@ pub fn copy_position(from: Size, to: Size) {
   var file = blocks.Reader.open("index/suffixes.idx")
   var content = file.read(0, file.size)
   content.copy_items(start + from * width, start + to * width, width)
-  save_blocks("index", "suffixes.idx", content, 10_000)
+  save_blocks("index", content, 10_000)
 }
 
 // A plan whose sizes are all small, and needn't suit each other.
@@ -130,7 +130,7 @@ pub fn with_documents<E>(
   }
 
   suffix_count = documents.sum(document => document.size)
-  index_saving.save(".", "index", 1, blank => {
+  index_saving.save(".", 1, blank => {
     var index = copy blank
     index.write(0, content + table)
     scene(index, Layout {

@@ -13,13 +13,12 @@ must only panic explicitly
 
 import ./fields { Position }
 
-pub const index_name: Literal = "suffixes.idx"
 pub const magic = "suffix-index 1\n"
 pub const trailer_bytes = 24
 pub const mark_bytes = 8  // A mark is one of the table's numbers.
 pub const table_row_bytes = 2 * mark_bytes
 
-pub fn index_file(folder: Path) -> Path { "{folder}/{index_name}" }
+pub fn index_file(folder: Path) -> Path { "{folder}/suffixes.idx" }
 
 pub data Layout { documents_end: Position, document_count: Position, suffix_count: Position }
 

@@ -118,7 +118,7 @@ test "a forged index fails or gives real matches" (at: u8, byte: u8) {
   var file = blocks.Reader.open("index/suffixes.idx")
   var content = file.read(0, file.size)
   content[Int(at) % content.size] = byte
-  save_blocks("index", "suffixes.idx", content, 100)
+  save_blocks("index", content, 100)
   matches = search("ana", 100, each(0, 1000)) catch Damaged(_) { return }
   for found in matches {
     expect content.contains(found.before + "ana".bytes + found.after)

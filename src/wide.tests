@@ -8,7 +8,7 @@ import ./fields { Fields, max_position }
 import ./helpers { document_name, plain_suffixes, tiny }
 import ./index { Index }
 import ./index_saving
-import ./layout { Layout, index_name, magic, trailer_bytes }
+import ./layout { Layout, magic, trailer_bytes }
 import ./loose
 import ./ordering { Room }
 import ./pages { Scratch }
@@ -81,7 +81,7 @@ fn save_index<E>(start: Size, fill: fn(edit Draft, Layout) fails E | io.Error | 
     suffix_count: texts.sum(text => text.size),
   }
 
-  index_saving.save(".", index_name, 1, blank => {
+  index_saving.save(".", 1, blank => {
     var index = copy blank, total = layout.total_bytes()
     index.write(0, magic.bytes + List.filled(content_bytes - magic.size, u8(0)))
     index.write(start - start % content_bytes, List.filled(start % content_bytes, u8(0)))
