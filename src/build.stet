@@ -1,7 +1,5 @@
 // Builds an index: first the documents and their table, and then the suffix array of those.
 import file_changes
-import io
-import system
 import ./blocks { block_bytes }
 import ./documents { Documents }
 import ./draft { Draft }
@@ -12,14 +10,12 @@ import ./layout { Layout, trailer_bytes }
 import ./pages { Scratch }
 import ./plan { Plan }
 import ./rounds { Round }
+import ./source_checks
 import ./suffix_array
 
 // The suffix array came out with the wrong positions, from a bug or a fault that no checksum
 // showed.
 pub type Garbled {}
-
-// The index is in or at this name, which is one of those to be indexed.
-pub data OwnIndex { name: Text }
 
 // Makes or replaces the index in `folder`, and returns its layout.
 pub fn build(
@@ -29,14 +25,7 @@ pub fn build(
   plan: Plan,
   on_round: fn(Round),
 ) -> Layout {
-  // A source may be a link to this folder, so it's made first. If it can't be, a missing source is
-  // the likelier reason, as when both are on a drive that isn't plugged in.
-  io.make_folders(folder) catch failure {
-    dump.look_for(sources)
-    fail failure
-  }
-
-  dump.look_for(sources)
+  source_checks.check_and_make_folder(sources, folder)
   index_saving.save(folder, u16(plan.piece_bytes.ceil_div(block_bytes)), blank => {
     var (index, layout, position_sum) = write_documents(sources, blank, scratch_folder, plan)
     sources = []  // There may be thousands, and the sort can use their memory.
@@ -69,11 +58,7 @@ fn write_documents(
   file_changes.spool_with(scratch_folder, plan.piece_bytes, (edit table) => {
     var documents = Documents.new(blank, edit table)
     dump.each_document(sources, (name, file) => {
-      // It would grow as fast as it was read, until the disk was full.
-      if file.stat().is_same_file(unfinished) {
-        fail OwnIndex { name: system.decode_file_name(name) }
-      }
-
+      source_checks.check_document(name, file, unfinished)
       documents.add(name, file, edit piece, edit table)
     })
 

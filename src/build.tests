@@ -1,3 +1,4 @@
+import io
 import random
 import sim
 import system { FakeDisk, OpenFile }

@@ -7,21 +7,6 @@ import system
 // A file or a folder, and its name as the user typed it.
 pub data Source { path: Path, name: Text }
 
-// Whether `file`, which needn't exist yet, is this source or is below it.
-pub fn Source.would_hold(self, file: Path) -> Bool {
-  if io.stat(@path) is not none { return io.is_within(file, @path) }
-
-  // For a missing path, `is_within` looks at the folders above it, which the limits deny.
-  "{file}/".starts_with("{@name.trim_end_chars("/")}/")
-}
-
-// Fails if any source is missing.
-pub fn look_for(sources: [Source]) {
-  for source in sources {
-    if io.stat(source.path) is none { _ = io.open(source.path) }  // This says why.
-  }
-}
-
 // Calls `visit` with each document's name and file. A folder's are in the order of their names, so
 // the same dump always gives the same index. Whatever can't be read is a failure, since a search
 // would silently miss it. Links, pipes and devices in a folder aren't documents, and are reported.

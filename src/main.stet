@@ -7,7 +7,7 @@ import io
 import settings
 import system
 import ./blocks { Damaged, Misread }
-import ./build { Garbled, OwnIndex }
+import ./build { Garbled }
 import ./documents { TooMuchText }
 import ./dump { Source }
 import ./excerpt { Lines }
@@ -22,6 +22,7 @@ import ./pattern { Pattern }
 import ./plan { MemoryBytes, Plan }
 import ./results { Unconfirmed, Unfinished }
 import ./search
+import ./source_checks { OwnIndex }
 
 // Indexes more text than fits in memory, and finds any fragment in it.
 data Options {
@@ -100,10 +101,6 @@ fn run_build(
   sources.reserve_exact(documents.size)
   for named in take documents {
     sources.push(Source { path: named.path(), name: named.text() })
-  }
-
-  for source in sources {
-    if source.would_hold(index_file(folder)) { fail OwnIndex { name: source.name } }
   }
 
   buffers = Plan.of(sort_memory, cores.count())

@@ -6,6 +6,7 @@ import file_details
 import io
 import system { FileId, FileTime }
 import ./leftovers
+import ./missing_paths
 import ./originals
 import ./permissions
 
@@ -96,7 +97,7 @@ pub fn save<E>(path: Path, index_folder: Path, fill: fn(Unfinished) fails E | io
 }
 
 fn replace_file<E>(path: Path, index_folder: Path, fill: fn(Unfinished) fails E | io.Error) {
-  target = follow_link(path)
+  target = file_details.resolve_link(path) catch e { fail missing_paths.true_failure(path, e) }
   file_details.with_parent(target, (folder, name) => {
     if name.is_empty() { fail io.error(path, :is_folder) }
     place = Place { folder, name, path }
@@ -116,14 +117,4 @@ fn replace_file<E>(path: Path, index_folder: Path, fill: fn(Unfinished) fails E 
       io.sync_parent(target) catch e { fail Unconfirmed { cause: io.error(path, e.reason) } }
     })
   })
-}
-
-fn follow_link(path: Path) -> Path {
-  file_details.resolve_link(path) catch e {
-    // A link into a missing folder is denied too.
-    fail io.error(
-      path,
-      if e.reason is :denied and io.stat(path) is none { :missing } else { e.reason },
-    )
-  }
 }
