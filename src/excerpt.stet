@@ -8,26 +8,12 @@ const flush_bytes = 256 << 10
 
 const printable = ascii_set_where(byte => byte is ' '..='~')
 
-// Gathers lines such as `mail/7.txt:120: paid invoice [AB-1042] in cash`. `middle` is the part in
+// Gathers lines such as `mail/7.txt:120: paid invoice [AB-1042] in cash`. All of a stretch's lines
+// have the same `label`, which comes before the offset, and `middle`, which is the part in
 // brackets.
-pub type Lines { fragment_size: Size = 0, context: Size, middle: List<u8> = [], out: List<u8> = [] }
+pub type Lines { context: Size, label: List<u8> = [], middle: List<u8> = [], out: List<u8> = [] }
 
-pub fn Lines.new(fragment: [u8], context: Size) -> Lines {
-  var lines = Lines { context }
-  lines.spell(fragment)
-  lines
-}
-
-// Sets how the matches that are added next are spelled.
-pub fn Lines.spell(edit self, fragment: [u8]) {
-  var spaced = copy fragment
-  _ = space_out(edit spaced)
-  @fragment_size = fragment.size
-  @middle.clear()
-  @middle.push('[')
-  add_printable(edit @middle, spaced)
-  @middle.push(']')
-}
+pub fn Lines.new(context: Size) -> Lines { Lines { context } }
 
 // How much text a stretch needs on each side of a match. It takes up to 3 bytes beyond the context
 // to tell a character that's cut from bytes that aren't UTF-8.
@@ -37,13 +23,11 @@ pub fn Lines.reach(self) -> Size {
 
 // Adds a line for each match, and prints the lines whenever there are enough.
 pub fn Lines.add<E>(edit self, take stretch: Stretch, print: fn([u8]) fails E) {
-  var label = List<u8>()
-  add_printable(edit label, stretch.name)
-  label.push(':')
   is_plain = space_out(edit stretch.text)
+  @set_shared_parts(stretch)
   for start in stretch.starts {
-    (before, after) = around(stretch.text, start, @fragment_size, @context)
-    @out.extend(label)
+    (before, after) = around(stretch.text, start, stretch.match_size, @context)
+    @out.extend(@label)
     @out.extend_number(stretch.offset + start, 10)
     @out.extend(": ")
     if is_plain {
@@ -57,13 +41,26 @@ pub fn Lines.add<E>(edit self, take stretch: Stretch, print: fn([u8]) fails E) {
     if is_plain {
       @out.extend(after)
     } else {
-      (cut_size, _) = cut_character(stretch.text, start + @fragment_size + after.size)
+      (cut_size, _) = cut_character(stretch.text, start + stretch.match_size + after.size)
       add_printable(edit @out, after[..max(after.size - cut_size, 0)])
     }
 
     @out.push('\n')
     if @out.size >= flush_bytes { @flush(print) }
   }
+}
+
+inline fn Lines.set_shared_parts(edit self, stretch: Stretch) {
+  first = stretch.starts.first() else return
+  spelling =
+    stretch.text.slice(first, first + stretch.match_size) else panic("a stretch has its matches")
+  @label.clear()
+  add_printable(edit @label, stretch.name)
+  @label.push(':')
+  @middle.clear()
+  @middle.push('[')
+  add_printable(edit @middle, spelling)
+  @middle.push(']')
 }
 
 pub fn Lines.flush<E>(edit self, print: fn([u8]) fails E) {

@@ -1,5 +1,5 @@
-fn lines_for(stretch: Stretch, fragment: [u8], context: Size) -> Text {
-  var lines = Lines.new(fragment, context), printed = List<u8>()
+fn lines_for(stretch: Stretch, context: Size) -> Text {
+  var lines = Lines.new(context), printed = List<u8>()
   lines.add(stretch, bytes => printed.extend(bytes))
   lines.flush(bytes => printed.extend(bytes))
   printed.into_text() else panic("the lines aren't UTF-8")
@@ -7,8 +7,15 @@ fn lines_for(stretch: Stretch, fragment: [u8], context: Size) -> Text {
 
 fn line_for(name: [u8], before: [u8], fragment: [u8], after: [u8]) -> Text {
   text = before + fragment + after
-  stretch = Stretch { name, offset: max(70 - before.size, 0), text, starts: [before.size] }
-  lines_for(stretch, fragment, text.size)
+  stretch = Stretch {
+    name,
+    offset: max(70 - before.size, 0),
+    text,
+    starts: [before.size],
+    match_size: fragment.size,
+  }
+
+  lines_for(stretch, text.size)
 }
 
 // The plain version goes a character at a time.
@@ -42,7 +49,8 @@ fn expect_plain_lines(name: [u8], offset: Size, text: [u8], context: Size) {
     "{plain_shown(name, "")}:{offset + at}: {before}[a]{after}\n"
   })
 
-  expect lines_for(Stretch { name, offset, text, starts }, "a", context) == expected.join("")
+  expect lines_for(Stretch { name, offset, text, starts, match_size: 1 }, context)
+    == expected.join("")
 }
 
 test "the lines are the plain version's" (name: [u8], offset: u32, bytes: [u8], context: u8) {
@@ -62,8 +70,15 @@ expect line_for("a\nb", "one\r\n", "t\two", "\n") == "a\\x0ab:70: one  [t wo] \n
 expect line_for([0xe9], [27, '['], [0], [0xff, '!']) == "\\xe9:70: \\x1b[[\\x00]\\xff!\n"
 
 test "a character that the context cuts in two is left out" {
-  stretch = Stretch { name: "a", offset: 60, text: copy "😀é😀x😀é😀".bytes, starts: [10] }
-  expect lines_for(stretch, "x", each(7..10)) == "a:70: é😀[x]😀é\n"
+  stretch = Stretch {
+    name: "a",
+    offset: 60,
+    text: copy "😀é😀x😀é😀".bytes,
+    starts: [10],
+    match_size: 1,
+  }
+
+  expect lines_for(stretch, each(7..10)) == "a:70: é😀[x]😀é\n"
 }
 
 test "any bytes make one safe line" (name: [u8], before: [u8], fragment: [u8], after: [u8]) {

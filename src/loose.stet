@@ -297,29 +297,24 @@ Found is Matches {
   }
 }
 
-// Calls `visit` with each match's spelling, and a stretch that has that in place of the match, in
-// the order of the documents and then of the offsets.
+// Calls `visit` with a stretch for each match, in the order of the documents and then of the
+// offsets. The stretch has the match's spelling in place of its real bytes.
 pub fn each_match<E>(
   edit index: Index,
   room: Room,
   found: Found,
   context: Size,
-  visit: fn([u8], take Stretch) fails E | io.Error,
+  visit: fn(take Stretch) fails E | io.Error,
 ) {
-  var document = Document { name_start: 0, start: 0, end: 0 }, name = List<u8>()
-  ordering.each_batch(edit index, found, room, (positions, edit source) => {
+  search.each_in_document(edit index, found, room, (named, positions, edit source) => {
+    (document, name) = (named.document, named.name[..])
     for position in positions {
       start = Position.of(position) else panic("only positions were sorted")
-      if not document.has(start) {
-        document = source.document_at(start)
-        name = source.name(document)
-      }
-
       (end, spelling) = read_match(edit source, document, start, found.pattern)
       before = source.text(document, max(start - context, document.start), start)
       after = source.text(document, end, min(end + context, document.end))
       (offset, text) = (start - before.size - document.start, concat([before, spelling, after]))
-      visit(spelling, Stretch { name, offset, text, starts: [before.size] })
+      visit(Stretch { name, offset, text, starts: [before.size], match_size: spelling.size })
     }
   })
 }
@@ -331,7 +326,7 @@ fn read_match(
   start: Position,
   pattern: Pattern,
 ) -> (Position, List<u8>) {
-  claim if succeeds { start <= result.0 <= document.end }
+  claim if succeeds { document.start <= start <= result.0 <= document.end }
 
   var matcher = Matcher.new()
   loop {

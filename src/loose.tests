@@ -22,8 +22,9 @@ fn search(fragment: Str, context: Size, memory: Size) -> List<Match> {
   var index = Index.open("index"), matches = List<Match>()
   (pattern, room) = (pattern_of(fragment), Room { memory, plan: tiny, folder: "." })
   found = find(edit index, pattern)
-  each_match(edit index, room, found, context, (spelling, take stretch) => {
+  each_match(edit index, room, found, context, (take stretch) => {
     [start] = stretch.starts else panic("a stretch has one match")
+    spelling = stretch.text[start..start + stretch.match_size]
     (before, after) = around(stretch.text, start, spelling.size, context)
     expect stretch.text == before + spelling + after
     offset = stretch.offset + start

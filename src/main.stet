@@ -149,7 +149,7 @@ fn run_search(
     return ranks.count()
   }
 
-  var lines = Lines.new(fragment, options.context)
+  var lines = Lines.new(options.context)
   search.each_stretch(edit index, room, fragment, ranks, lines.reach(), (take stretch) => {
     lines.add(stretch, print)
   }) catch failure {
@@ -194,9 +194,8 @@ fn run_loose_search(
     return found.count
   }
 
-  var lines = Lines.new("", options.context)
-  loose.each_match(edit index, room, found, lines.reach(), (spelling, take stretch) => {
-    lines.spell(spelling)
+  var lines = Lines.new(options.context)
+  loose.each_match(edit index, room, found, lines.reach(), (take stretch) => {
     lines.add(stretch, print)
   }) catch failure {
     lines.flush(print)

@@ -6,7 +6,7 @@ import ./blocks { Damaged, content_bytes, content_of }
 import ./fields { Position }
 import ./index { Document, Index, Ranks }
 import ./meaning { edges_decide }
-import ./ordering { Room }
+import ./ordering { Matches, Room }
 
 // Makes two binary searches. The first also narrows the second, so a rare fragment needs few reads.
 pub fn find(edit index: Index, fragment: [u8]) -> Ranks {
@@ -87,8 +87,37 @@ fn prefix_at(edit index: Index, rank: Position, size: Size) -> List<u8> {
 }
 
 // Matches that are close together in one document, and the text that has them and their context.
-// That text is at `offset` in the document, and `starts` says where each match is in the text.
-pub data Stretch { name: [u8], offset: Size, text: List<u8>, starts: List<Size> }
+// That text is at `offset` in the document, and `starts` says where each match is in the text. They
+// all have the same `match_size` bytes.
+pub data Stretch { name: [u8], offset: Size, text: List<u8>, starts: List<Size>, match_size: Size }
+
+pub data NamedDocument { document: Document, name: List<u8> }
+
+// Calls `visit` with the positions of the matches, in order, some at a time. Those of one call are
+// all in the document that it's given.
+pub fn each_in_document<E>(
+  edit index: Index,
+  matches: any Matches,
+  room: Room,
+  visit: fn(NamedDocument, [Int], edit Index) fails E | Damaged | io.Error,
+) {
+  var latest: NamedDocument? = none  // A document's matches may go on in the next batch.
+  ordering.each_batch(edit index, matches, room, (positions, edit source) => {
+    var rest = positions
+    while not rest.is_empty() {
+      first = Position.of(rest[0]) else panic("only positions were sorted")
+      if latest?.document.has(first) != true {
+        document = source.document_at(first)
+        latest = NamedDocument { document, name: source.name(document) }
+      }
+
+      named = latest else panic("it has just been found")
+      count = rest.partition_point(position => position < named.document.end)
+      visit(named, rest[..count], edit source)
+      rest = rest[count..]
+    }
+  })
+}
 
 // Calls `visit` with all the matches, in the order of the documents and then of the offsets.
 pub fn each_stretch<E>(
@@ -99,21 +128,16 @@ pub fn each_stretch<E>(
   context: Size,
   visit: fn(take Stretch) fails E | io.Error,
 ) {
-  var document = Document { name_start: 0, start: 0, end: 0 }, name = List<u8>()
-  ordering.each_batch(edit index, ranks, room, (positions, edit source) => {
+  each_in_document(edit index, ranks, room, (named, positions, edit source) => {
     var rest = positions
     while not rest.is_empty() {
-      first = Position.of(rest[0]) else panic("only positions were sorted")
-      if not document.has(first) {
-        document = source.document_at(first)
-        name = source.name(document)
-      }
+      if not named.document.has(rest[0]) { panic("the positions are in their document") }
 
       // A stretch needs no block that its first match doesn't, so damage hides no earlier match.
       reach = fragment.size + context
-      limit = min((first + reach).round_up(content_bytes) - reach, document.end - 1)
+      limit = (rest[0] + reach).round_up(content_bytes) - reach
       near = rest[..max(rest.partition_point(position => position <= limit), 1)]
-      visit(read_stretch(edit source, document, name, near, fragment, context))
+      visit(read_stretch(edit source, named.document, named.name, near, fragment, context))
       rest = rest[near.size..]
     }
   })
@@ -139,11 +163,13 @@ fn read_stretch(
 
   // Each match is listed at its own offset, is the fragment, and ends within the document.
   claim if succeeds {
-    result.starts.size == positions.size and every i in 0..positions.size {
-      document.start + result.offset + result.starts[i] == positions[i]
-        and appears_at(result.text, fragment, result.starts[i])
-        and positions[i] + fragment.size <= document.end
-    }
+    result.match_size == fragment.size
+      and result.starts.size == positions.size
+      and every i in 0..positions.size {
+        document.start + result.offset + result.starts[i] == positions[i]
+          and appears_at(result.text, fragment, result.starts[i])
+          and positions[i] + fragment.size <= document.end
+      }
   }
 
   // The text is the index's own.
@@ -166,14 +192,14 @@ fn read_stretch(
     Size(position - start)
   })
 
-  Stretch { name, offset: start - document.start, text, starts }
+  Stretch { name, offset: start - document.start, text, starts, match_size: fragment.size }
 }
 
 // Returns the context on each side of a match that's at `start` in a stretch's text.
-pub inline fn around(text: [u8], start: Size, fragment_size: Size, context: Size) -> ([u8], [u8]) {
+pub inline fn around(text: [u8], start: Size, match_size: Size, context: Size) -> ([u8], [u8]) {
   claim result.0.size == min(context, start)
-  claim result.1.size == min(context, text.size - start - fragment_size)
+  claim result.1.size == min(context, text.size - start - match_size)
 
-  if start + fragment_size > text.size { panic("a stretch has its matches") }
-  (text[..start].last_items(context), text[start + fragment_size..].first_items(context))
+  if start + match_size > text.size { panic("a stretch has its matches") }
+  (text[..start].last_items(context), text[start + match_size..].first_items(context))
 }

@@ -111,7 +111,7 @@ fn expect_plain_searches(start: Size) {
 
       found.clear()
       pattern = Pattern.of(fragment.upper_ascii()) else panic("it has letters")
-      loose.each_match(edit index, room, loose.find(edit index, pattern), 0, (_, take stretch) => {
+      loose.each_match(edit index, room, loose.find(edit index, pattern), 0, (take stretch) => {
         found.push(stretch.offset)
       })
 
