@@ -2,7 +2,6 @@
 // goes wrong.
 import cli
 import cores
-import file_changes
 import io
 import settings
 import system
@@ -10,18 +9,12 @@ import ./blocks { Damaged, Misread }
 import ./build { Garbled }
 import ./documents { TooMuchText }
 import ./dump { Source }
-import ./excerpt { Lines }
-import ./index { Index }
-import ./layout { index_file }
-import ./loose
-import ./meaning { Contents }
 import ./ordering { Room }
 import ./originals { Irreplaceable }
 import ./pages { Scratch }
-import ./pattern { Pattern }
 import ./plan { MemoryBytes, Plan }
-import ./results { Unconfirmed, Unfinished }
-import ./search
+import ./query { NoPattern, Query }
+import ./results { Unconfirmed }
 import ./source_checks { OwnIndex }
 
 // Indexes more text than fits in memory, and finds any fragment in it.
@@ -115,153 +108,33 @@ fn run_build(
   io.with_stdout(print => print("indexed {bytes} in {count}\n"))
 }
 
-// Returns the number of occurrences.
+// Returns the number of matches.
 fn run_search(
   typed: Str,
   options: SearchOptions,
   folder: Path,
-  room: Room,
-  print: fn([u8]) fails io.Error,
+  scratch_folder: Path,
+  memory: MemoryBytes,
 ) -> Int {
-  // Other than by printing, a search changes no file but its own scratch file.
-  claim never uses files except [files.read, file_changes.create_unnamed, Scratch.write, print]
-
-  // The ranks that it counts, and passes on to be listed, are every occurrence in a sound index.
-  claim before search.each_stretch(_, _, fragment, ranks, _, _) {
-    last search.find(_, wanted) returned found and found == ranks and wanted == fragment
+  // What query.stet proves of a query holds for the search that was typed.
+  claim before Query.print_or_save(query) {
+    query.typed == typed
+      and query.is_loose == options.loose
+      and query.folder.bytes == folder.bytes
+      and (query.output is none) == (options.output is none)
   }
 
-  claim every stored: List<u8> {
-    contents = Contents.of(stored)
-    if succeeds and io.holds(index_file(folder).display(), stored) and contents.is_sound() {
-      last search.find(_, fragment) returned ranks
-        and fragment == system.raw_name_bytes(typed)
-        and contents.lists_matches(fragment, ranks.start, ranks.end)
-        and result == ranks.count()
-    }
-  }
+  claim never uses files except [Query.print_or_save]
 
-  fragment = system.raw_name_bytes(typed)
-  var index = Index.open(folder)
-  ranks = search.find(edit index, fragment)
-  if options.count {
-    print("{ranks.count()}\n")
-    return ranks.count()
-  }
-
-  var lines = Lines.new(options.context)
-  search.each_stretch(edit index, room, fragment, ranks, lines.reach(), (take stretch) => {
-    lines.add(stretch, print)
-  }) catch failure {
-    lines.flush(print)
-    fail failure
-  }
-
-  lines.flush(print)
-  ranks.count()
-}
-
-// Returns the number of matches.
-fn run_loose_search(
-  typed: Str,
-  options: SearchOptions,
-  folder: Path,
-  room: Room,
-  print: fn([u8]) fails io.Error,
-) -> Int {
-  // It changes no file but its own scratch file, either.
-  claim never uses files except [files.read, file_changes.create_unnamed, Scratch.write, print]
-
-  // It counts, and passes on to be listed, every match of the fragment's pattern in a sound index.
-  claim before loose.each_match(_, _, matches, _, _) {
-    last loose.find(_, _) returned found and identical(found, matches)
-  }
-
-  claim every stored: List<u8> {
-    contents = Contents.of(stored)
-    if succeeds and io.holds(index_file(folder).display(), stored) and contents.is_sound() {
-      Pattern.of(system.raw_name_bytes(typed)) is some(pattern)
-        and result == loose.matches_before(contents, pattern, contents.layout.suffix_count)
-    }
-  }
-
-  pattern = Pattern.of(system.raw_name_bytes(typed))
-    else fail cli.invalid(tool, "--loose takes a fragment that's UTF-8, and not only white space")
-  var index = Index.open(folder)
-  found = loose.find(edit index, pattern)
-  if options.count {
-    print("{found.count}\n")
-    return found.count
-  }
-
-  var lines = Lines.new(options.context)
-  loose.each_match(edit index, room, found, lines.reach(), (take stretch) => {
-    lines.add(stretch, print)
-  }) catch failure {
-    lines.flush(print)
-    fail failure
-  }
-
-  lines.flush(print)
-  found.count
-}
-
-fn emit(list: Unfinished?, bytes: [u8]) {
-  if list is some(file) { file.add(bytes) } else { io.with_stdout(print => print(bytes)) }
-}
-
-// Adds a search's whole output to `list`, or else prints it, and returns the number of matches.
-// With a closure in place of `list`, the search would be compiled twice, which takes more memory.
-fn report_matches(
-  typed: Str,
-  options: SearchOptions,
-  folder: Path,
-  room: Room,
-  list: Unfinished?,
-) -> Int {
-  claim before io.with_stdout(_) { list is none }
-
-  if options.loose {
-    run_loose_search(typed, options, folder, room, bytes => emit(list, bytes))
-  } else {
-    run_search(typed, options, folder, room, bytes => emit(list, bytes))
-  }
-}
-
-// Returns the number of matches.
-fn print_or_save(typed: Str, options: SearchOptions, folder: Path, room: Room) -> Int {
-  // A search changes no file but its scratch file, and the list that it was asked to save.
-  claim never uses files except [
-    files.read,
-    file_changes.create_unnamed,
-    Scratch.write,
-    results.save,
-    Unfinished.add,
-  ]
-  claim before results.save(_, index_folder, _) {
-    options.output is not none and index_folder.bytes == folder.bytes
-  }
-
-  // The earlier list is replaced only once the search has ended well.
-  claim before file_changes.PendingFile.commit_unsynced(_) { report_matches returned _ }
-  claim before file_changes.PendingFile.commit(_) { false }
-
-  // With --output, nothing is printed until the list is saved, and success means that it was.
-  claim before io.with_stdout(_) { options.output is none or results.save returned _ }
-  claim if succeeds { options.output is none or results.save returned _ }
-
-  var count = 0
-  if options.output is some(file) {
-    results.save(file.path(), folder, list => {
-      count = report_matches(typed, options, folder, room, list)
-    })
-
-    io.with_stdout(print => print("found {count.with_noun("match", "matches")}\n"))
-  } else {
-    count = report_matches(typed, options, folder, room, none)
-  }
-
-  count
+  Query {
+    typed,
+    is_loose: options.loose,
+    is_count_only: options.count,
+    context: options.context,
+    folder,
+    room: Room { memory: memory - memory / 4, plan: Plan.of(memory, 1), folder: scratch_folder },
+    output: options.output?.path(),
+  }.print_or_save()
 }
 
 fn run() -> u8 {
@@ -273,8 +146,7 @@ fn run() -> u8 {
   match take options.command {
     :build(documents, how) => run_build(documents, how, folder, scratch_folder, memory)
     :search(fragment, how) => {
-      room = Room { memory: memory - memory / 4, plan: Plan.of(memory, 1), folder: scratch_folder }
-      if print_or_save(fragment, how, folder, room) == 0 { return nothing_found }
+      if run_search(fragment, how, folder, scratch_folder, memory) == 0 { return nothing_found }
     }
   }
 
@@ -292,6 +164,9 @@ fn main() -> u8 {
   run() catch failure {
     match failure {
       cli.Error(e) => cli.report(e)
+      NoPattern(_) => cli.report(
+        cli.invalid(tool, "--loose takes a fragment that's UTF-8, and not only white space")
+      )
       io.Error(e) => io.report(trouble, "{tool}: {quote_whole(e.path)}: {e.reason}")
       Damaged(_) => io.report(trouble, "{tool}: the index is damaged, so build it again")
       Misread(e) =>
