@@ -50,7 +50,7 @@ pub fn Lines.add<E>(edit self, take stretch: Stretch, print: fn([u8]) fails E) {
   }
 }
 
-inline fn Lines.set_shared_parts(edit self, stretch: Stretch) {
+fn Lines.set_shared_parts(edit self, stretch: Stretch) {
   first = stretch.starts.first() else return
   spelling =
     stretch.text.slice(first, first + stretch.match_size) else panic("a stretch has its matches")
