@@ -1,4 +1,4 @@
-import ./helpers { Spread, random_records }
+import ./build_helpers { Spread, random_records }
 
 test "sorts as the library does, and reports each tie" (
   count: u8,

@@ -1,6 +1,6 @@
 import random
 import system { FakeDisk }
-import ./helpers { save_blocks }
+import ./build_helpers { save_blocks }
 
 with Fs, Disk, FileInfo, FileControl = FakeDisk.new()
 

@@ -2,7 +2,7 @@ import io
 import system { FakeDisk }
 import ./blocks { Misread }
 import ./crew { Jobs }
-import ./helpers { tiny }
+import ./build_helpers { tiny }
 import ./pages { Ledger }
 
 with Fs, Disk, FileInfo, FileControl = FakeDisk.new(), Pages = Ledger.new(tiny)

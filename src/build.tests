@@ -4,20 +4,15 @@ import sim
 import system { FakeDisk, OpenFile }
 import tasks
 import ./blocks { Misread, block_bytes, checksum, content_bytes }
-import ./helpers { Dump, Piece, SmallPlan, texts_of, tiny }
+import ./build_helpers { Dump, Piece, SmallPlan, saved_index, texts_of, tiny }
 import ./index { Index }
 
 with Fs, Disk, FileInfo, FileControl = FakeDisk.new()
 
 data Named { name: Text, text: List<u8> }
 
-// Returns the index without its checksums, which it checks.
-fn saved_index() -> List<u8> {
-  var file = blocks.Reader.open("index/suffixes.idx")
-  file.read(0, file.size)
-}
-
-fn build_index(dump: [Named], plan: Plan) -> List<u8> {
+// Builds an index of documents that have any names, and returns its content.
+fn index_of(dump: [Named], plan: Plan) -> List<u8> {
   var sources = List<Source>()
   for number, document in dump {
     Fs.write_file("{number}", document.text)
@@ -59,7 +54,7 @@ test "the index is the plain version's, whatever the plan and the names" (
   seed: u64,
 ) {
   named = with_names(texts_of(dump), seed)
-  expect build_index(named, small.plan()) == plain_index(named)
+  expect index_of(named, small.plan()) == plain_index(named)
 }
 
 // Each document is made of fresh bytes, runs, and quotations of what came before.
@@ -84,7 +79,7 @@ fn quoting_texts(seed: u64) -> List<List<u8>> {
 
 test "so it is for documents that quote each other" (small: SmallPlan, seed: u64) {
   named = with_names(quoting_texts(seed), seed)
-  expect build_index(named, small.plan()) == plain_index(named)
+  expect index_of(named, small.plan()) == plain_index(named)
 }
 
 test "so it is where positions gain a byte, and where a part of the index ends with a block" {
@@ -92,14 +87,14 @@ test "so it is where positions gain a byte, and where a part of the index ends w
   documents_end = each(128, 256, 4092 - 40, 4092, 32_768, 65_536) + each(-1..=1)
   name = "a".repeat(documents_end - "suffix-index 1\n".size - 2 * text.size - 1)
   named = [Named { name, text }, Named { name: "b", text }]
-  expect build_index(named, Plan { ..tiny, window_bytes: 256 }) == plain_index(named)
+  expect index_of(named, Plan { ..tiny, window_bytes: 256 }) == plain_index(named)
 }
 
 test "so it is whichever order the workers act in" {
   named =
     with_names([Piece.sentence.bytes + Piece.letters.bytes, Piece.sentence.bytes + "a".bytes], 1)
   expected = plain_index(named)
-  simulate(only: [], () => expect build_index(named, tiny) == expected)
+  simulate(only: [], () => expect index_of(named, tiny) == expected)
 }
 
 test "a document that changes while it's read is never indexed as a mixture" {
@@ -129,7 +124,7 @@ test "an array that comes out with a position twice isn't saved" {
   var rng = random.new(1)
   text = List.filled_by(6000, _ => u8(rng.below(256))) + Piece.sentence.bytes.repeat(2)
   plan = Plan.of(64 << 10, 1)
-  before = build_index([Named { name: "a", text }], plan)
+  before = index_of([Named { name: "a", text }], plan)
   number = Index.open("index").layout.array_start().ceil_div(content_bytes)
 
   // This block's first two ranks are settled before the rounds start, so nothing sets them again.

@@ -1,4 +1,4 @@
-import ./helpers { Mark, NearList, Sample, is_plain_list }
+import ./list_helpers { Mark, NearList, Sample, is_plain_list }
 
 fn agrees_wherever_cut(file: [u8]) {
   for cut in 0..=file.size {

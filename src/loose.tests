@@ -1,14 +1,12 @@
 import random
 import system { FakeDisk }
-import ./helpers {
-  Glyph, Glyphs, build_index, copy_position, fragments_in, name_of, plain_match, roomy, save_blocks,
-  text_of, tiny,
+import ./build_helpers {
+  build_index, copy_position, name_of, roomy, save_blocks, saved_index, tiny,
 }
+import ./loose_helpers { Glyph, Glyphs, fragments_in, pattern_of, plain_match, text_of }
 import ./search { around }
 
 with Fs, Disk, FileInfo, FileControl = FakeDisk.new()
-
-fn pattern_of(fragment: Str) -> Pattern { Pattern.of(fragment) else panic("it was refused") }
 
 fn count_of(fragment: Str) -> Size {
   var index = Index.open("index")
@@ -60,9 +58,9 @@ fn expect_plain_search(documents: [List<u8>], fragment: Str, context: Size = 5) 
 }
 
 type Context = Int where 0 <= it <= 20
-type Dump = List<Glyphs> where it.size <= 4
+type GlyphDump = List<Glyphs> where it.size <= 4
 
-test "a loose search finds what a scan of each document does" (dump: Dump, context: Context) {
+test "a loose search finds what a scan of each document does" (dump: GlyphDump, context: Context) {
   documents = dump.map(glyphs => text_of(glyphs))
   build_index(documents)
 
@@ -154,8 +152,7 @@ test "damage to any block gives an error or the right answer" {
 // Someone could change an index and mend its checksums, so the reader trusts none of its numbers.
 test "a forged index fails or gives real matches" (at: u8, byte: u8) {
   build_index([copy "ha  HA ha".bytes, [], copy "ha\nha h".bytes])
-  var file = blocks.Reader.open("index/suffixes.idx")
-  var content = file.read(0, file.size)
+  var content = saved_index()
   content[Int(at) % content.size] = byte
   save_blocks("index", content, 100)
   matches = search("ha ha", 100, each(0, 1000)) catch Damaged(_) { return }

@@ -1,6 +1,6 @@
-import ./helpers { Glyphs, fragments_in, is_white_space, plain_form, plain_match, text_of }
-
-fn pattern_of(fragment: Str) -> Pattern { Pattern.of(fragment) else panic("it was refused") }
+import ./loose_helpers {
+  Glyphs, fragments_in, is_white_space, pattern_of, plain_form, plain_match, text_of,
+}
 
 // Returns the size and the spelling of the match that `text` starts with.
 fn match_in(pattern: Pattern, text: [u8], piece_size: Size = 100) -> (Size, Text)? {

@@ -1,7 +1,7 @@
 import random
 import system { FakeDisk }
 import ./buckets { drain }
-import ./helpers { Dump, Suffix, plain_suffixes, texts_of, tiny, with_documents }
+import ./build_helpers { Dump, Suffix, plain_suffixes, texts_of, tiny, with_documents }
 import ./pages { Ledger, Pages }
 
 with Fs, Disk, FileInfo, FileControl = FakeDisk.new()

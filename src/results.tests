@@ -8,7 +8,7 @@ import server/scenarios {
 }
 import sim
 import system
-import ./helpers { Marks, NearList, is_plain_list, marks_text }
+import ./list_helpers { Marks, NearList, is_plain_list, marks_text }
 import ./main
 
 const earlier_list = "d/0.txt:3: an [earlier] list\n"

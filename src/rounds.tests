@@ -1,7 +1,7 @@
 import system { FakeDisk }
 import ./buckets { drain }
 import ./fields { max_position }
-import ./helpers { tiny }
+import ./build_helpers { tiny }
 import ./pages { Ledger, Pages }
 
 with Fs, Disk, FileInfo, FileControl = FakeDisk.new(), Pages = Ledger.new(tiny)

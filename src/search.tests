@@ -1,7 +1,9 @@
 import io
 import random
 import system { FakeDisk }
-import ./helpers { build_index, copy_position, name_of, roomy, save_blocks, tiny }
+import ./build_helpers {
+  build_index, copy_position, name_of, roomy, save_blocks, saved_index, tiny,
+}
 import ./meaning { Contents }
 
 with Fs, Disk, FileInfo, FileControl = FakeDisk.new()
@@ -11,10 +13,10 @@ fn expect_sound(stored: [u8]) {
   tested claim Contents.of(stored).is_sound()
 }
 
-type SmallDump = List<Pieces> where it.size <= 3
+type SmallDump = List<Snippets> where it.size <= 3
 
 test "a build makes what a search's proof assumes" (dump: SmallDump) {
-  build_index(dump.map(pieces => bytes_of(pieces.first_items(4))))
+  build_index(dump.map(snippets => bytes_of(snippets.first_items(4))))
   expect_sound(io.read("index/suffixes.idx"))
 }
 
@@ -54,23 +56,24 @@ fn scan(documents: [List<u8>], fragment: [u8], context: Size) -> List<Match> {
   matches
 }
 
-table Piece | bytes: [u8] {
-  zero      | [0]
-  highest   | [255]
-  a         | "a"
-  b         | "b"
-  run       | "aaaaaaaaaaaaa"
+// These are shorter than the pieces in build_helpers.tests, so that a fragment matches more often.
+table Snippet | bytes: [u8] {
+  zero        | [0]
+  highest     | [255]
+  a           | "a"
+  b           | "b"
+  run         | "aaaaaaaaaaaaa"
 }
 
-type Pieces = List<Piece> where it.size <= 8
-type Dump = List<Pieces> where it.size <= 5
+type Snippets = List<Snippet> where it.size <= 8
+type SnippetDump = List<Snippets> where it.size <= 5
 type Context = Int where 0 <= it <= 20
 
-fn bytes_of(pieces: [Piece]) -> List<u8> { concat(pieces.map(piece => piece.bytes)) }
+fn bytes_of(snippets: [Snippet]) -> List<u8> { concat(snippets.map(snippet => snippet.bytes)) }
 
 test "a search finds what a scan of each document does" (
-  dump: Dump,
-  other: Pieces,
+  dump: SnippetDump,
+  other: Snippets,
   context: Context,
 ) {
   documents = dump.map(bytes_of)
@@ -78,7 +81,7 @@ test "a search finds what a scan of each document does" (
 
   // Most fragments come from the documents joined together, so some of them cross a boundary.
   joined = documents.flatten()
-  var fragments = [bytes_of(other)] + Piece.all.map(piece => copy piece.bytes)
+  var fragments = [bytes_of(other)] + Snippet.all.map(snippet => copy snippet.bytes)
   for start in 0..joined.size by 7 { fragments.push(joined[start..].first_items(2 + start % 23)) }
   for fragment in fragments {
     for memory in [0, 1000] {
@@ -115,8 +118,7 @@ test "a match doesn't cross documents, with or without the name between them" {
 // Someone could change an index and mend its checksums, so the reader trusts none of its numbers.
 test "a forged index fails or gives real matches" (at: u8, byte: u8) {
   build_index([copy "banana".bytes, [], copy "cabana".bytes])
-  var file = blocks.Reader.open("index/suffixes.idx")
-  var content = file.read(0, file.size)
+  var content = saved_index()
   content[Int(at) % content.size] = byte
   save_blocks("index", content, 100)
   matches = search("ana", 100, each(0, 1000)) catch Damaged(_) { return }

@@ -1,5 +1,5 @@
 import system { FakeDisk }
-import ./helpers { Spread, random_records, tiny }
+import ./build_helpers { Spread, random_records, tiny }
 import ./pages { Ledger, Pages }
 import ./plan { Plan }
 

@@ -1,12 +1,12 @@
 import random
 import system { FakeDisk }
 import ./fields { Width }
-import ./helpers { Dump, Pieces, SmallPlan, Suffix, plain_suffixes, texts_of, tiny, with_documents }
+import ./build_helpers {
+  Dump, Pieces, SmallPlan, Suffix, plain_suffixes, roomy, texts_of, tiny, with_documents,
+}
 import ./plan { Plan }
 
 with Fs, Disk, FileInfo, FileControl = FakeDisk.new()
-
-const roomy = Plan.of(1 << 20, 1)
 
 // Returns the suffix array and the rounds. The records' fields have at least this width.
 fn sort_by_doubling(

@@ -5,7 +5,7 @@ import system { FakeDisk, OpenFile }
 import ./blocks { Misread, block_bytes, content_bytes }
 import ./draft { Draft }
 import ./fields { Fields, max_position }
-import ./helpers { document_name, plain_suffixes, tiny }
+import ./build_helpers { document_name, plain_suffixes, tiny }
 import ./index { Index }
 import ./index_saving
 import ./layout { Layout, magic, trailer_bytes }

@@ -1,6 +1,6 @@
 import random
 import system { FakeDisk }
-import ./helpers { tiny }
+import ./build_helpers { tiny }
 import ./pages { Ledger, Pages }
 
 with Fs, Disk, FileInfo, FileControl = FakeDisk.new(), Pages = Ledger.new(tiny)

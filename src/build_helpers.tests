@@ -1,6 +1,6 @@
+// Helpers for the tests that build an index, or a part of one.
 import io
 import random
-import unicode
 import ./blocks { Misread }
 import ./build
 import ./draft { Appender, Draft }
@@ -45,12 +45,17 @@ pub fn build_index(documents: [List<u8>], plan: Plan = tiny) {
   _ = build.build(sources, "index", ".", plan, _ => {})
 }
 
+// Returns the index without its checksums, which it checks.
+pub fn saved_index() -> List<u8> {
+  var file = blocks.Reader.open("index/suffixes.idx")
+  file.read(0, file.size)
+}
+
 // Gives one rank the position of another, under good checksums.
 pub fn copy_position(from: Size, to: Size) {
   layout = Index.open("index").layout
   (start, width) = (layout.array_start(), layout.position_bytes())
-  var file = blocks.Reader.open("index/suffixes.idx")
-  var content = file.read(0, file.size)
+  var content = saved_index()
   content.copy_items(start + from * width, start + to * width, width)
   save_blocks("index", content, 10_000)
 }
@@ -160,136 +165,4 @@ pub fn plain_suffixes(documents: [List<u8>]) -> List<Suffix> {
   }
 
   suffixes.sorted_by(suffix => (suffix.text, suffix.position))
-}
-
-// The plain version of a loose match, from README.md's rules. It shares nothing with pattern.stet.
-pub fn is_white_space(character: Char) -> Bool {
-  character is ' ' | '\t' | '\n' | '\u{b}' | '\u{c}' | '\r' | '\u{a0}'
-}
-
-// Characters match if they have the same plain form.
-pub fn plain_form(character: Char) -> Char {
-  if is_white_space(character) { return ' ' }
-  match character {
-    '‘' | '’' => '\''
-    '“' | '”' => '"'
-    '\u{2010}'..='\u{2014}' | '\u{2212}' => '-'
-    else => unicode.fold_char(character)
-  }
-}
-
-// Returns the size and the spelling of the match that `text` starts with.
-pub fn plain_match(fragment: Str, text: [u8]) -> (Size, Text)? {
-  var wanted = fragment.char_list().map(plain_form), size: Size = 0, spelling = ""
-  wanted =
-    wanted.chunks_by(form => form).flat_map(run => if run[0] == ' ' { [' '] } else { copy run })
-  for place, form in wanted {
-    (character, character_size) = try text.decode_char(size)
-    if plain_form(character) != form { return none }
-    size += character_size
-    spelling.push_char(if form == ' ' { ' ' } else { character })
-    if form == ' ' and 0 < place < wanted.size - 1 {
-      while text.decode_char(size) is some((more, more_size)) and is_white_space(more) {
-        size += more_size
-      }
-    }
-  }
-
-  (size, spelling)
-}
-
-// Few enough kinds that generated text often matches, with characters that share their first bytes.
-pub table Glyph | bytes: [u8] {
-  space         | " "
-  line_feed     | "\n"
-  form_feed     | "\u{c}"
-  no_break      | "\u{a0}"
-  copyright     | "©"
-  small_k       | "k"
-  capital_k     | "K"
-  kelvin        | "\u{212a}"
-  hyphen        | "-"
-  dash          | "\u{2014}"
-  quote         | "’"
-  small_long_i  | "\u{10428}"
-  long_i        | "\u{10400}"
-  zero          | [0]
-  stray_end     | [0xa0]
-  stray_start   | [0xc2]
-  cut_short     | [0xe2, 0x80]
-}
-
-pub type Glyphs = List<Glyph> where it.size <= 24
-
-pub fn text_of(glyphs: [Glyph]) -> List<u8> { concat(glyphs.map(glyph => glyph.bytes)) }
-
-// Returns the short stretches of `text` that are fit to be a loose fragment.
-pub fn fragments_in(text: [u8]) -> List<Text> {
-  var fragments = Set<Text>()
-  for start in 0..text.size {
-    for end in start + 1..=min(start + 9, text.size) {
-      fragment = text[start..end].utf8() else continue
-      if not fragment.char_list().all(is_white_space) { _ = fragments.add(fragment) }
-    }
-  }
-
-  fragments.keys()
-}
-
-// The plain version of "reads as a list", from README.md's rules.
-pub fn is_plain_list(file: [u8]) -> Bool {
-  if file.is_empty() { return true }
-  lines = file.strip_suffix("\n") else return false
-  are_digits(lines) or lines.split('\n').all(has_match_form)
-}
-
-fn are_digits(bytes: [u8]) -> Bool { not bytes.is_empty() and bytes.all(byte => byte.is_digit()) }
-
-fn has_match_form(line: [u8]) -> Bool {
-  for name_size in 1..line.size {
-    rest = line[name_size..].strip_prefix(":") else continue
-    (offset, some(text)) = rest.cut_bytes(": ") else continue
-    if are_digits(offset) and text.cut('[').1 is some(later) and later.has(']') { return true }
-  }
-
-  false
-}
-
-// What a list is made of, and a few things that it isn't.
-pub table Mark | bytes: [u8] {
-  letter       | "a"
-  digit        | "7"
-  colon        | ":"
-  space        | " "
-  offset       | ":12: "
-  opening      | "["
-  closing      | "]"
-  line_feed    | "\n"
-  return_key   | "\r"
-  not_utf8     | [0xff]
-}
-
-pub type Marks = List<Mark> where it.size <= 5
-
-pub fn marks_text(marks: [Mark]) -> List<u8> { concat(marks.map(mark => mark.bytes)) }
-
-pub table Sample | text: Str {
-  nothing        | ""
-  count          | "31\n"
-  shortest       | "a:0: []\n"
-  two_lines      | "1:2:3: a [b] c\nd e:45: ][[]\n"
-}
-
-// A list with a few bytes replaced, which may or may not still be one.
-pub data NearList {
-  sample: Sample,
-  at: Int where 0 <= it <= 28,
-  removed: Int where 0 <= it <= 2,
-  added: Marks,
-}
-
-pub fn NearList.bytes(self) -> List<u8> {
-  text = @sample.text.bytes
-  at = @at % (text.size + 1)
-  concat([text[..at], marks_text(@added), text[min(at + @removed, text.size)..]])
 }
