@@ -7,6 +7,7 @@ import server/scenarios {
   write_file,
 }
 import sim
+import ./command_helpers { build_damaged_index, printing, trouble_saying }
 
 fn with_tool(scene: fn()) {
   scenarios.run(
@@ -15,10 +16,6 @@ fn with_tool(scene: fn()) {
     files: [("dump/a", "banana"), ("dump/mail/b", "nab"), ("dump/empty", ""), ("c", "cabana")],
     scene,
   )
-}
-
-fn trouble_saying(message: Str) -> CommandResult {
-  CommandResult { exit_code: 2, stderr: "suffix-index: {message}\n" }
 }
 
 // Text with a long passage in it twice, so that sorting it takes several rounds.
@@ -198,8 +195,6 @@ test "however a build is led to its own index, it's refused, and nothing changes
   })
 }
 
-fn printing(stdout: Str) -> CommandResult { CommandResult { stdout } }
-
 test "a search prints each match with its document and context" with scenarios {
   with_tool(() => {
     _ = run_command("build -i index dump c")
@@ -354,12 +349,7 @@ test "an index that's partly copied over an older one is damaged" with scenarios
 
 test "a search that meets damage has printed its earlier matches" with scenarios {
   with_tool(() => {
-    // The binary search needs none of the block that's damaged.
-    write_file("run", "a".repeat(40_000))
-    _ = run_command("build -i index run")
-    var saved = read_file_bytes("index/suffixes.idx") else panic("there's no index")
-    saved[3 * 4096] ^= 1
-    write_file("index/suffixes.idx", saved)
+    build_damaged_index("index")
     stdout = List.filled_by(3 * 4092 - 18, offset => "run:{offset}: [a]\n").join("")
     expect run_command("search -i index -C 0 a")
       == CommandResult { ..trouble_saying("the index is damaged, so build it again"), stdout }
@@ -418,11 +408,7 @@ test "a loose match and its context are shown as safely as an exact one's" with 
 
 test "a loose search that meets damage has printed its earlier matches" with scenarios {
   with_tool(() => {
-    write_file("run", "a".repeat(40_000))
-    _ = run_command("build -i index run")
-    var saved = read_file_bytes("index/suffixes.idx") else panic("there's no index")
-    saved[3 * 4096] ^= 1
-    write_file("index/suffixes.idx", saved)
+    build_damaged_index("index")
     stdout = List.filled_by(3 * 4092 - 18, offset => "run:{offset}: [a]\n").join("")
     expect run_command("search -i index -l -C 0 A")
       == CommandResult { ..trouble_saying("the index is damaged, so build it again"), stdout }

@@ -3,8 +3,7 @@
 import io
 import random
 import system { FakeDisk, FakeEnv, FakeLog, FakeStdout }
-import tasks
-import ./main
+import ./command_helpers { run_main_within }
 
 with Fs, Disk, FileInfo, FileControl = FakeDisk.new(), Env = FakeEnv { trusts_arguments: true }
 with Stdout, Console = FakeStdout.new(), Log = FakeLog.new()
@@ -13,19 +12,13 @@ with Stdout, Console = FakeStdout.new(), Log = FakeLog.new()
 const build_extra_bytes = 128 << 10
 const search_extra_bytes = 448 << 10
 
-// Returns the exit code. The test fails if the heap outgrows the cap.
-fn run_within(cap: Size, arguments: Str) -> u8 {
-  Env.arguments = arguments.words().map(word => copy word)
-  Stdout.out = []
-  tasks.isolated(limits: tasks.Limits { memory: cap }, () => main.main())
-}
-
 fn build_within(budget: Size) {
-  expect run_within(budget + build_extra_bytes, "build -i index -m {budget} dump") == 0
+  expect run_main_within(budget + build_extra_bytes, "build -i index -m {budget} dump") == 0
 }
 
 fn search_within(budget: Size, arguments: Str) -> u8 {
-  run_within(budget + search_extra_bytes, "search -i index -m {budget} -C 0 {arguments}")
+  Stdout.out = []
+  run_main_within(budget + search_extra_bytes, "search -i index -m {budget} -C 0 {arguments}")
 }
 
 fn random_letters(size: Size, letter_count: Size) -> List<u8> {
@@ -95,10 +88,9 @@ test "and with more white space in one match than it may hold" {
   run = random_letters(2 * search_extra_bytes, 6).map(byte => " \t\n\u{b}\u{c}\r".bytes[byte - 'a'])
   io.save("dump", concat(["Lose", run, "it"]))
   build_within(384 << 10)
-  Env.arguments = ["search", "-i", "index", "-m", "64K", "--loose", "lose it"]
   Stdout.out = []
-  limits = tasks.Limits { memory: (64 << 10) + search_extra_bytes }
-  expect tasks.isolated(limits: limits, () => main.main()) == 0
+  arguments = "search -i index -m 64K --loose 'lose it'"
+  expect run_main_within((64 << 10) + search_extra_bytes, arguments) == 0
   expect Stdout.out == "dump:0: [Lose it]\n".bytes
 }
 

@@ -3,15 +3,10 @@ import io
 import random
 import system { FakeDisk, FakeEnv, FakeLog, FakeStdout, OpenFile }
 import ./blocks { Damaged, content_bytes }
-import ./main
+import ./command_helpers { run_main }
 
 with Fs, Disk, FileInfo, FileControl = FakeDisk.new(), Env = FakeEnv { trusts_arguments: true }
 with Stdout, Console = FakeStdout.new(), Log = FakeLog.new(), Struck = Strikes {}
-
-fn run(arguments: Str) -> u8 {
-  Env.arguments = arguments.words().map(word => copy word)
-  main.main()
-}
 
 fn words(size: Size) -> List<u8> {
   var rng = random.new(1)
@@ -40,12 +35,15 @@ Misreader is Disk {
 test "a build that misreads a byte of the text says so, and leaves the old index" {
   text = words(12_000)
   Fs.write_file("dump", text[..6000] + "AB-1042".bytes + text[6000..])
-  expect run("build -i case -m 64K dump") == 0
+  expect run_main("build -i case -m 64K dump") == 0
   before = io.read("case/suffixes.idx")
 
-  exit_code = with Disk = Misreader { full_size: before.size } { run("build -i case -m 64K dump") }
+  exit_code = with Disk = Misreader { full_size: before.size } {
+    run_main("build -i case -m 64K dump")
+  }
+
   Stdout.out = []
-  expect run("search -i case --count AB-1042") == 0 and Stdout.out == "1\n".bytes
+  expect run_main("search -i case --count AB-1042") == 0 and Stdout.out == "1\n".bytes
   expect exit_code == 2 and Log.lines.join("").contains("what it wrote didn't read back")
   expect io.read("case/suffixes.idx") == before
 }
@@ -189,7 +187,7 @@ test "whichever read or write goes wrong, nothing that's wrong is saved under go
   for number, text in trial.documents() { Fs.write_file("dump/{number}", text) }
   Fs.mount("dump")
   build = "build -i case -m {trial.memory} --scratch /tmp dump"
-  expect run(build) == 0
+  expect run_main(build) == 0
   right = saved_blocks()
   device = io.stat(trial.faulty)?.device else panic("the folder is there")
 
@@ -197,7 +195,7 @@ test "whichever read or write goes wrong, nothing that's wrong is saved under go
   loop {
     io.save("case/suffixes.idx", "old")
     Log.lines = []
-    exit_code = with Disk = FaultyDevice { device, fault, call } { run(build) }
+    exit_code = with Disk = FaultyDevice { device, fault, call } { run_main(build) }
     strikes = Struck.restart()
     expect io.list_names("case") == ["suffixes.idx"]
     if exit_code != 0 {

@@ -2,7 +2,7 @@
 import file_details
 import random
 import system { FakeDisk, FakeEnv, FakeLog, FakeStdout, OpenFile }
-import ./main
+import ./command_helpers { run_main }
 
 with Fs, Disk, FileInfo, FileControl = FakeDisk.new(), Env = FakeEnv { trusts_arguments: true }
 with Stdout, Console = FakeStdout.new(), Log = FakeLog.new(), Written = Modes {}
@@ -38,8 +38,7 @@ Watcher is Disk {
 
 // Returns the modes that the unfinished index had, and those of the temporary files.
 fn modes_during(arguments: Str) -> (List<Int>, List<Int>) {
-  Env.arguments = arguments.words().map(word => copy word)
-  with Disk = Watcher {} { expect main.main() == 0 }
+  with Disk = Watcher {} { expect run_main(arguments) == 0 }
   Written.take_all()
 }
 

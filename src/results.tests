@@ -8,6 +8,7 @@ import server/scenarios {
 }
 import sim
 import system
+import ./command_helpers { build_damaged_index, printing, trouble_saying }
 import ./list_helpers { Marks, NearList, is_plain_list, marks_text }
 import ./main
 
@@ -24,12 +25,6 @@ fn with_case(scene: fn()) {
     expect run_command("build -i case d") == printing("indexed 75 bytes in 2 documents\n")
     scene()
   })
-}
-
-fn printing(stdout: Str) -> CommandResult { CommandResult { stdout } }
-
-fn trouble_saying(message: Str) -> CommandResult {
-  CommandResult { exit_code: 2, stderr: "suffix-index: {message}\n" }
 }
 
 fn names_here() -> List<Text> { main_host().run_function(() => io.list_names(".")) }
@@ -129,11 +124,7 @@ fn add_long_document() {
 test "a search that meets damage partway saves nothing" with scenarios {
   (options, typed) = (each("", "--loose"), each("hits.txt", "new"))
   with_case(() => {
-    write_file("run", "a".repeat(40_000))
-    _ = run_command("build -i case run")
-    var saved = read_file_bytes("case/suffixes.idx") else panic("there's no index")
-    saved[3 * 4096] ^= 1
-    write_file("case/suffixes.idx", saved)
+    build_damaged_index("case")
     expect run_command("search -i case {options} a").stdout.size > 1_000_000
 
     before = names_here()
