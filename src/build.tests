@@ -1,10 +1,11 @@
 import io
 import random
 import sim
-import system { FakeDisk, OpenFile }
+import system { FakeDisk }
 import tasks
 import ./blocks { Misread, block_bytes, checksum, content_bytes }
 import ./build_helpers { Dump, Piece, SmallPlan, saved_index, texts_of, tiny }
+import ./disk_helpers { Fault, FaultyDevice, Strikes, Struck }
 import ./index { Index }
 
 with Fs, Disk, FileInfo, FileControl = FakeDisk.new()
@@ -140,32 +141,6 @@ test "an array that comes out with a position twice isn't saved" {
   expect saved_index() == before and io.list_names("index") == ["suffixes.idx"]
 }
 
-port type Counter { count: Size = 0 }
-
-locked port Writes = Counter { next }
-
-fn Counter.next(edit self) -> Size { replace(edit @count, @count + 1) }
-
-// Spoils one of the writes to a device, and says that it worked. It flips a bit, or writes nothing.
-type FaultyDevice { device: Int, spoiled: Int }
-
-FaultyDevice is Disk {
-  forward open, open_like, open_to_change, open_above, save_target, draft, draft_in_turn, draft_like
-  forward create_to_replace, publish, copy_range, sync, sync_yielding, resize
-  forward reserve, truncate_and_reopen, stat_file, lock, is_locked, sync_parent, unlink, keep_open
-  forward free_space, close, real_path, read_at, read_at_yielding, size
-
-  fn write_at(self, f: OpenFile, at: Int, data: [u8]) -> Disk.write_at {
-    var written = copy data
-    if Disk.stat_file(f) is :ok(stat) and stat.device == @device and Writes.next() == @spoiled {
-      if @spoiled % 3 == 2 { return :done }
-      written[5 * @spoiled % data.size] ^= u8(1) << (@spoiled % 7)
-    }
-
-    Disk.write_at(f, at, written)
-  }
-}
-
 test "whichever write to a scratch file is spoiled, a build fails or makes the right index" {
   set_time_limit(120s)
   text = Piece.sentence.bytes + Piece.letters.bytes + Piece.sentence.bytes
@@ -173,15 +148,15 @@ test "whichever write to a scratch file is spoiled, a build fails or makes the r
   source = Source { path: "dump", name: "dump" }
   plan = Plan { ..tiny, workers: 1, piece_bytes: 100 }
   device = io.stat("/tmp")?.device else panic("the fake disk has /tmp")
-  (spoiled, expected) = (each(0..=300), plain_index([Named { name: "dump", text }]))
-  with Writes = Counter {} {
-    with Disk = FaultyDevice { device, spoiled } {
+  (fault, call) = (each(Fault.changed_write, Fault.lost_write), each(0..=300))
+  with Struck = Strikes.new() {
+    with Disk = FaultyDevice { device, fault, call } {
       _ = build([source], "index", "/tmp", plan, _ => {}) catch Misread(_) {
-        expect spoiled < 300  // So no write was left out.
+        expect call < 300  // So no write was left out.
         return
       }
     }
 
-    expect saved_index() == expected
+    expect saved_index() == plain_index([Named { name: "dump", text }])
   }
 }
