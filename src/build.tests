@@ -78,12 +78,15 @@ fn quoting_texts(seed: u64) -> List<List<u8>> {
   texts
 }
 
-test "so it is for documents that quote each other" (small: SmallPlan, seed: u64) {
+test "the index is the plain version's for documents that quote each other" (
+  small: SmallPlan,
+  seed: u64,
+) {
   named = with_names(quoting_texts(seed), seed)
   expect index_of(named, small.plan()) == plain_index(named)
 }
 
-test "so it is where positions gain a byte, and where a part of the index ends with a block" {
+test "the index is the plain version's where positions gain a byte, or a part ends with a block" {
   text = Piece.sentence.bytes
   documents_end = each(128, 256, 4092 - 40, 4092, 32_768, 65_536) + each(-1..=1)
   name = "a".repeat(documents_end - "suffix-index 1\n".size - 2 * text.size - 1)
@@ -91,7 +94,7 @@ test "so it is where positions gain a byte, and where a part of the index ends w
   expect index_of(named, Plan { ..tiny, window_bytes: 256 }) == plain_index(named)
 }
 
-test "so it is whichever order the workers act in" {
+test "the index is the plain version's, whichever order the workers act in" {
   named =
     with_names([Piece.sentence.bytes + Piece.letters.bytes, Piece.sentence.bytes + "a".bytes], 1)
   expected = plain_index(named)

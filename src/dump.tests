@@ -28,7 +28,7 @@ test "whichever call fails, the error has a path that leads to the file or the f
   }
 }
 
-test "so it has if a document changes while it's read" {
+test "if a document changes while it's read, the error has its full path" {
   Fs.write_file("e/sub/x", "text")
   expect each_document([Source { path: "e", name: "e" }], (_, file) => {
     file.fail_if_changed(() => io.open_to_write("e/sub/x").add("more"))

@@ -48,7 +48,7 @@ test "a file that's removed during a save isn't shared any more" {
   expect file_details.metadata("suffixes.idx", true)?.mode == 0o600
 }
 
-test "one that's write-protected, or whose group can't be kept, is refused before any work" {
+test "a file that's write-protected, or whose group can't be kept, is refused before any work" {
   (mode, group) = each((0o400, 5), (0o640, 8))
   io.save("suffixes.idx", "old")
   file_details.set_metadata(io.open_to_write("suffixes.idx"), mode: mode, user: 5, group: group)

@@ -6,11 +6,11 @@ fn agrees_wherever_cut(file: [u8]) {
   }
 }
 
-test "it agrees with the plain version, wherever the file is cut into pieces" (near: NearList) {
+test "a file reads as a list if the plain version says so, wherever it's cut" (near: NearList) {
   agrees_wherever_cut(near.bytes())
 }
 
-test "so it does for every small change to a list" {
+test "each small change to a list is judged as the plain version judges it" {
   for sample in Sample.all {
     for at in 0..=sample.text.size {
       for removed in 0..=2 {

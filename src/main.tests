@@ -50,7 +50,7 @@ test "the index is the same for every budget" with scenarios {
   })
 }
 
-test "and for a folder's files that are named one by one, which take some of the budget"
+test "the index is the same if a folder's files are named one by one, and take some of the budget"
     with scenarios {
   set_time_limit(120s)
   with_tool(() => {
@@ -87,7 +87,7 @@ test "a document in a missing folder is reported as missing" with scenarios {
   })
 }
 
-test "so is any path, however much of it is missing" with scenarios {
+test "any path is reported as missing, however much of it is" with scenarios {
   // `usb` is a link to a drive that isn't plugged in.
   start = each("dmup", "dump/gone", "/media/usb", "../here/dmup", "usb")
   path = start + each("", "/mail", "/mail/2026/a.txt", "/mail/")
@@ -111,7 +111,8 @@ test "so is any path, however much of it is missing" with scenarios {
   })
 }
 
-test "but one that may not be looked at is reported as forbidden" with scenarios {
+test "a path that may not be looked at is reported as forbidden, and not as missing"
+    with scenarios {
   path = each("locked", "locked/x", "locked/gone/x")
   with_tool(() => {
     main_host().run_function(() => file_details.make_folder("locked", 0))
@@ -424,7 +425,8 @@ test "whatever fails during a build, the index is the old one or the new one" wi
   })
 }
 
-test "the same goes for a build that sorts on disk" with scenarios {
+test "whatever fails during a sort on disk, the index is the old one or the new one"
+    with scenarios {
   set_time_limit(120s)
   with_tool(() => {
     write_file("long", repetitive_text(60) + List.filled_by(820, i => u8(i * i / 7 % 251)))

@@ -83,7 +83,7 @@ test "a loose search keeps to its budget, with very many matches and spellings" 
   expect search_within(64 << 10, "--loose --scratch nowhere aaaaaaaaaaaa") == 2
 }
 
-test "and with more white space in one match than it may hold" {
+test "a loose search keeps to its budget, with more white space in one match than it may hold" {
   set_time_limit(120s)
   run = random_letters(2 * search_extra_bytes, 6).map(byte => " \t\n\u{b}\u{c}\r".bytes[byte - 'a'])
   io.save("dump", concat(["Lose", run, "it"]))
@@ -110,7 +110,7 @@ test "a saved list may be far larger than the budget" {
   expect Log.lines.join("").contains("nowhere") and io.read("hits") == printed
 }
 
-test "so may one line of the list that it replaces" {
+test "one line of a list that's replaced may be far larger than the budget" {
   io.save("dump", "a")
   build_within(64 << 10)
   long = "x".repeat(2 * search_extra_bytes)

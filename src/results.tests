@@ -98,7 +98,7 @@ table Obstacle | typed: Str     | reason: Str {
   protected    | "hits.txt"     | "access is denied"
 }
 
-test "if it can't save, it says why, and gives the path as it was typed" with scenarios {
+test "a search that can't save says why, and gives the path as it was typed" with scenarios {
   obstacle = each(Obstacle.all)
   with_case(() => {
     main_host().run_function(() => {
@@ -134,7 +134,7 @@ test "a search that meets damage partway saves nothing" with scenarios {
   })
 }
 
-test "nor does one that fills the disk" with scenarios {
+test "a search that fills the disk saves nothing" with scenarios {
   (free_bytes, typed) = (each(0, 300_000), each("./hits.txt", "new"))
   with_case(() => {
     add_long_document()
@@ -146,7 +146,7 @@ test "nor does one that fills the disk" with scenarios {
   })
 }
 
-test "whichever change to the disk fails, it says which list is there" with scenarios {
+test "whichever change to the disk fails, a save says which list is there" with scenarios {
   last_change = 12
   (change, typed) = (each(0..=last_change), each("hits.txt", "new"))
   with_case(() => {
@@ -207,7 +207,7 @@ fn make_links() {
   })
 }
 
-test "nor one of its documents, however either was named" with scenarios {
+test "a list never replaces one of the index's documents, however either was named" with scenarios {
   name = each("d/1.txt", "./d//1.txt", "/here/d/1.txt", "../here/d/1.txt", "folder/1.txt", "file")
   text = "Paid. ".repeat(2000)
   with_case(() => {
@@ -222,7 +222,8 @@ test "nor one of its documents, however either was named" with scenarios {
   })
 }
 
-test "nor a document that has changed since the build" with scenarios {
+test "a list never replaces a document that's known by its path, though it has changed"
+    with scenarios {
   (name, typed) = each(
     ("d/1.txt", "/here/d/1.txt"),
     ("d/1.txt", "file"),
@@ -240,7 +241,7 @@ test "nor a document that has changed since the build" with scenarios {
   })
 }
 
-test "nor an empty document that has been moved" with scenarios {
+test "a list never replaces an empty document that has been moved" with scenarios {
   with_case(() => {
     write_file("d/empty", "")
     _ = run_command("build -i case d")
@@ -298,7 +299,8 @@ test "a file is replaced only if it reads as a list, and isn't a document's text
   })
 }
 
-test "a document that has been edited is refused by its full path too" with scenarios {
+test "an edited document is refused by its full path, since it doesn't read as a list"
+    with scenarios {
   with_case(() => {
     write_file("a.txt", "paid\n")
     _ = run_command("build -i case a.txt")
@@ -363,7 +365,7 @@ table Arrival | typed: Str | text: Str {
   document    | "new"      | "4417\n"
 }
 
-test "nor is a file lost that's written while the search runs" with scenarios {
+test "a list never replaces a file that's written while the search runs" with scenarios {
   set_time_limit(120s)
   (arrival, last_operation) = (each(Arrival.all), 160)
   operation = each(1..=last_operation)

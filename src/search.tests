@@ -136,7 +136,7 @@ test "a position that's there twice is refused, however the matches are ordered"
   expect search(fragment, 0, each(0, 1000)) fails Damaged {}
 }
 
-test "so is one whose copies are in different batches" {
+test "a position that's there twice is refused, even if its copies are in different batches" {
   build_index([List.filled(1100, u8('a'))], roomy)
 
   // The shortest suffix comes first, so this is the rank of the 1,024th position.

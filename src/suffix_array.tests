@@ -95,7 +95,7 @@ test "the order and the rounds are the plain version's, in many buckets and in o
 type Copies = Int where 5 <= it <= 9
 
 // The other document may spoil a cluster for followers, from either end of the dump.
-test "so they are for more copies of a document than a batch holds" (
+test "the order and the rounds are the plain version's for more copies than a batch holds" (
   pieces: Pieces,
   other: Pieces,
   copies: Copies,
