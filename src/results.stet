@@ -88,15 +88,25 @@ pub fn save<E>(path: Path, index_folder: Path, fill: fn(Unfinished) fails E | io
       and after system.OpenFile.sync(_) returned _ { Place.check_changes returned _ }
   }
 
+  var is_renamed = false
   {
-    // std's failures name the folder, a link's target or the hidden file.
-    replace_file(path, index_folder, fill) catch io.Error(e) { fail io.error(path, e.reason) }
+    replace_file(path, index_folder, fill, edit is_renamed) catch io.Error(e) {
+      cause = io.error(path, e.reason)  // It may have named the folder or the hidden file.
+      if is_renamed { fail Unconfirmed { cause } }
+      fail cause
+    }
   } catch ReadingFailure(e) {
     fail e.cause
   }
 }
 
-fn replace_file<E>(path: Path, index_folder: Path, fill: fn(Unfinished) fails E | io.Error) {
+// After the rename, it may still fail to sync the name or to close the file.
+fn replace_file<E>(
+  path: Path,
+  index_folder: Path,
+  fill: fn(Unfinished) fails E | io.Error,
+  edit is_renamed: Bool,
+) {
   target = file_details.resolve_link(path) catch e { fail missing_paths.true_failure(path, e) }
   file_details.with_parent(target, (folder, name) => {
     if name.is_empty() { fail io.error(path, :is_folder) }
@@ -114,7 +124,8 @@ fn replace_file<E>(path: Path, index_folder: Path, fill: fn(Unfinished) fails E 
       }
 
       pending.commit_unsynced()
-      io.sync_parent(target) catch e { fail Unconfirmed { cause: io.error(path, e.reason) } }
+      is_renamed = true
+      io.sync_parent(target)
     })
   })
 }

@@ -7,7 +7,7 @@ import server/scenarios {
   run_command, write_file,
 }
 import sim
-import system
+import system { FakeDisk, OpenFile }
 import ./command_helpers { build_damaged_index, printing, trouble_saying }
 import ./list_helpers { Marks, NearList, is_plain_list, marks_text }
 import ./main
@@ -168,6 +168,33 @@ test "whichever change to the disk fails, a save says which list is there" with 
       expect result.stderr.contains("suffix-index: \"{typed}\": ")
     }
   })
+}
+
+// Fails to close the file that has the name `hits`.
+type FailingClose {}
+
+FailingClose is Disk {
+  forward open, open_like, open_to_change, open_above, save_target, draft, draft_in_turn, draft_like
+  forward create_to_replace, publish, copy_range, sync, sync_yielding, resize
+  forward reserve, truncate_and_reopen, stat_file, lock, is_locked, sync_parent, unlink, keep_open
+  forward free_space, real_path, read_at, read_at_yielding, write_at, size
+
+  fn close(self, f: OpenFile) -> Disk.close {
+    named = io.stat("hits") catch _ { panic("it may be looked at") }
+    is_named = Disk.stat_file(f) is :ok(stat) and named?.is_same_file(stat) == true
+    answer = Disk.close(f)
+    if is_named { :failed(:other) } else { answer }
+  }
+}
+
+test "a save that fails to close its list after the rename says that the new one is there" {
+  with Fs, Disk, FileInfo, FileControl = FakeDisk.new() {
+    with Disk = FailingClose {} {
+      expect save("hits", "case", list => list.add("1\n")) fails Unconfirmed { .. }
+    }
+
+    expect io.read_text("hits") == "1\n"
+  }
 }
 
 test "after a kill or a power cut, the list is the earlier one or the whole new one"
